@@ -1,0 +1,22 @@
+// Short ways to write takes and cards in tests.
+import ./cards { Card, CardId, Cards }
+import ./takes { Mark, Slate, Take }
+
+// Each character of `drawing` is a line: | is straight, ~ is wavy, X is straight but spoiled, x is
+// wavy and spoiled, and a dot is blank.
+pub fn drawn(drawing: Str, card: Int = 0, setup: Str = "1A") -> Take {
+  Take { slate: Slate { setup, number: 1, card: CardId(card) }, marks: drawing.bytes.map(mark_for) }
+}
+
+table mark_for(symbol: u8) -> Mark? {
+  '|'  => Mark { is_on_camera: true }
+  '~'  => Mark { is_on_camera: false }
+  'X'  => Mark { is_on_camera: true, flaw: :focus }
+  'x'  => Mark { is_on_camera: false, flaw: :focus }
+  else => none
+}
+
+// The cards A000, A001 and A002.
+pub fn three_cards(lost: [Int] = []) -> Cards {
+  Map.of([0, 1, 2], id => (CardId(id), Card { label: "A00{id}", is_lost: lost.has(id) }))
+}

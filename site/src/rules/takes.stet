@@ -1,0 +1,46 @@
+// A take, and the line that's drawn for it beside the script. Stet reserves the word `take`, so a
+// variable that holds one is called `clip`, which is what a take becomes on a card.
+import json { Json }
+import ./cards { CardId }
+
+// What spoiled a stretch of a take.
+pub table Flaw | label: Str {
+  focus        | "Soft focus"
+  boom         | "Boom in shot"
+  flub         | "Fluffed line"
+  light        | "Bad light"
+  noise        | "Noise"
+  glitch       | "Corrupt frames"
+  other        | "Other fault"
+}
+
+pub Flaw is Json
+
+// What a take has of one line. It's drawn straight if the speaker is on camera, and wavy if not.
+pub data Mark is Json { is_on_camera: Bool, flaw: Flaw? = none }
+
+pub type TakeNumber = Int where 1 <= it <= 999, "Enter a number from 1 to 999."
+
+// What's written in the log for a take. A setup is one position of the camera, such as "12A".
+pub data Slate is Json {
+  setup: Text,
+  number: TakeNumber,
+  card: CardId,
+  shot: Text = "",
+  note: Text = "",
+}
+
+pub fn Slate.name(self) -> Text { "{@setup}-{@number}" }
+
+// `marks` has an item for each line of the scene, which is none where the take doesn't run.
+pub data Take is Json { slate: Slate, marks: List<Mark?> }
+
+pub fn Take.mark_at(self, line: Int) -> Mark? { try @marks.get(line) }
+
+// Whether the take has a good picture of the line, whatever has become of its card.
+pub fn Take.shows(self, line: Int) -> Bool {
+  claim result
+    == (0 <= line < @marks.size and @marks[line] == Mark { is_on_camera: true, flaw: none })
+
+  @mark_at(line) is some(mark) and mark.is_on_camera and mark.flaw is none
+}
