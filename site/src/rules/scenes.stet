@@ -1,0 +1,28 @@
+// A scene of the script, with the takes that were shot of it.
+import json { Json }
+import ./takes { Take }
+
+// One speech. `lead_in` is the action that's printed above it, and `aside` is what stands in
+// brackets after the speaker's name, such as "(O.S.)" or "(quietly)".
+pub data Line is Json { speaker: Text, words: Text, aside: Text = "", lead_in: List<Text> = [] }
+
+// `ending` is the action that follows the last speech.
+pub data Scene is Json {
+  number: Text,
+  heading: Text,
+  lines: List<Line> = [],
+  ending: List<Text> = [],
+  clips: List<Take> = [],
+}
+
+// Everyone who speaks these lines, in the order that they first do.
+pub fn speakers_of(lines: [Line]) -> List<Text> { without_repeats(lines.map(line => line.speaker)) }
+
+pub fn without_repeats<T: Equal + Copy>(items: [T]) -> List<T> {
+  var kept = List<T>()
+  for item in items {
+    if not kept.has(item) { kept.push(item) }
+  }
+
+  kept
+}

@@ -1,0 +1,129 @@
+// Reads a screenplay that's written in Fountain, or laid out in the usual way as plain text.
+import unicode
+import ./scenes { Line, Scene }
+
+pub data Screenplay { title: Text, scenes: List<Scene> }
+
+const heading_starts: List<Text> = [
+  "INT.", "EXT.", "EST.", "INT ", "EXT ", "INT/EXT", "EXT/INT", "I/E",
+]
+
+// Any text can be read, since whatever isn't a heading or a speech is action.
+pub fn parse(source: Str) -> Screenplay {
+  var blocks = paragraphs(without(without(source, "/*", "*/"), "[[", "]]"))
+  var title = "Untitled"
+  if blocks.first() is some(first) and title_in(first) is some(found) {
+    title = found
+    _ = blocks.remove(0)
+  }
+
+  var found_scenes: List<Scene> = [Scene { number: "0", heading: "OPENING" }]
+  for block in blocks { add_paragraph(edit found_scenes, block) }
+
+  // What stands before the first heading is only a scene if somebody speaks in it.
+  if found_scenes[0].lines.is_empty() { _ = found_scenes.remove(0) }
+  Screenplay { title, scenes: found_scenes }
+}
+
+fn add_paragraph(edit found: List<Scene>, paragraph: [Text]) {
+  var body = paragraph
+  if scene_headed(paragraph[0], found.size) is some(opened) {
+    found.push(opened)
+    body = paragraph[1..]
+  }
+
+  if body.is_empty() { return }
+  edit scene = found[found.size - 1]
+  if speech_in(body) is some(line) {
+    scene.lines.push(Line { ..line, lead_in: replace(edit scene.ending, []) })
+  } else {
+    text = body.join(" ")
+    scene.ending.push(text.strip_prefix("!") else text)
+  }
+}
+
+// Splits the text at its blank lines. No paragraph is empty, and every row is trimmed.
+fn paragraphs(source: Str) -> List<List<Text>> {
+  var found: List<List<Text>> = [[]]
+  for raw in source.replace("\u{feff}", "").lines() {
+    row = unicode.trim(raw)
+    is_outline = row.starts_with("# ") or row.starts_with("##") or row.starts_with("=")
+    if row.is_empty() or is_outline { found.push([]) } else { found[found.size - 1].push(row) }
+  }
+
+  found.filter(rows => not rows.is_empty())
+}
+
+// Drops each passage that's between `open` and `close`. One that's never closed stays.
+fn without(source: Str, open: Str, close: Str) -> Text {
+  var kept = "", rest = source
+  while rest.cut_text(open) is (before, some(inside))
+      and inside.cut_text(close) is (_, some(after)) {
+    kept.add(before)
+    rest = after
+
+    // A note that has a row to itself mustn't leave a blank one, which would end a speech.
+    if before.ends_with("\n") {
+      rest = after.strip_prefix("\r\n") else after.strip_prefix("\n") else after
+    }
+  }
+
+  kept + rest
+}
+
+// The title follows "Title:", on the same row or the next.
+fn title_in(rows: [Text]) -> Text? {
+  at = try rows.find_where(row => row.lower_ascii().starts_with("title:"))
+  beside = rows[at].cut(':').1 else ""
+  written = if beside.is_blank() { try rows.get(at + 1) } else { beside }
+  title = written.replace("*", "").replace("_", "")
+  if title.is_blank() { none } else { title.trim() }
+}
+
+// A heading may be numbered as "INT. HALL #12#" or "12 INT. HALL 12". Otherwise it gets `position`.
+fn scene_headed(row: Str, position: Int) -> Scene? {
+  var number = "{position}", heading = row
+  if row.strip_suffix("#") is some(open) and open.cut_last('#') is (before, some(tag)) {
+    (number, heading) = (tag, before.trim())
+  } else if row[0].is_digit() and row.words().list() is [first, _, ..] {
+    number = first.strip_suffix(".") else first
+    heading = row[first.size..].trim()
+    if heading.words().list().last() == first {
+      heading = heading[..heading.size - first.size].trim()
+    }
+  }
+
+  if heading.strip_prefix(".") is some(forced)
+      and not forced.is_empty()
+      and not forced.starts_with(".") {
+    return Scene { number, heading: unicode.upper(forced) }
+  }
+
+  capitals = unicode.upper(heading)
+  if heading_starts.any(start => capitals.starts_with(start)) {
+    Scene { number, heading: capitals }
+  } else {
+    none
+  }
+}
+
+// A speech is a name in capitals, or after an @, with words on the rows below it.
+fn speech_in(rows: [Text]) -> Line? {
+  if rows.size < 2 { return none }
+  cue = (rows[0].strip_suffix("^") else rows[0]).trim()
+  name = cue.cut('(').0
+  speaker = try speaker_named(name.trim())
+
+  has_direction = rows.size > 2 and rows[1].starts_with("(") and rows[1].ends_with(")")
+  words_from = if has_direction { 2 } else { 1 }
+  aside = "{cue[name.size..]} {rows[1..words_from].join(" ")}"
+  Line { speaker, aside: aside.trim(), words: rows[words_from..].join(" ") }
+}
+
+fn speaker_named(name: Str) -> Text? {
+  if name.strip_prefix("@") is some(forced) { return forced }
+  is_capitals = name == unicode.upper(name) and name != unicode.lower(name)
+  is_direction =
+    name.starts_with("!") or name.starts_with(">") or name.ends_with("TO:") or name.ends_with("IN:")
+  if is_capitals and not is_direction { name } else { none }
+}

@@ -1,0 +1,54 @@
+fn headings(source: Str) -> List<Text> {
+  parse(source).scenes.map(scene => "{scene.number}|{scene.heading}")
+}
+
+fn speeches(source: Str) -> List<Text> {
+  parse(source).scenes
+    .flat_map(scene => scene.lines.map(line => "{line.speaker}|{line.aside}|{line.words}"))
+}
+
+test "a scene has speeches, with the action around them" {
+  read =
+    parse("Title: **Fog**\nAuthor: Me\n\nINT. HALL\n\nRain\nfalls.\n\nANN\nHello.\n\nShe goes.")
+  line = Line { speaker: "ANN", words: "Hello.", lead_in: ["Rain falls."] }
+  expect read.title == "Fog"
+  expect read.scenes
+    == [Scene { number: "1", heading: "INT. HALL", lines: [line], ending: ["She goes."] }]
+}
+
+test "scenes keep the numbers that the script gives them" {
+  expect headings("INT. A #12B#\n\n14   EXT. B   14\n\n15. I/E CAR")
+    == ["12B|INT. A", "14|EXT. B", "15|I/E CAR"]
+  expect headings("FADE IN:\n\nint. a\n\n.the void\n\n...and then\n\n3 men wait.")
+    == ["1|INT. A", "2|THE VOID"]
+}
+
+test "a name's brackets are kept apart from it" {
+  expect speeches("ANN (O.S.) ^\n(low)\nOne.\n(beat)\nTwo.")
+    == ["ANN|(O.S.) (low)|One. (beat) Two."]
+}
+
+test "indented text, Windows line ends and other alphabets are read" {
+  expect speeches("\u{feff}INT. A\r\n      ÉLODIE\r\n   Oui,\r\n   merci.\r\n\r\n@李\r\n好")
+    == ["ÉLODIE||Oui, merci.", "李||好"]
+}
+
+test "capitals alone don't make a speech" {
+  expect speeches("BANG!\n\n!THE DOOR\nopens.\n\nCUT TO:\nA field.\n\n1984\nA year.").is_empty()
+}
+
+test "notes, cut passages and outlines are left out" {
+  source = "# Act one\n\nANN\n[[Louder?]]\nYes.\n\n/* BOB\nCut.\n*/\n\nBOB\nNo /* way."
+  expect speeches(source) == ["ANN||Yes.", "BOB||No /* way."]
+}
+
+expect parse("") == Screenplay { title: "Untitled", scenes: [] }
+
+const fragments: List<Text> = [
+  "\n", "\n\n", " ", "INT. A", "ANN", "é", "(", ")", "#", "12", ".", "@", "^", "[[", "]]", "Title:",
+]
+
+test "any jumble of a screenplay's parts can be read" (picks: List<u8>) {
+  read = parse(picks.map(pick => fragments[Int(pick) % fragments.size]).join(""))
+  expect read.scenes.all(scene => scene.lines.all(line => not line.words.is_empty()))
+}
