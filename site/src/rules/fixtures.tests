@@ -1,5 +1,6 @@
 // Short ways to write takes and cards in tests.
 import ./cards { Card, CardId, Cards }
+import ./scenes { Line, Scene }
 import ./takes { Mark, Slate, Take }
 
 // Each character of `drawing` is a line: | is straight, ~ is wavy, X is straight but spoiled, x is
@@ -19,4 +20,14 @@ table mark_for(symbol: u8) -> Mark? {
 // The cards A000, A001 and A002.
 pub fn three_cards(lost: [Int] = []) -> Cards {
   Map.of([0, 1, 2], id => (CardId(id), Card { label: "A00{id}", is_lost: lost.has(id) }))
+}
+
+// A scene that's as long as its takes, in which Ann and Bob speak in turn.
+pub fn scene_with(clips: List<Take>) -> Scene {
+  lines = List.filled_by(clips[0].marks.size, at => Line {
+    speaker: if at % 2 == 0 { "ANN" } else { "BOB" },
+    words: "Line {at + 1}.",
+  })
+
+  Scene { number: "1", heading: "INT. HALL", lines, clips }
 }

@@ -1,0 +1,78 @@
+// The list of shots to redo.
+import ./cards { Cards }
+import ./coverage { coverage_of, is_seen }
+import ./scenes { Line, Scene, without_repeats }
+import ./stretches { Stretch, are_apart, runs }
+import ./takes { Take }
+
+// `scene` is a position in the script. `setups` are those that had one of the speakers on camera,
+// and so are worth setting up again.
+pub data Reshoot {
+  scene: Int,
+  stretch: Stretch,
+  scene_number: Text,
+  heading: Text,
+  lines: List<Line>,
+  causes: List<Text>,
+  setups: List<Text>,
+}
+
+// The stretches of a scene that the editor has no picture of.
+pub fn gaps(scene: Scene, held: Cards) -> List<Stretch> {
+  claim every gap in result { 0 <= gap.first <= gap.last < scene.lines.size }
+  claim every line in 0..scene.lines.size {
+    is_seen(scene.clips, held, line) != (any gap in result { gap.has(line) })
+  }
+
+  claim are_apart(result)
+
+  runs(List.filled_by(scene.lines.size, line => coverage_of(scene.clips, held, line) is :unseen))
+}
+
+pub fn reshoot_list(script: [Scene], held: Cards) -> List<Reshoot> {
+  claim every entry in result { 0 <= entry.scene < script.size }
+  claim every position, scene in script {
+    result.filter(entry => entry.scene == position).map(entry => entry.stretch) == gaps(scene, held)
+  }
+
+  var entries = List<Reshoot>()
+  for position, scene in script {
+    entries.append(gaps(scene, held).map(gap => entry_for(position, scene, held, gap)))
+  }
+
+  entries
+}
+
+fn entry_for(position: Int, scene: Scene, held: Cards, gap: Stretch) -> Reshoot {
+  missing = List.filled_by(gap.line_count(), offset => gap.first + offset)
+  Reshoot {
+    scene: position,
+    stretch: gap,
+    scene_number: scene.number,
+    heading: scene.heading,
+    lines: missing.map(line => scene.lines[line]),
+    causes: without_repeats(missing.flat_map(line => causes(scene.clips, held, line))),
+    setups: without_repeats(
+      missing.flat_map(line => framing(scene.clips, line)).map(clip => clip.slate.setup)
+    ),
+  }
+}
+
+// The takes that have the line's speaker on camera, whether or not they can be used.
+fn framing(clips: [Take], line: Int) -> List<Take> {
+  clips.filter(clip => clip.mark_at(line)?.is_on_camera == true)
+}
+
+// Why a line that's unseen has no picture.
+fn causes(clips: [Take], held: Cards, line: Int) -> List<Text> {
+  attempts = framing(clips, line)
+  if attempts.is_empty() {
+    is_heard = clips.any(clip => clip.mark_at(line) is not none)
+    return [if is_heard { "Never on camera" } else { "Never shot" }]
+  }
+
+  attempts.map(clip => {
+    if clip.mark_at(line)?.flaw is some(flaw) { return "{flaw.label} in {clip.slate.name()}" }
+    "Card {held[clip.slate.card].label} lost"
+  })
+}
