@@ -38,3 +38,9 @@ pub proof fn cost_of_losing_a_card(clips: [Take], held: Cards, line: Int, id: Ca
     == (coverage_of(clips, held, line) == :unseen
       or coverage_of(clips, held, line) == :one_card(id))
 }
+
+// Marking a card lost is the same as striking out its takes, and no others.
+pub proof fn a_lost_card_removes_its_own_takes(clips: [Take], held: Cards, line: Int, id: CardId) {
+  claim coverage_of(clips, marked(held, id, true), line)
+    == coverage_of(clips.filter(clip => clip.slate.card != id), held, line)
+}

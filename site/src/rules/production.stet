@@ -1,0 +1,124 @@
+// Everything that's recorded about one film, and each way to change it.
+import json { Json }
+import unicode
+import ./cards { Card, CardId, Cards, marked }
+import ./pens { Pen, with_stroke }
+import ./scenes { Scene }
+import ./screenplay
+import ./stretches { Stretch }
+import ./takes { Slate, Take }
+
+// Where a take is drawn: its scene's position in the script, and its own among that scene's takes.
+pub data Lane { scene: Int, index: Int }
+
+pub table Refusal | message: Str {
+  blank_label     | "Give the card a label."
+  label_in_use    | "Another card has that label."
+  card_in_use     | "Move this card's takes to another card first."
+  unknown_card    | "Choose the card that holds this take."
+  blank_setup     | "Enter the setup, such as 12A."
+  slate_in_use    | "That take is already logged on this card."
+}
+
+// `source` is the screenplay as it was typed.
+pub type Production {
+  pub readonly title: Text,
+  pub readonly source: Text,
+  pub readonly script: List<Scene>,
+  pub readonly cards: Cards,
+}
+  // Every take is on a card that's listed, and lines up with its scene.
+  claim every scene in @script {
+    every clip in scene.clips {
+      @cards.has(clip.slate.card) and clip.marks.size == scene.lines.size
+    }
+  }
+
+pub Production is Json
+
+pub fn Production.new(source: Str) -> Production {
+  parsed = screenplay.parse(source)
+  var first_card = Map<CardId, Card>()
+  first_card[CardId(0)] = Card { label: "A001" }
+  script = parsed.scenes.map(scene => Scene { ..scene, clips: [] })
+  Production { title: parsed.title, source, script, cards: first_card }
+}
+
+pub fn Production.take_in(self, lane: Lane) -> read Take { @script[lane.scene].clips[lane.index] }
+
+pub fn Production.takes_on(self, id: CardId) -> Int {
+  @script.sum(scene => scene.clips.count(clip => clip.slate.card == id))
+}
+
+pub fn Production.set_lost(edit self, id: CardId, is_lost: Bool) {
+  claim identical(@script, old @script)
+  claim every other, card in old @cards {
+    @cards.get(other) == if other == id { Card { ..card, is_lost } } else { card }
+  }
+
+  @cards = marked(@cards, id, is_lost)
+}
+
+pub fn Production.add_card(edit self, label: Str) {
+  claim every id, card in old @cards { @cards.get(id) == card }
+
+  @check_label(label, none)
+  var id = 0
+  while @cards.has(CardId(id)) { id += 1 }
+  @cards[CardId(id)] = Card { label: unicode.trim(label) }
+}
+
+pub fn Production.rename_card(edit self, id: CardId, label: Str) {
+  @check_label(label, id)
+  @cards[id].label = unicode.trim(label)
+}
+
+pub fn Production.remove_card(edit self, id: CardId) {
+  if @script.any(scene => scene.clips.any(clip => clip.slate.card == id)) {
+    fail Refusal.card_in_use
+  }
+
+  @cards.retain((other, _) => other != id)
+}
+
+// One card under two entries would pass for two cards, and make its lines look safe.
+fn Production.check_label(self, label: Str, own_id: CardId?) {
+  key = unicode.name_key(label)
+  if key.is_blank() { fail Refusal.blank_label }
+  if @cards.any((id, card) => id != own_id and unicode.name_key(card.label) == key) {
+    fail Refusal.label_in_use
+  }
+}
+
+// The take goes beside the others of its setup, or else at the end.
+pub fn Production.add_take(edit self, scene: Int, take clip: Take) {
+  require clip.marks.size == @script[scene].lines.size
+
+  @check_slate(clip.slate, scene, none)
+  edit clips = @script[scene].clips
+  neighbor = clips.find_last_where(other => other.slate.setup == clip.slate.setup)
+  clips.insert((neighbor else (clips.size - 1)) + 1, clip)
+}
+
+pub fn Production.set_slate(edit self, lane: Lane, take slate: Slate) {
+  @check_slate(slate, lane.scene, lane.index)
+  @script[lane.scene].clips[lane.index].slate = slate
+}
+
+// Two cameras can share a slate, so it only has to be unique on its card.
+fn Production.check_slate(self, slate: Slate, scene: Int, own_index: Int?) {
+  if slate.setup.is_blank() { fail Refusal.blank_setup }
+  if not @cards.has(slate.card) { fail Refusal.unknown_card }
+  for index, clip in @script[scene].clips {
+    is_same = clip.slate.name() == slate.name() and clip.slate.card == slate.card
+    if is_same and index != own_index { fail Refusal.slate_in_use }
+  }
+}
+
+pub fn Production.remove_take(edit self, lane: Lane) {
+  _ = @script[lane.scene].clips.remove(lane.index)
+}
+
+pub fn Production.draw(edit self, lane: Lane, pen: Pen, stretch: Stretch) {
+  @script[lane.scene].clips[lane.index] = with_stroke(@take_in(lane), pen, stretch)
+}

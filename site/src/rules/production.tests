@@ -1,0 +1,52 @@
+import ./fixtures { drawn }
+
+fn two_cards() -> Production {
+  var film = Production("INT. HALL\n\nANN\nOne.\n\nBOB\nTwo.")
+  film.add_card(" B001 ")
+  film.add_take(0, drawn("|~"))
+  film.add_take(0, drawn("X.", card: 1, setup: "1B"))
+  film
+}
+
+test "a card needs a label of its own" {
+  var film = two_cards()
+  expect film.add_card("  ") fails Refusal.blank_label
+  expect film.add_card("b001 ") fails Refusal.label_in_use
+  expect film.rename_card(CardId(0), "B001") fails Refusal.label_in_use
+  film.rename_card(CardId(0), "a001")
+  expect film.cards.map((_, card) => card.label) == ["a001", "B001"]
+}
+
+test "a card can only be removed once it's empty" {
+  var film = two_cards()
+  expect film.remove_card(CardId(0)) fails Refusal.card_in_use
+  film.remove_take(Lane { scene: 0, index: 0 })
+  film.remove_card(CardId(0))
+  film.add_card("C001")
+  expect film.cards.map((id, card) => "{card.label} {film.takes_on(id)}") == ["B001 1", "C001 0"]
+}
+
+test "a slate is logged once for each card, beside its setup" {
+  var film = two_cards()
+  expect film.add_take(0, drawn("||")) fails Refusal.slate_in_use
+  expect film.add_take(0, drawn("||", card: 7)) fails Refusal.unknown_card
+  expect film.add_take(0, drawn("||", setup: "")) fails Refusal.blank_setup
+  film.add_take(0, drawn("||", card: 1))
+  expect film.script[0].clips.map(clip => clip.slate.name()) == ["1A-1", "1A-1", "1B-1"]
+  expect film.set_slate(Lane { scene: 0, index: 1 }, drawn("").slate) fails Refusal.slate_in_use
+}
+
+test "recovering a card brings everything back" {
+  var film = two_cards()
+  film.set_lost(CardId(1), true)
+  expect film != two_cards()
+  film.set_lost(CardId(1), false)
+  expect film == two_cards()
+}
+
+test "saved text is refused if a take doesn't fit its scene or its card" {
+  saved = json.encode(two_cards())
+  expect json.try_decode<Production>(saved) == two_cards()
+  expect json.try_decode<Production>(saved.replace(`"card":1`, `"card":5`)) is none
+  expect json.try_decode<Production>(saved.replace(",null]", "]")) is none
+}
