@@ -18,3 +18,6 @@ pub fn marked(take cards: Cards, id: CardId, is_lost: Bool) -> Cards {
   if edit cards.get(id) is some(card) { card.is_lost = is_lost }
   cards
 }
+
+// Which of the style sheets' inks a card and its takes are drawn in.
+pub fn ink(id: CardId) -> Int { Int(id).floor_mod(6) }

@@ -1,6 +1,7 @@
 // A scene of the script, with the takes that were shot of it.
 import json { Json }
-import ./takes { Take }
+import ./stretches { Stretch }
+import ./takes { Mark, Take }
 
 // One speech. `lead_in` is the action that's printed above it, and `aside` is what stands in
 // brackets after the speaker's name, such as "(O.S.)" or "(quietly)".
@@ -13,6 +14,13 @@ pub data Scene is Json {
   lines: List<Line> = [],
   ending: List<Text> = [],
   clips: List<Take> = [],
+}
+
+// The marks of a take that runs over `stretch`, with these speakers on camera.
+pub fn Scene.marks_for(self, stretch: Stretch, on_camera: [Text]) -> List<Mark?> {
+  List.filled_by(@lines.size, at => {
+    if stretch.has(at) { Mark { is_on_camera: on_camera.has(@lines[at].speaker) } } else { none }
+  })
 }
 
 // Everyone who speaks these lines, in the order that they first do.

@@ -44,3 +44,8 @@ pub fn Take.shows(self, line: Int) -> Bool {
 
   @mark_at(line) is some(mark) and mark.is_on_camera and mark.flaw is none
 }
+
+// Whether the take's line carries on from the speech before this one, through any action between.
+pub fn Take.runs_into(self, line: Int) -> Bool {
+  @mark_at(line - 1) is not none and @mark_at(line) is not none
+}

@@ -1,0 +1,32 @@
+/* The page fills the window, and each part of it scrolls by itself. */
+.app { display: flex; flex-direction: column; height: 100dvh; background: var(--background) }
+
+.top-bar {
+  display: flex;
+  align-items: center;
+  gap: 0.25rem;
+  padding: 0.55rem 1rem;
+  border-bottom: 1px solid var(--border);
+}
+
+/* A clapperboard. */
+.top-bar::before {
+  content: "";
+  flex: none;
+  width: 2.2rem;
+  height: 1.9rem;
+  margin-right: 0.6rem;
+  border: 2px solid var(--paper);
+  border-radius: 4px;
+  background:
+    linear-gradient(var(--paper) 0 0) 0 9px / 100% 2px no-repeat,
+    repeating-linear-gradient(120deg, var(--paper) 0 5px, transparent 5px 10px) 0 0 / 100% 9px no-repeat;
+}
+
+.top-bar hgroup { flex: 1; min-width: 0; display: block }
+.top-bar hgroup > * { margin: 0; overflow: hidden; text-overflow: ellipsis; white-space: nowrap }
+.top-bar hgroup p { font-size: 0.72rem; color: var(--muted-foreground) }
+.top-bar h1 { font: bold 1.2rem/1.2 var(--font-script) }
+
+.desk { flex: 1; display: flex; flex-direction: column; min-width: 0; min-height: 0; background: #2b2a28 }
+.sheets { flex: 1; overflow: auto; scroll-padding-top: 7rem }
