@@ -1,5 +1,7 @@
 @import "stet/look";
 @import "./styles/frame.css";
+@import "./styles/overview.css";
+@import "./styles/panels.css";
 @import "./styles/sheet.css";
 
 @palette { color: #e9dfc7; gray: neutral; buttons: ink }

@@ -1,4 +1,7 @@
+import widgets/tooltips
 import ./state/session
+import ./views/overview { Overview }
+import ./views/reshoot_panel { ReshootPanel }
 import ./views/sheet { Sheet }
 
 view Page() {
@@ -6,12 +9,17 @@ view Page() {
     <header class="top-bar">
       <hgroup><p>"Lined Script Coverage"</p><h1>{session.film.title}</h1></hgroup>
     </header>
-    <main class="desk">
-      <div class="sheets">
-        for position, scene in session.film.script key position {
-          <Sheet position={position} scene={scene} held={session.cards}/>
-        }
-      </div>
-    </main>
+    <Overview/>
+    <div class="workspace">
+      <main class="desk">
+        <div class="sheets">
+          for position, scene in session.film.script key position {
+            <Sheet position={position} scene={scene} held={session.cards}/>
+          }
+        </div>
+      </main>
+      <ReshootPanel/>
+    </div>
+    <tooltips.Tooltips/>
   </div>
 }

@@ -1,4 +1,5 @@
 import test_tabs { css, open_tab }
+import ./reading { reshoot_titles, totals }
 
 with test_tabs
 
@@ -10,4 +11,26 @@ test "the sample opens with a verdict beside each line" {
   expect tab.texts(css("#scene-1 .verdict")).join(", ")
     == "Safe, A002 only, Safe, Safe, Safe, A002 only, A002 only, B002 only, A002 only"
   expect tab.texts(css("#scene-0 .flaw")) == ["boom", "flub", "focus"]
+}
+
+test "the totals, the strip and the reshoot list agree with the script" {
+  tab = open_tab("/")
+  expect totals(tab) == "4 6 13"
+  expect tab.count(css(".frame.unseen")) == 4 and tab.count(css(".frame.one-card")) == 6
+  expect tab.is_visible("Scene 13, line 8: B002 only")
+  expect reshoot_titles(tab) == ["Scene 12, lines 4–5", "Scene 14, lines 5–6"]
+  expect tab.texts(css(".causes li")) == [
+    "Boom visible in 12A-1",
+    "Fluffed line in 12B-1",
+    "Soft focus in 12C-1",
+    "Bad light in 14A-1",
+  ]
+  expect tab.texts(css(".setups b")) == ["12A, 12B, 12C", "14A"]
+}
+
+test "a reshoot entry leads to its lines" {
+  tab = open_tab("/")
+  tab.click("Scene 14, lines 5–6")
+  expect tab.texts(css(".spotlit .line-number")) == ["5", "6"]
+  expect tab.count(css("#scene-2 .spotlit")) == 2
 }

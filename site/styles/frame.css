@@ -28,5 +28,6 @@
 .top-bar hgroup p { font-size: 0.72rem; color: var(--muted-foreground) }
 .top-bar h1 { font: bold 1.2rem/1.2 var(--font-script) }
 
+.workspace { flex: 1; display: flex; min-height: 0 }
 .desk { flex: 1; display: flex; flex-direction: column; min-width: 0; min-height: 0; background: #2b2a28 }
 .sheets { flex: 1; overflow: auto; scroll-padding-top: 7rem }

@@ -6,7 +6,7 @@ import ./cards { CardId }
 // What spoiled a stretch of a take.
 pub table Flaw | label: Str {
   focus        | "Soft focus"
-  boom         | "Boom in shot"
+  boom         | "Boom visible"
   flub         | "Fluffed line"
   light        | "Bad light"
   noise        | "Noise"

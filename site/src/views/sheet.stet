@@ -4,6 +4,7 @@ import ../rules/coverage { coverage_of }
 import ../rules/scenes { Line, Scene }
 import ../rules/takes { Take }
 import ../rules/wording { describe_coverage, tone }
+import ../state/navigation
 import ./lanes { Bridge, LaneHead, Segment }
 
 pub view Sheet(position: Int, scene: Scene, held: Cards) {
@@ -17,7 +18,11 @@ pub view Sheet(position: Int, scene: Scene, held: Cards) {
     for at, line in scene.lines key at {
       covered = coverage_of(scene.clips, held, at)
       <Action paragraphs={line.lead_in} clips={scene.clips} before={at} held={held}/>
-      <div class="script-row speech {tone(covered)}" id="line-{position}-{at}">
+      <div
+        class="script-row speech {tone(covered)}"
+        class.spotlit={navigation.is_spotlit(position, at)}
+        id="line-{position}-{at}"
+      >
         <Speech line={line} number={at + 1} verdict={describe_coverage(covered, held)}/>
         for index, clip in scene.clips key index { <Segment clip={clip} line={at} held={held}/> }
       </div>

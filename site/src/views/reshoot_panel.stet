@@ -1,0 +1,40 @@
+import ../rules/reshoots { Reshoot }
+import ../state/navigation
+import ../state/session
+
+const lines_quoted = 3
+
+pub view ReshootPanel() {
+  <aside class="panel reshoots" aria-label="Reshoots">
+    <h2>"Reshoots " <span class="badge">"{session.to_redo.size}"</span></h2>
+    if session.to_redo.is_empty() {
+      <p class="empty">"Nothing to redo. The editor has a picture of every line."</p>
+    }
+    for entry in session.to_redo key (entry.scene, entry.stretch.first) { <Entry entry={entry}/> }
+  </aside>
+}
+
+view Entry(entry: Reshoot) {
+  <article class="reshoot unseen">
+    <h3>
+      <button class="plain" on.click={navigation.show_lines(entry.scene, entry.stretch)}>
+        "Scene {entry.scene_number}, {entry.stretch.label()}"
+      </button>
+    </h3>
+    <small class="muted">{entry.heading}</small>
+    <blockquote>
+      for at, line in entry.lines[..min(lines_quoted, entry.lines.size)] key at {
+        <p><b>{line.speaker}</b>" {line.words}"</p>
+      }
+      if entry.lines.size > lines_quoted {
+        <p class="muted">"and {entry.lines.size - lines_quoted} more"</p>
+      }
+    </blockquote>
+    <ul class="causes">
+      for cause in entry.causes { <li>{cause}</li> }
+    </ul>
+    if not entry.setups.is_empty() {
+      <p class="setups">"Setups to repeat: " <b>{entry.setups.join(", ")}</b></p>
+    }
+  </article>
+}

@@ -1,0 +1,21 @@
+.panel { flex: none; display: flex; flex-direction: column; gap: 0.7rem; padding: 1rem; overflow-y: auto; overflow-wrap: anywhere }
+.panel > * { flex: none }
+.panel h2 { margin: 0; font-size: 1rem }
+.panel p { margin: 0; font-size: 0.8rem }
+
+.reshoots { width: 18.5rem; border-left: 1px solid var(--border) }
+.reshoot { position: relative; display: grid; gap: 0.5rem; padding: 0.75rem; border-radius: var(--radius); background: #242322 }
+.reshoot:hover { background: #2d2c2a }
+.reshoot h3 { margin: 0; font-size: 0.92rem }
+.reshoot small { margin-top: -0.45rem; font: 0.7rem var(--font-script) }
+.reshoot blockquote { display: grid; gap: 0.25rem; margin: 0; padding: 0; border: 0; color: inherit }
+.reshoot blockquote p { font: 0.78rem/1.3 var(--font-script) }
+
+/* The title's button covers the whole entry. */
+.reshoot h3 button { position: static; font: inherit }
+.reshoot h3 button::after { content: ""; position: absolute; inset: 0 }
+
+.causes { display: flex; flex-wrap: wrap; gap: 0.25rem; margin: 0; padding: 0; list-style: none }
+.causes li { margin: 0; padding: 0.1rem 0.4rem; border-radius: 3px; background: #ff7a6e1c; color: var(--tone); font-size: 0.72rem }
+.setups { color: var(--muted-foreground) }
+.setups b { color: var(--foreground) }
