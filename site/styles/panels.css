@@ -19,3 +19,29 @@
 .causes li { margin: 0; padding: 0.1rem 0.4rem; border-radius: 3px; background: #ff7a6e1c; color: var(--tone); font-size: 0.72rem }
 .setups { color: var(--muted-foreground) }
 .setups b { color: var(--foreground) }
+
+.cards { width: 15.5rem; border-right: 1px solid var(--border) }
+
+.memory-card {
+  display: grid;
+  gap: 0.4rem;
+  border-radius: var(--radius);
+  background: #242322;
+  overflow: hidden;
+  clip-path: polygon(0 0, calc(100% - 14px) 0, 100% 14px, 100% 100%, 0 100%);
+}
+
+.memory-card > * { padding-inline: 0.7rem }
+.memory-card header { display: flex; align-items: center; gap: 0.5rem; min-height: 2.1rem; background: var(--ink); color: #16161a; transition: background-color 0.25s }
+.memory-card h3 { flex: 1; margin: 0; color: inherit; font: bold 1.1rem var(--font-script) }
+.memory-card.lost h3 { text-decoration: line-through }
+.memory-card footer { display: flex; align-items: center; justify-content: space-between; padding-block: 0.15rem 0.65rem }
+.memory-card label { font-size: 0.8rem }
+.memory-card [aria-pressed="true"] { background: var(--paper); color: #16161a }
+.take-count { font-size: 0.75rem; white-space: nowrap }
+.stake { color: var(--tone, var(--muted-foreground)) }
+.first-backup { display: flex; align-items: center; gap: 0.3rem; color: var(--tone); font-weight: bold }
+
+.what-if { display: flex; flex-wrap: wrap; align-items: center; gap: 0.5rem; padding: 0.55rem 1.25rem; background: #6e211b }
+.what-if p { flex: 1 1 16rem; display: grid; margin: 0 }
+.what-if small { color: #f5cfc9 }

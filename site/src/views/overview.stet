@@ -4,14 +4,15 @@ import ../rules/stretches { Stretch }
 import ../rules/tally { verdicts_in }
 import ../rules/wording { describe_coverage, tone }
 import ../state/navigation
+import ../state/outlook
 import ../state/session
 
 pub view Overview() {
   <section class="overview" aria-label="Coverage">
     <dl class="totals">
-      <div class="unseen"><dt>"No picture"</dt><dd>"{session.totals.unseen()}"</dd></div>
-      <div class="one-card"><dt>"On one card"</dt><dd>"{session.totals.on_one_card()}"</dd></div>
-      <div class="safe"><dt>"Safe on two or more"</dt><dd>"{session.totals.safe()}"</dd></div>
+      <div class="unseen"><dt>"No picture"</dt><dd>"{outlook.totals.unseen()}"</dd></div>
+      <div class="one-card"><dt>"On one card"</dt><dd>"{outlook.totals.on_one_card()}"</dd></div>
+      <div class="safe"><dt>"Safe on two or more"</dt><dd>"{outlook.totals.safe()}"</dd></div>
     </dl>
     <div class="strip">
       for position, scene in session.film.script key position {
@@ -31,8 +32,8 @@ view SceneFrames(position: Int, scene: Scene) {
       <b>{scene.number}</b>" {scene.heading}"
     </button>
     <div class="frames">
-      for at, covered in verdicts_in(scene, session.cards) key at {
-        verdict = describe_coverage(covered, session.cards)
+      for at, covered in verdicts_in(scene, outlook.held) key at {
+        verdict = describe_coverage(covered, outlook.held)
         <button
           class="plain frame {tone(covered)}"
           tabindex="-1"

@@ -1,16 +1,16 @@
 import ../rules/reshoots { Reshoot }
 import ../state/navigation
-import ../state/session
+import ../state/outlook
 
 const lines_quoted = 3
 
 pub view ReshootPanel() {
   <aside class="panel reshoots" aria-label="Reshoots">
-    <h2>"Reshoots " <span class="badge">"{session.to_redo.size}"</span></h2>
-    if session.to_redo.is_empty() {
+    <h2>"Reshoots " <span class="badge">"{outlook.to_redo.size}"</span></h2>
+    if outlook.to_redo.is_empty() {
       <p class="empty">"Nothing to redo. The editor has a picture of every line."</p>
     }
-    for entry in session.to_redo key (entry.scene, entry.stretch.first) { <Entry entry={entry}/> }
+    for entry in outlook.to_redo key (entry.scene, entry.stretch.first) { <Entry entry={entry}/> }
   </aside>
 }
 

@@ -7,7 +7,8 @@ import ../rules/wording { describe_coverage, tone }
 import ../state/navigation
 import ./lanes { Bridge, LaneHead, Segment }
 
-pub view Sheet(position: Int, scene: Scene, held: Cards) {
+// `held` differs from `recorded` while a card is imagined lost.
+pub view Sheet(position: Int, scene: Scene, held: Cards, recorded: Cards) {
   <section class="script-sheet light" id="scene-{position}" aria-label="Scene {scene.number}">
     <header class="script-row">
       <h2 class="script-text">
@@ -17,13 +18,18 @@ pub view Sheet(position: Int, scene: Scene, held: Cards) {
     </header>
     for at, line in scene.lines key at {
       covered = coverage_of(scene.clips, held, at)
+      is_casualty = covered is :unseen and coverage_of(scene.clips, recorded, at) is not :unseen
       <Action paragraphs={line.lead_in} clips={scene.clips} before={at} held={held}/>
       <div
         class="script-row speech {tone(covered)}"
         class.spotlit={navigation.is_spotlit(position, at)}
         id="line-{position}-{at}"
       >
-        <Speech line={line} number={at + 1} verdict={describe_coverage(covered, held)}/>
+        <Speech
+          line={line}
+          number={at + 1}
+          verdict={if is_casualty { "Would be lost" } else { describe_coverage(covered, held) }}
+        />
         for index, clip in scene.clips key index { <Segment clip={clip} line={at} held={held}/> }
       </div>
     }

@@ -1,0 +1,36 @@
+// The coverage that the page shows: what's recorded, or what would be left if one more card failed.
+import ../rules/cards { CardId, is_readable, marked }
+import ../rules/reshoots { reshoot_list }
+import ../rules/tally { Tally }
+import ./session
+
+var asked_about: CardId? = none
+
+// The card that's being imagined lost, for as long as it's really there to lose.
+pub live suspect: CardId? = if @asked_about is some(id) and is_readable(session.film.cards, id) {
+  id
+} else {
+  none
+}
+
+pub live held = if @suspect is some(id) {
+  marked(session.film.cards, id, true)
+} else {
+  session.film.cards
+}
+
+pub live totals = Tally(session.film.script, @held)
+pub live to_redo = reshoot_list(session.film.script, @held)
+
+pub fn imagine_losing(id: CardId?) { @asked_about = id }
+
+pub fn set_lost(id: CardId, is_lost: Bool) {
+  if @asked_about == id { @asked_about = none }
+  session.change(film => film.set_lost(id, is_lost))
+}
+
+// How many lines have a picture with this card, and none without it.
+pub fn lines_at_stake(id: CardId) -> Int {
+  if is_readable(@held, id) { return @totals.only_on(id) }
+  Tally(session.film.script, marked(@held, id, false)).only_on(id)
+}

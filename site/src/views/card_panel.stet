@@ -1,0 +1,71 @@
+import icons { Icon }
+import ../rules/cards { Card, CardId, ink, is_readable }
+import ../state/outlook
+import ../state/session
+
+pub view CardPanel() {
+  <aside class="panel cards" aria-label="Cards">
+    <h2>"Cards"</h2>
+    <p class="muted">"Ask “What if?” to see what the editor would lack without one."</p>
+    for id, card in session.film.cards key id { <CardTile id={id} card={card}/> }
+  </aside>
+}
+
+view CardTile(id: CardId, card: Card) {
+  live is_suspect = outlook.suspect == id
+  live at_stake = outlook.lines_at_stake(id)
+
+  <article class="memory-card ink-{ink(id)}" class.lost={not is_readable(outlook.held, id)}>
+    <header>
+      <h3>{card.label}</h3>
+      <span class="take-count">{session.film.takes_on(id).with_noun("take", "takes")}</span>
+    </header>
+    <p class="stake" class.one-card={@at_stake > 0}>{describe_stake(card.is_lost, @at_stake)}</p>
+    if outlook.totals.is_riskiest(id, outlook.held) {
+      <p class="first-backup one-card"><Icon name={icons.shield_alert}/>"Back up first"</p>
+    }
+    <footer>
+      <button
+        class="small"
+        aria-label="What if {card.label} is unreadable?"
+        aria-pressed={@is_suspect}
+        disabled={card.is_lost}
+        on.click={outlook.imagine_losing(if @is_suspect { none } else { id })}
+      >
+        "What if?"
+      </button>
+      <label>
+        <input
+          type="checkbox"
+          role="switch"
+          aria-label="{card.label} is lost"
+          checked={card.is_lost}
+          on.change={outlook.set_lost(id, checked)}
+        />
+        "Lost"
+      </label>
+    </footer>
+  </article>
+}
+
+table describe_stake(is_lost: Bool, lines: Int) -> Text {
+  false | 0 => "No line depends on it alone"
+  false | _ => "The only picture of {lines.with_noun("line", "lines")}"
+  true  | 0 => "Losing it cost no lines"
+  true  | _ => "Recovering it would save {lines.with_noun("line", "lines")}"
+}
+
+pub view WhatIfBanner(id: CardId) {
+  live label = session.film.cards[id].label
+  live at_stake = outlook.lines_at_stake(id)
+  live cost = if @at_stake == 0 { "no lines" } else { @at_stake.with_noun("line", "lines") }
+
+  <div class="what-if" role="status">
+    <p>
+      <strong>"If {@label} were unreadable, the editor would lose {@cost}."</strong>
+      <small>"This is only a preview. It isn't saved or exported."</small>
+    </p>
+    <button class="small" on.click={outlook.set_lost(id, true)}>"Mark it lost"</button>
+    <button class="small primary" on.click={outlook.imagine_losing(none)}>"End preview"</button>
+  </div>
+}

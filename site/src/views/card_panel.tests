@@ -1,0 +1,71 @@
+import test_tabs { css, open_tab }
+import ../reading { reshoot_titles, totals }
+
+with test_tabs
+
+test "each card says what depends on it" {
+  tab = open_tab("/")
+  expect tab.texts(css(".take-count")) == ["2 takes", "5 takes", "3 takes", "3 takes"]
+  expect tab.texts(css(".stake")) == [
+    "The only picture of 1 line",
+    "The only picture of 4 lines",
+    "No line depends on it alone",
+    "The only picture of 1 line",
+  ]
+  expect tab.texts(css(".memory-card:has(.first-backup) h3")) == ["A002"]
+}
+
+test "losing a card strikes out its own takes, and recovering it brings them back" {
+  tab = open_tab("/")
+  tab.click("A002 is lost")
+  expect tab.texts(css(".lane-head.lost b")) == ["12B-2", "13A-1", "13C-1", "13C-2", "14B-1"]
+  expect totals(tab) == "8 9 6"
+  expect reshoot_titles(tab) == [
+    "Scene 12, lines 4–5",
+    "Scene 13, line 2",
+    "Scene 13, lines 6–7",
+    "Scene 13, line 9",
+    "Scene 14, lines 5–6",
+  ]
+  expect tab.is_visible("Recovering it would save 4 lines")
+  tab.reload()
+  expect totals(tab) == "8 9 6"
+  tab.click("A002 is lost")
+  expect totals(tab) == "4 6 13"
+}
+
+test "a what-if shows the loss without recording it" {
+  tab = open_tab("/")
+  tab.click("What if A002 is unreadable?")
+  expect tab.is_visible("If A002 were unreadable, the editor would lose 4 lines.")
+  expect totals(tab) == "8 9 6"
+  expect tab.count(css(".verdict", text: "Would be lost")) == 4
+  expect tab.is_disabled("Undo") and not tab.is_checked("A002 is lost")
+  expect totals(open_tab("/")) == "4 6 13"
+  tab.click("End preview")
+  expect totals(tab) == "4 6 13"
+}
+
+test "a what-if adds to the cards that are really lost, and can be made real" {
+  tab = open_tab("/")
+  tab.click("A002 is lost")
+  tab.click("What if B002 is unreadable?")
+  expect tab.is_visible("If B002 were unreadable, the editor would lose 7 lines.")
+  tab.click("Mark it lost")
+  expect reshoot_titles(tab)
+    == ["Scene 12, lines 4–5", "Scene 13, lines 1–9", "Scene 14, line 2", "Scene 14, lines 4–6"]
+  expect tab.is_visible("and 6 more")
+  tab.click("Undo")
+  expect totals(tab) == "8 9 6"
+  tab.click("Redo")
+  expect totals(tab) == "15 4 4"
+}
+
+test "Undo can't erase what another tab has done" {
+  tab = open_tab("/")
+  other = open_tab("/")
+  tab.click("A001 is lost")
+  other.click("B001 is lost")
+  expect tab.is_checked("A001 is lost") and tab.is_checked("B001 is lost")
+  expect tab.is_disabled("Undo")
+}
