@@ -1,28 +1,30 @@
 import widgets/tooltips
+import ./state/drawing
 import ./state/outlook
 import ./state/session
 import ./views/card_panel { CardPanel, WhatIfBanner }
 import ./views/overview { Overview }
+import ./views/pen_bar { PenBar }
 import ./views/reshoot_panel { ReshootPanel }
 import ./views/sheet { Sheet }
 import ./views/top_bar { TopBar }
 
 view Page() {
-  <div class="app dark">
+  <div class="app dark" on.keydown.escape={drawing.call_off()}>
     <TopBar/>
     <Overview/>
     <div class="workspace">
       <CardPanel/>
       <main class="desk">
         if outlook.suspect is some(id) { <WhatIfBanner id={id}/> }
-        <div class="sheets">
+        <PenBar/>
+        <div
+          class="sheets"
+          id="sheets"
+          on.touchmove={if drawing.stroke is not none { event.prevent_default() }}
+        >
           for position, scene in session.film.script key position {
-            <Sheet
-              position={position}
-              scene={scene}
-              held={outlook.held}
-              recorded={session.film.cards}
-            />
+            <Sheet position={position} scene={scene}/>
           }
         </div>
       </main>

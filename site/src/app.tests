@@ -1,5 +1,5 @@
 import test_tabs { css, open_tab }
-import ./reading { reshoot_titles, totals }
+import ./steps { reshoot_titles, totals }
 
 with test_tabs
 

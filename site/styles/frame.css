@@ -31,3 +31,11 @@
 .workspace { flex: 1; display: flex; min-height: 0 }
 .desk { flex: 1; display: flex; flex-direction: column; min-width: 0; min-height: 0; background: #2b2a28 }
 .sheets { flex: 1; overflow: auto; scroll-padding-top: 7rem }
+
+.pen-bar { display: flex; align-items: center; gap: 0.75rem; padding: 0.5rem 1.25rem; border-bottom: 1px solid var(--border); background: #1c1b1a }
+.pen-bar .segmented, .pen-bar select { flex: none; width: auto }
+.pen-bar [aria-pressed="true"] { background: var(--paper); color: #16161a }
+.pen-bar p { margin: 0; font-size: 0.75rem; line-height: 1.25 }
+.nib { --ink: currentColor; position: relative; flex: none; width: 14px; height: 18px }
+.nib .wavy { mask-size: 14px 10px }
+.nib.hatched { background: repeating-linear-gradient(135deg, #e5544a 0 2px, transparent 2px 5px) }

@@ -110,3 +110,8 @@ h2.script-text { display: flex; align-items: center; gap: 0.75rem; font-size: 1r
   white-space: nowrap;
   transform: translate(-50%, -50%) rotate(-8deg);
 }
+
+.segment { cursor: crosshair; user-select: none }
+button.lane:hover { background-color: #0000000d }
+button.lane:focus-visible { outline: 2px solid #24211c; outline-offset: -2px }
+.spotlit .script-text { outline: 2px solid var(--tone); outline-offset: -2px }

@@ -9,6 +9,10 @@ live saved =
 
 var history = undo.History<Production>.new(max_steps: 100)
 
+// This goes up with each change. Work in progress that points at a take by its position notes the
+// edition, and is dropped if that has moved on.
+pub var edition = 0
+
 pub live film = @saved.value
 pub live can_undo = @history.can_undo()
 pub live can_redo = @history.can_redo()
@@ -17,18 +21,26 @@ pub live can_redo = @history.can_redo()
 pub fn change<E>(make: fn(edit Production) fails E) fails E {
   var next = copy @film
   @history.change(edit next, make)
-  @saved.set(next)
+  save(next)
 }
 
 pub fn step_back() {
   var next = copy @film
-  if @history.undo(edit next) { @saved.set(next) }
+  if @history.undo(edit next) { save(next) }
 }
 
 pub fn step_forward() {
   var next = copy @film
-  if @history.redo(edit next) { @saved.set(next) }
+  if @history.redo(edit next) { save(next) }
+}
+
+fn save(next: Production) {
+  @saved.set(next)
+  @edition += 1
 }
 
 // Undo would otherwise erase the other tab's work.
-fn follow_other_tab() { @history.clear() }
+fn follow_other_tab() {
+  @history.clear()
+  @edition += 1
+}

@@ -1,5 +1,5 @@
 import test_tabs { css, open_tab }
-import ../reading { reshoot_titles, totals }
+import ../steps { reshoot_titles, totals }
 
 with test_tabs
 
@@ -39,7 +39,7 @@ test "a what-if shows the loss without recording it" {
   tab.click("What if A002 is unreadable?")
   expect tab.is_visible("If A002 were unreadable, the editor would lose 4 lines.")
   expect totals(tab) == "8 9 6"
-  expect tab.count(css(".verdict", text: "Would be lost")) == 4
+  expect tab.count(css(".verdict", text: "Would lose")) == 4
   expect tab.is_disabled("Undo") and not tab.is_checked("A002 is lost")
   expect totals(open_tab("/")) == "4 6 13"
   tab.click("End preview")

@@ -1,32 +1,42 @@
 // The pieces of a take's lane. Each row of the sheet draws its own piece, so the line fits the
 // text however that wraps.
-import ../rules/cards { Cards, ink, is_readable }
+import page
+import ../rules/cards { ink, is_readable }
+import ../rules/production { Lane }
 import ../rules/takes { Slate, Take }
 import ../rules/wording { describe_mark }
+import ../state/drawing
+import ../state/outlook
 
-pub view LaneHead(slate: Slate, held: Cards, ...button) {
+pub view LaneHead(slate: Slate, ...button) {
   <button
     class="plain lane lane-head ink-{ink(slate.card)}"
-    class.lost={not is_readable(held, slate.card)}
+    class.lost={not is_readable(outlook.held, slate.card)}
     aria-label="Edit take {slate.name()}"
     ...
   >
     <span class="shot">{slate.shot}</span>
     <b>{slate.name()}</b>
-    <span class="card-tag">{held[slate.card].label}</span>
+    <span class="card-tag">{outlook.held[slate.card].label}</span>
   </button>
 }
 
-pub view Segment(clip: Take, line: Int, held: Cards, ...button) {
+// Tab stops once in each scene, and the arrow keys reach the other segments.
+pub view Segment(clip: Take, lane: Lane, line: Int) {
   mark = clip.mark_at(line)
+
   <button
     class="plain lane segment ink-{ink(clip.slate.card)}"
-    class.lost={not is_readable(held, clip.slate.card)}
+    class.lost={not is_readable(outlook.held, clip.slate.card)}
     class.spoiled={mark?.flaw is not none}
     class.starts={mark is not none and not clip.runs_into(line)}
     class.stops={mark is not none and not clip.runs_into(line + 1)}
     aria-label="{clip.slate.name()}, line {line + 1}: {describe_mark(mark)}"
-    ...
+    id="segment-{lane.scene}-{lane.index}-{line}"
+    tabindex={if lane.index == 0 and line == 0 { 0 } else { -1 }}
+    on.pointerdown={drawing.press(lane, line, event.handle)}
+    on.click={drawing.click(lane, line, event.click_count)}
+    on.keydown={move_focus(event, lane, line)}
   >
     if mark is some(drawn) {
       <span class="stroke" class.wavy={not drawn.is_on_camera}></span>
@@ -37,9 +47,26 @@ pub view Segment(clip: Take, line: Int, held: Cards, ...button) {
   </button>
 }
 
+fn move_focus(event: KeyEvent, lane: Lane, line: Int) {
+  (across, down) = match event.key {
+    "ArrowLeft" => (-1, 0)
+    "ArrowRight" => (1, 0)
+    "ArrowUp" => (0, -1)
+    "ArrowDown" => (0, 1)
+    else => return
+  }
+
+  event.prevent_default()
+  neighbor = "segment-{lane.scene}-{lane.index + across}-{line + down}"
+  if page.exists("#{neighbor}") { Window.focus(neighbor) }
+}
+
 // Carries a take's line past the action between two speeches.
-pub view Bridge(clip: Take, before: Int, held: Cards) {
-  <div class="lane ink-{ink(clip.slate.card)}" class.lost={not is_readable(held, clip.slate.card)}>
+pub view Bridge(clip: Take, before: Int) {
+  <div
+    class="lane ink-{ink(clip.slate.card)}"
+    class.lost={not is_readable(outlook.held, clip.slate.card)}
+  >
     if clip.runs_into(before) { <span class="stroke bridge"></span> }
   </div>
 }

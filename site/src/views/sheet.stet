@@ -1,64 +1,72 @@
 // One scene of the script, with a lane beside it for each take.
-import ../rules/cards { Cards }
 import ../rules/coverage { coverage_of }
+import ../rules/production { Lane }
 import ../rules/scenes { Line, Scene }
 import ../rules/takes { Take }
 import ../rules/wording { describe_coverage, tone }
+import ../state/drawing
 import ../state/navigation
+import ../state/outlook
+import ../state/session
 import ./lanes { Bridge, LaneHead, Segment }
 
-// `held` differs from `recorded` while a card is imagined lost.
-pub view Sheet(position: Int, scene: Scene, held: Cards, recorded: Cards) {
+pub view Sheet(position: Int, scene: Scene) {
+  live stroke = drawing.stroke_in(position)
+  live clips = drawing.preview(scene.clips, @stroke)
+
   <section class="script-sheet light" id="scene-{position}" aria-label="Scene {scene.number}">
     <header class="script-row">
       <h2 class="script-text">
         <span class="scene-number">{scene.number}</span>" {scene.heading}"
       </h2>
-      for index, clip in scene.clips key index { <LaneHead slate={clip.slate} held={held}/> }
+      for index, clip in scene.clips key index { <LaneHead slate={clip.slate}/> }
     </header>
     for at, line in scene.lines key at {
-      covered = coverage_of(scene.clips, held, at)
-      is_casualty = covered is :unseen and coverage_of(scene.clips, recorded, at) is not :unseen
-      <Action paragraphs={line.lead_in} clips={scene.clips} before={at} held={held}/>
-      <div
-        class="script-row speech {tone(covered)}"
-        class.spotlit={navigation.is_spotlit(position, at)}
-        id="line-{position}-{at}"
-      >
-        <Speech
-          line={line}
-          number={at + 1}
-          verdict={if is_casualty { "Would be lost" } else { describe_coverage(covered, held) }}
-        />
-        for index, clip in scene.clips key index { <Segment clip={clip} line={at} held={held}/> }
-      </div>
+      <Action paragraphs={line.lead_in} clips={@clips} before={at}/>
+      <Speech scene={position} at={at} line={line} clips={@clips}/>
     }
-    <Action paragraphs={scene.ending} clips={scene.clips} before={scene.lines.size} held={held}/>
+    <Action paragraphs={scene.ending} clips={@clips} before={scene.lines.size}/>
   </section>
 }
 
-view Speech(line: Line, number: Int, verdict: Str) {
-  <div class="script-text">
-    <div class="margin">
-      <span class="line-number">"{number}"</span><span class="verdict">{verdict}</span>
+view Speech(scene: Int, at: Int, line: Line, clips: [Take]) {
+  live covered = coverage_of(clips, outlook.held, at)
+  live is_only_imagined =
+    @covered is :unseen and coverage_of(clips, session.film.cards, at) is not :unseen
+
+  <div
+    class="script-row speech {tone(@covered)}"
+    class.spotlit={navigation.is_spotlit(scene, at)}
+    id="line-{scene}-{at}"
+  >
+    <div class="script-text">
+      <div class="margin">
+        <span class="line-number">"{at + 1}"</span>
+        <span class="verdict">
+          if @is_only_imagined { "Would lose" } else { {describe_coverage(@covered, outlook.held)} }
+        </span>
+      </div>
+      <p>
+        <span class="cue">
+          {line.speaker} if not line.aside.is_empty() { <i>" {line.aside}"</i> }
+        </span>
+        {line.words}
+      </p>
     </div>
-    <p>
-      <span class="cue">
-        {line.speaker} if not line.aside.is_empty() { <i>" {line.aside}"</i> }
-      </span>
-      {line.words}
-    </p>
+    for index, clip in clips key index {
+      <Segment clip={clip} lane={Lane { scene, index }} line={at}/>
+    }
   </div>
 }
 
 // The action that stands above the speech at `before`.
-view Action(paragraphs: [Text], clips: [Take], before: Int, held: Cards) {
+view Action(paragraphs: [Text], clips: [Take], before: Int) {
   if not paragraphs.is_empty() {
     <div class="script-row action">
       <div class="script-text">
         for at, paragraph in paragraphs key at { <p>{paragraph}</p> }
       </div>
-      for index, clip in clips key index { <Bridge clip={clip} before={before} held={held}/> }
+      for index, clip in clips key index { <Bridge clip={clip} before={before}/> }
     </div>
   }
 }

@@ -1,0 +1,44 @@
+// What the page tests share: ways to draw on the page, and to read back what it shows.
+import test_tabs { BrowserTab, css }
+
+// The lines with no picture, on one card, and safe.
+pub fn totals(tab: BrowserTab) -> Text { tab.texts(css(".totals dd")).join(" ") }
+
+pub fn reshoot_titles(tab: BrowserTab) -> List<Text> { tab.texts(css(".reshoot h3")) }
+
+// A take as it's drawn on the screen, in the symbols of `fixtures.drawn`.
+pub fn lane_drawing(tab: BrowserTab, scene: Int, lane: Int) -> Text {
+  var symbols = ""
+  for line in 0..tab.count(css("#scene-{scene} .speech")) {
+    segment = "#segment-{scene}-{lane}-{line}"
+    symbols.add(
+      symbol(
+        tab.count(css("{segment} .stroke")) == 1,
+        tab.count(css("{segment} .wavy")) == 1,
+        tab.count(css("{segment}.spoiled")) == 1,
+      )
+    )
+  }
+
+  symbols
+}
+
+table symbol(is_drawn: Bool, is_wavy: Bool, is_spoiled: Bool) -> Str {
+  false | _     | _     => "."
+  true  | false | false => "|"
+  true  | true  | false => "~"
+  true  | false | true  => "X"
+  true  | true  | true  => "x"
+}
+
+pub fn point_to(tab: BrowserTab, scene: Int, lane: Int, line: Int) {
+  tab.point_at(css("#segment-{scene}-{lane}-{line}"), 20, 20)
+}
+
+// Drags along a lane of the first scene, and keeps the pointer down.
+pub fn begin_stroke(tab: BrowserTab, lane: Int, from: Int, to: Int) {
+  tab.resize(1440, 1400)
+  point_to(tab, 0, lane, from)
+  tab.pointer_down()
+  point_to(tab, 0, lane, to)
+}
