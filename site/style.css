@@ -1,4 +1,5 @@
 @import "stet/look";
+@import "./styles/forms.css";
 @import "./styles/frame.css";
 @import "./styles/overview.css";
 @import "./styles/panels.css";

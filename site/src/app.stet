@@ -1,5 +1,6 @@
 import widgets/tooltips
 import ./state/drawing
+import ./state/forms
 import ./state/outlook
 import ./state/session
 import ./views/card_panel { CardPanel, WhatIfBanner }
@@ -7,6 +8,7 @@ import ./views/overview { Overview }
 import ./views/pen_bar { PenBar }
 import ./views/reshoot_panel { ReshootPanel }
 import ./views/sheet { Sheet }
+import ./views/take_forms { LoggedTakeForm, NewTakeForm }
 import ./views/top_bar { TopBar }
 
 view Page() {
@@ -30,6 +32,16 @@ view Page() {
       </main>
       <ReshootPanel/>
     </div>
+    <Forms/>
     <tooltips.Tooltips/>
   </div>
+}
+
+view Forms() {
+  shown = forms.current else return
+
+  match shown {
+    :new_take(scene, draft) => <NewTakeForm scene={scene} draft={draft}/>
+    :logged_take(lane) => <LoggedTakeForm lane={lane}/>
+  }
 }

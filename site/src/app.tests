@@ -34,3 +34,10 @@ test "a reshoot entry leads to its lines" {
   expect tab.texts(css(".spotlit .line-number")) == ["5", "6"]
   expect tab.count(css("#scene-2 .spotlit")) == 2
 }
+
+test "a take's line passes the action in its own lane" {
+  tab = open_tab("/")
+  expect tab.count(css("#scene-0 .bridge")) == 3
+  expect tab.bounding_box(css("#line-0-3 + .action > :nth-child(2)")).x
+    == tab.bounding_box(css("#segment-0-0-3")).x
+}

@@ -30,7 +30,7 @@ header.script-row { position: sticky; top: 0; z-index: 3; border-bottom: 1px sol
   overflow-wrap: anywhere;
 }
 
-.script-text p { margin: 0 }
+.script-text p { margin: 0; text-wrap: wrap }
 h2.script-text { display: flex; align-items: center; gap: 0.75rem; font-size: 1rem; font-weight: bold; border-radius: inherit }
 .scene-number { flex: none; padding: 0.15rem 0.45rem; border: 2px solid }
 .action .script-text { display: grid; gap: 0.6rem; color: #655f52 }
@@ -115,3 +115,10 @@ h2.script-text { display: flex; align-items: center; gap: 0.75rem; font-size: 1r
 button.lane:hover { background-color: #0000000d }
 button.lane:focus-visible { outline: 2px solid #24211c; outline-offset: -2px }
 .spotlit .script-text { outline: 2px solid var(--tone); outline-offset: -2px }
+
+.spare { --ink: #655f52 }
+.lane-head.spare { justify-content: center; font-size: 0.66rem }
+.lane-head.spare svg { font-size: 1.1rem }
+.segment.spare { background-image: linear-gradient(#b9af95 50%, transparent 0); background-size: 1px 8px; background-position: center top; background-repeat: no-repeat round }
+.segment.spare:hover { background-color: #0000000d }
+.invitation { position: absolute; inset: 0 0.3rem auto; padding: 0.2rem 0; background: var(--wash); color: var(--ink); font-size: 0.66rem; font-style: italic; line-height: 1.15; text-align: center }

@@ -46,6 +46,11 @@ pub fn Production.new(source: Str) -> Production {
 
 pub fn Production.take_in(self, lane: Lane) -> read Take { @script[lane.scene].clips[lane.index] }
 
+// Each scene has an empty lane after its takes, in which the next one is drawn.
+pub fn Production.is_spare(self, lane: Lane) -> Bool {
+  lane.index == @script[lane.scene].clips.size
+}
+
 pub fn Production.takes_on(self, id: CardId) -> Int {
   @script.sum(scene => scene.clips.count(clip => clip.slate.card == id))
 }

@@ -6,6 +6,7 @@ import ../rules/pens { Pen, with_stroke }
 import ../rules/production { Lane }
 import ../rules/stretches { Stretch }
 import ../rules/takes { Flaw, Take }
+import ./forms
 import ./session
 
 pub table Tool | label: Str   | hint: Str {
@@ -66,9 +67,12 @@ pub fn press(lane: Lane, line: Int, handle: EventHandle) {
 }
 
 // The browser also sends a click when a drag ends where it began, even one that was called off.
-// A key's click has no count.
+// A key's click has no count. The second half of a double click is ignored, since it may have been
+// meant for a dialog that the first half closed.
 pub fn click(lane: Lane, line: Int, click_count: Int) {
-  if click_count == 0 or not @was_dragged { apply(lane, Stretch.between(line, line)) }
+  if click_count == 0 or (click_count == 1 and not @was_dragged) {
+    apply(lane, Stretch.between(line, line))
+  }
 }
 
 pub fn call_off() { @latest = none }
@@ -79,6 +83,7 @@ fn begin(take started: Stroke) {
 }
 
 fn apply(lane: Lane, stretch: Stretch) {
+  if session.film.is_spare(lane) { return forms.log_take(lane.scene, stretch) }
   in_hand = @pen
   session.change(film => film.draw(lane, in_hand, stretch))
 }

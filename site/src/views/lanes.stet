@@ -47,6 +47,23 @@ pub view Segment(clip: Take, lane: Lane, line: Int) {
   </button>
 }
 
+// A piece of the empty lane. From the keyboard, a take is added with the button at its head.
+pub view SpareSegment(lane: Lane, line: Int, is_inked: Bool) {
+  <div
+    class="lane segment spare"
+    id="segment-{lane.scene}-{lane.index}-{line}"
+    aria-hidden="true"
+    on.pointerdown={drawing.press(lane, line, event.handle)}
+    on.click={drawing.click(lane, line, event.click_count)}
+  >
+    if is_inked {
+      <span class="stroke"></span>
+    } else if line == 0 {
+      <span class="invitation">"drag down"</span>
+    }
+  </div>
+}
+
 fn move_focus(event: KeyEvent, lane: Lane, line: Int) {
   (across, down) = match event.key {
     "ArrowLeft" => (-1, 0)

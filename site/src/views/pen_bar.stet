@@ -6,7 +6,11 @@ pub view PenBar() {
   <div class="pen-bar">
     <div class="segmented" role="group" aria-label="Pen">
       for tool in Tool.all {
-        <button aria-pressed={drawing.tool == tool} on.click={drawing.pick_tool(tool)}>
+        <button
+          data-tip={tool.hint}
+          aria-pressed={drawing.tool == tool}
+          on.click={drawing.pick_tool(tool)}
+        >
           <Nib tool={tool}/>
           {tool.label}
         </button>
@@ -20,8 +24,9 @@ pub view PenBar() {
       >
         for flaw in Flaw.all { <option value={flaw.name}>{flaw.label}</option> }
       </select>
+    } else {
+      <p class="muted">{drawing.tool.hint}</p>
     }
-    <p class="muted">{drawing.tool.hint}</p>
   </div>
 }
 

@@ -1,35 +1,59 @@
 // One scene of the script, with a lane beside it for each take.
+import icons { Icon }
 import ../rules/coverage { coverage_of }
 import ../rules/production { Lane }
 import ../rules/scenes { Line, Scene }
+import ../rules/stretches { Stretch }
 import ../rules/takes { Take }
 import ../rules/wording { describe_coverage, tone }
 import ../state/drawing
+import ../state/forms
 import ../state/navigation
 import ../state/outlook
 import ../state/session
-import ./lanes { Bridge, LaneHead, Segment }
+import ./lanes { Bridge, LaneHead, Segment, SpareSegment }
 
 pub view Sheet(position: Int, scene: Scene) {
   live stroke = drawing.stroke_in(position)
   live clips = drawing.preview(scene.clips, @stroke)
+  live new_take = if @stroke?.lane.index == scene.clips.size { @stroke?.stretch() } else { none }
 
   <section class="script-sheet light" id="scene-{position}" aria-label="Scene {scene.number}">
     <header class="script-row">
       <h2 class="script-text">
         <span class="scene-number">{scene.number}</span>" {scene.heading}"
       </h2>
-      for index, clip in scene.clips key index { <LaneHead slate={clip.slate}/> }
+      for index, clip in scene.clips key index {
+        <LaneHead
+          slate={clip.slate}
+          on.click={forms.open(:logged_take(Lane { scene: position, index }))}
+        />
+      }
+      if not scene.lines.is_empty() {
+        <button
+          class="plain lane lane-head spare"
+          aria-label="New take in scene {scene.number}"
+          on.click={forms.log_take(position, Stretch.between(0, scene.lines.size - 1))}
+        >
+          <Icon name={icons.circle_plus}/>"New take"
+        </button>
+      }
     </header>
     for at, line in scene.lines key at {
       <Action paragraphs={line.lead_in} clips={@clips} before={at}/>
-      <Speech scene={position} at={at} line={line} clips={@clips}/>
+      <Speech
+        scene={position}
+        at={at}
+        line={line}
+        clips={@clips}
+        is_in_new_take={@new_take?.has(at) == true}
+      />
     }
     <Action paragraphs={scene.ending} clips={@clips} before={scene.lines.size}/>
   </section>
 }
 
-view Speech(scene: Int, at: Int, line: Line, clips: [Take]) {
+view Speech(scene: Int, at: Int, line: Line, clips: [Take], is_in_new_take: Bool) {
   live covered = coverage_of(clips, outlook.held, at)
   live is_only_imagined =
     @covered is :unseen and coverage_of(clips, session.film.cards, at) is not :unseen
@@ -56,6 +80,7 @@ view Speech(scene: Int, at: Int, line: Line, clips: [Take]) {
     for index, clip in clips key index {
       <Segment clip={clip} lane={Lane { scene, index }} line={at}/>
     }
+    <SpareSegment lane={Lane { scene, index: clips.size }} line={at} is_inked={is_in_new_take}/>
   </div>
 }
 
@@ -67,6 +92,7 @@ view Action(paragraphs: [Text], clips: [Take], before: Int) {
         for at, paragraph in paragraphs key at { <p>{paragraph}</p> }
       </div>
       for index, clip in clips key index { <Bridge clip={clip} before={before}/> }
+      <div class="lane"></div>
     </div>
   }
 }

@@ -1,0 +1,49 @@
+// What the form for a new take starts out with.
+import ./cards { CardId }
+import ./scenes { Scene, speakers_of, without_repeats }
+import ./stretches { Stretch }
+import ./takes { Slate, Take, TakeNumber }
+
+pub data TakeDraft { slate: Slate, stretch: Stretch, on_camera: List<Text> }
+
+// Slates skip I and O, which look like digits.
+const setup_letters = "ABCDEFGHJKLMNPQRSTUVWXYZ"
+
+// The first take of the scene's next setup, with everyone in the frame.
+pub fn new_setup(scene: Scene, stretch: Stretch, card: CardId) -> TakeDraft {
+  slate = Slate { setup: unused_setup(scene), number: 1, card }
+  TakeDraft { slate, stretch, on_camera: speakers_of(scene.lines) }
+}
+
+// The next take of the same setup, which starts with none of this one's flaws or notes.
+pub fn going_again(scene: Scene, clip: Take, card: CardId) -> TakeDraft {
+  numbers = scene.clips
+    .filter(other => other.slate.setup == clip.slate.setup)
+    .map(other => Int(other.slate.number))
+  number = TakeNumber.of((numbers.max() else 0) + 1) else 1
+  first = clip.marks.find_where(mark => mark is not none) else 0
+  last = clip.marks.find_last_where(mark => mark is not none) else (scene.lines.size - 1)
+  var framed = List<Text>()
+  for at, line in scene.lines {
+    if clip.mark_at(at)?.is_on_camera == true { framed.push(line.speaker) }
+  }
+
+  TakeDraft {
+    slate: Slate { ..clip.slate, number, card, note: "" },
+    stretch: Stretch { first, last },
+    on_camera: without_repeats(framed),
+  }
+}
+
+// After Z come AA, BB and so on.
+fn unused_setup(scene: Scene) -> Text {
+  var repeats = 1
+  loop {
+    for letter in setup_letters.chars {
+      setup = scene.number + "{letter}".repeat(repeats)
+      if not scene.clips.any(clip => clip.slate.setup == setup) { return setup }
+    }
+
+    repeats += 1
+  }
+}

@@ -1,0 +1,50 @@
+// Which form is open.
+import ../rules/cards { CardId, is_readable }
+import ../rules/drafts { TakeDraft, going_again, new_setup }
+import ../rules/production { Lane }
+import ../rules/stretches { Stretch }
+import ./session
+
+pub type OpenForm = new_take(scene: Int, draft: TakeDraft) | logged_take(Lane)
+
+var opened: (OpenForm, Int)? = none
+var card_last_used: CardId? = none
+
+// Any change closes the form: its own when it's saved, or another tab's, which may have moved the
+// take that it's about.
+pub live current: OpenForm? = if @opened is some((shown, edition)) and edition == session.edition {
+  shown
+} else {
+  none
+}
+
+pub fn open(take wanted: OpenForm) { @opened = (wanted, session.edition) }
+
+pub fn close() { @opened = none }
+
+pub fn log_take(scene: Int, stretch: Stretch) {
+  open(
+    :new_take(
+      scene,
+      new_setup(session.film.script[scene], stretch, card_in_camera(@card_last_used)),
+    )
+  )
+}
+
+pub fn log_another(lane: Lane) {
+  clip = session.film.take_in(lane)
+  open(
+    :new_take(
+      lane.scene,
+      going_again(session.film.script[lane.scene], clip, card_in_camera(clip.slate.card)),
+    )
+  )
+}
+
+pub fn remember_card(id: CardId) { @card_last_used = id }
+
+// A guess at the card that a new take is on, which avoids those that are lost.
+fn card_in_camera(likely: CardId?) -> CardId {
+  if likely is some(id) and is_readable(session.film.cards, id) { return id }
+  session.film.cards.keys().last_where(id => is_readable(session.film.cards, id)) else CardId(0)
+}

@@ -1,0 +1,147 @@
+// The forms that log a new take, and change one that's logged.
+import unicode
+import widgets/dialog
+import ../rules/cards { ink }
+import ../rules/drafts { TakeDraft }
+import ../rules/production { Lane }
+import ../rules/scenes { Line, speakers_of }
+import ../rules/stretches { Stretch }
+import ../rules/takes { Slate, Take }
+import ../state/forms
+import ../state/session
+
+pub view NewTakeForm(scene: Int, draft: TakeDraft) {
+  var slate = copy draft.slate
+  var from = draft.stretch.first
+  var to = draft.stretch.last
+  var on_camera = copy draft.on_camera
+  var problem = ""
+  live lines = session.film.script[scene].lines
+  live stretch = Stretch.between(@from, @to)
+
+  fn log() {
+    clip = Take {
+      slate: tidied(@slate),
+      marks: session.film.script[scene].marks_for(@stretch, @on_camera),
+    }
+
+    forms.remember_card(clip.slate.card)
+    session.change(film => film.add_take(scene, clip)) catch refusal { @problem = refusal.message }
+  }
+
+  <dialog.AlertDialog class="take-form" aria-label="New take" on.close={forms.close()}>
+    <form on.submit={log()}>
+      <h2>"New take in scene {session.film.script[scene].number}"</h2>
+      <SlateFields slate={edit @slate}>
+        <div class="field-row">
+          <LineChoice label="From" lines={@lines} chosen={edit @from}/>
+          <LineChoice label="To" lines={@lines} chosen={edit @to}/>
+        </div>
+        <CastChoice
+          speakers={speakers_of(@lines[@stretch.first..@stretch.last + 1])}
+          chosen={edit @on_camera}
+        />
+      </SlateFields>
+      if not @problem.is_empty() { <p class="alert danger" role="alert">{@problem}</p> }
+      <footer>
+        <button type="button" on.click={forms.close()}>"Cancel"</button>
+        <button class="primary">"Log take"</button>
+      </footer>
+    </form>
+  </dialog.AlertDialog>
+}
+
+pub view LoggedTakeForm(lane: Lane) {
+  var slate = copy session.film.take_in(lane).slate
+  var problem = ""
+
+  fn save() -> Bool {
+    entered = tidied(@slate)
+    session.change(film => film.set_slate(lane, entered)) catch refusal {
+      @problem = refusal.message
+      return false
+    }
+
+    true
+  }
+
+  <dialog.AlertDialog class="take-form" aria-label="Logged take" on.close={forms.close()}>
+    <form on.submit={_ = save()}>
+      <h2>"Take {session.film.take_in(lane).slate.name()}"</h2>
+      <SlateFields slate={edit @slate}></SlateFields>
+      if not @problem.is_empty() { <p class="alert danger" role="alert">{@problem}</p> }
+      <footer>
+        <button
+          type="button"
+          class="ghost danger"
+          on.click={session.change(film => film.remove_take(lane))}
+        >
+          "Delete"
+        </button>
+        <button type="button" on.click={if save() { forms.log_another(lane) }}>
+          "Save and go again"
+        </button>
+        <button type="button" on.click={forms.close()}>"Cancel"</button>
+        <button class="primary">"Save"</button>
+      </footer>
+    </form>
+  </dialog.AlertDialog>
+}
+
+fn tidied(slate: Slate) -> Slate {
+  Slate {
+    ..slate,
+    setup: unicode.upper(unicode.trim(slate.setup)),
+    shot: slate.shot.trim(),
+    note: slate.note.trim(),
+  }
+}
+
+view SlateFields(edit slate: Slate, children: view()) {
+  <div class="field-row slate-row">
+    <label>"Setup" <input autofocus value={edit @slate.setup}/></label>
+    <label>"Take" <input required inputmode="numeric" value={edit @slate.number}/></label>
+    <label>"Shot" <input placeholder="Wide, close-up…" value={edit @slate.shot}/></label>
+  </div>
+  children()
+  <fieldset class="choices">
+    <legend>"Which card holds it?"</legend>
+    for id, card in session.film.cards key id {
+      <label class="ink-{ink(id)}" class.lost={card.is_lost}>
+        <input type="radio" name="card" checked={@slate.card == id} on.change={@slate.card = id}/>
+        <span class="card-tag">{card.label}</span>
+        if card.is_lost { " lost" }
+      </label>
+    }
+  </fieldset>
+  <label>"Note" <input value={edit @slate.note}/></label>
+}
+
+view LineChoice(label: Str, lines: [Line], edit chosen: Int) {
+  <label>
+    {label}
+    <select value={edit @chosen}>
+      for at, line in lines key at {
+        <option value="{at}">"{at + 1}. {line.speaker}: {line.words.first_bytes(60)}"</option>
+      }
+    </select>
+  </label>
+}
+
+view CastChoice(speakers: [Text], edit chosen: List<Text>) {
+  <fieldset class="choices">
+    <legend>"Who's on camera? Everyone else is drawn wavy."</legend>
+    for speaker in speakers {
+      <label>
+        <input
+          type="checkbox"
+          checked={@chosen.has(speaker)}
+          on.change={
+            if checked { @chosen.push(speaker) } else { @chosen.retain(other => other != speaker) }
+          }
+        />
+        {speaker}
+      </label>
+    }
+  </fieldset>
+}

@@ -1,0 +1,89 @@
+import test_tabs { css, open_tab, role }
+import ../steps { begin_stroke, lane_drawing, reshoot_titles, totals }
+
+with test_tabs
+
+test "a take is drawn down the spare lane, wavy for whoever is off camera" {
+  tab = open_tab("/")
+  begin_stroke(tab, 5, 2, 5)
+  expect lane_drawing(tab, 0, 5) == "..||||.."
+  tab.pointer_up()
+  expect tab.value("Setup") == "12D"
+  tab.click(role(:checkbox, "TEO"))
+  tab.click(role(:radio, "A002"))
+  tab.click("Log take")
+  expect lane_drawing(tab, 0, 5) == "..~|~|.."
+  expect tab.texts(css("#line-0-3 .verdict")) == ["A002 only"]
+  expect reshoot_titles(tab) == ["Scene 12, line 5", "Scene 14, lines 5–6"]
+  tab.click("New take in scene 13")
+  expect tab.is_checked(role(:radio, "A002"))
+}
+
+test "a take can be logged without dragging, with its ends either way round" {
+  tab = open_tab("/")
+  tab.click("B002 is lost")
+  tab.click("New take in scene 14")
+  expect tab.is_checked(role(:radio, "B001"))
+  tab.type("From", "6. MARA: Everybody does.")
+  tab.type("To", "5. TEO: I'll put it down as fog.")
+  tab.click("Log take")
+  expect lane_drawing(tab, 2, 3) == "....||"
+}
+
+test "a form with a mistake stays open, and one that's abandoned leaves nothing" {
+  tab = open_tab("/")
+  tab.click("New take in scene 14")
+  tab.type("Take", "0")
+  tab.click("Log take")
+  tab.type("Take", "1")
+  tab.type("Setup", " ")
+  tab.click("Log take")
+  expect tab.is_visible("Enter the setup, such as 12A.")
+  tab.type("Setup", "14a ")
+  tab.click("Log take")
+  expect tab.is_visible("That take is already logged on this card.")
+  tab.click("Cancel")
+  expect tab.is_disabled("Undo")
+  tab.click("New take in scene 14")
+  expect tab.value("Setup") == "14D"
+}
+
+test "going again repeats the framing without the flaws" {
+  tab = open_tab("/")
+  tab.click("Edit take 12B-1")
+  tab.click("Save and go again")
+  tab.click("Log take")
+  expect tab.texts(css("#scene-0 .lane-head b")).join(" ") == "12A-1 12A-2 12B-1 12B-2 12B-3 12C-1"
+  expect lane_drawing(tab, 0, 4) == "~|~|~|~|"
+}
+
+test "a take can move to another card, or be deleted" {
+  tab = open_tab("/")
+  tab.click("Edit take 13C-2")
+  tab.click(role(:radio, "B001"))
+  tab.click("Save")
+  expect totals(tab) == "4 4 15"
+  tab.click("Edit take 13B-1")
+  tab.click("Delete")
+  expect totals(tab) == "5 6 12"
+}
+
+test "a double click on Log take doesn't draw on the script behind it" {
+  tab = open_tab("/")
+  tab.resize(1280, 800)
+  tab.click("Erase")
+  tab.click("New take in scene 12")
+  tab.double_click("Log take")
+  tab.click("Undo")
+  expect tab.is_disabled("Undo")
+}
+
+test "a form closes when another tab changes the takes under it" {
+  tab = open_tab("/")
+  other = open_tab("/")
+  tab.click("Edit take 14C-1")
+  other.click("Edit take 14A-1")
+  expect tab.is_visible("Delete")
+  other.click("Delete")
+  expect not tab.is_visible("Delete")
+}

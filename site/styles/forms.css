@@ -1,0 +1,7 @@
+.take-form { width: 34rem }
+.field-row { display: grid; grid-template-columns: repeat(2, minmax(0, 1fr)); align-items: start; gap: 0.75rem }
+.slate-row { grid-template-columns: minmax(0, 1fr) minmax(0, 1fr) minmax(0, 2.1fr) }
+.field-row select { width: 100%; text-overflow: ellipsis }
+.choices { display: flex; flex-flow: row wrap; gap: 0.5rem 1.1rem }
+.choices .card-tag { font-size: 0.85rem }
+form footer .ghost:first-child { margin-right: auto }
