@@ -3,6 +3,7 @@ import ./state/drawing
 import ./state/forms
 import ./state/outlook
 import ./state/session
+import ./views/card_form { CardForm }
 import ./views/card_panel { CardPanel, WhatIfBanner }
 import ./views/overview { Overview }
 import ./views/pen_bar { PenBar }
@@ -42,6 +43,7 @@ view Forms() {
 
   match shown {
     :new_take(scene, draft) => <NewTakeForm scene={scene} draft={draft}/>
+    :card(id) => <CardForm card={id}/>
     :logged_take(lane) => <LoggedTakeForm lane={lane}/>
   }
 }

@@ -21,3 +21,11 @@ pub fn marked(take cards: Cards, id: CardId, is_lost: Bool) -> Cards {
 
 // Which of the style sheets' inks a card and its takes are drawn in.
 pub fn ink(id: CardId) -> Int { Int(id).floor_mod(6) }
+
+// Cameras number their cards, so the next is likely to count on from the last.
+pub fn next_label(cards: Cards) -> Text {
+  last = cards.values().last()?.label else return "A001"
+  digits_from = (last.bytes.find_last_where(byte => not byte.is_digit()) else -1) + 1
+  number = last[digits_from..].to_int()?.checked_add(1) else return ""
+  last[..digits_from] + number.zero_pad(last.size - digits_from)
+}

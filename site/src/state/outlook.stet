@@ -22,12 +22,13 @@ pub live held = if @suspect is some(id) {
 pub live totals = Tally(session.film.script, @held)
 pub live to_redo = reshoot_list(session.film.script, @held)
 
-pub fn imagine_losing(id: CardId?) { @asked_about = id }
+task forget_stale_question {
+  run while @asked_about != @suspect
 
-pub fn set_lost(id: CardId, is_lost: Bool) {
-  if @asked_about == id { @asked_about = none }
-  session.change(film => film.set_lost(id, is_lost))
+  @asked_about = none
 }
+
+pub fn imagine_losing(id: CardId?) { @asked_about = id }
 
 // How many lines have a picture with this card, and none without it.
 pub fn lines_at_stake(id: CardId) -> Int {

@@ -1,5 +1,6 @@
 import icons { Icon }
 import ../rules/cards { Card, CardId, ink, is_readable }
+import ../state/forms
 import ../state/outlook
 import ../state/session
 
@@ -8,6 +9,7 @@ pub view CardPanel() {
     <h2>"Cards"</h2>
     <p class="muted">"Ask “What if?” to see what the editor would lack without one."</p>
     for id, card in session.film.cards key id { <CardTile id={id} card={card}/> }
+    <button on.click={forms.open(:card(none))}><Icon name={icons.plus}/>"Add a card"</button>
   </aside>
 }
 
@@ -19,6 +21,9 @@ view CardTile(id: CardId, card: Card) {
     <header>
       <h3>{card.label}</h3>
       <span class="take-count">{session.film.takes_on(id).with_noun("take", "takes")}</span>
+      <button class="plain" aria-label="Edit card {card.label}" on.click={forms.open(:card(id))}>
+        <Icon name={icons.pencil}/>
+      </button>
     </header>
     <p class="stake" class.one-card={@at_stake > 0}>{describe_stake(card.is_lost, @at_stake)}</p>
     if outlook.totals.is_riskiest(id, outlook.held) {
@@ -40,7 +45,7 @@ view CardTile(id: CardId, card: Card) {
           role="switch"
           aria-label="{card.label} is lost"
           checked={card.is_lost}
-          on.change={outlook.set_lost(id, checked)}
+          on.change={session.change(film => film.set_lost(id, checked))}
         />
         "Lost"
       </label>
@@ -65,7 +70,9 @@ pub view WhatIfBanner(id: CardId) {
       <strong>"If {@label} were unreadable, the editor would lose {@cost}."</strong>
       <small>"This is only a preview. It isn't saved or exported."</small>
     </p>
-    <button class="small" on.click={outlook.set_lost(id, true)}>"Mark it lost"</button>
+    <button class="small" on.click={session.change(film => film.set_lost(id, true))}>
+      "Mark it lost"
+    </button>
     <button class="small primary" on.click={outlook.imagine_losing(none)}>"End preview"</button>
   </div>
 }

@@ -106,6 +106,7 @@ view SlateFields(edit slate: Slate, children: view()) {
   children()
   <fieldset class="choices">
     <legend>"Which card holds it?"</legend>
+    if session.film.cards.is_empty() { <p>"There are no cards. Add one first."</p> }
     for id, card in session.film.cards key id {
       <label class="ink-{ink(id)}" class.lost={card.is_lost}>
         <input type="radio" name="card" checked={@slate.card == id} on.change={@slate.card = id}/>
