@@ -1,3 +1,4 @@
+import widgets/dialog
 import widgets/tooltips
 import ./state/drawing
 import ./state/forms
@@ -8,6 +9,7 @@ import ./views/card_panel { CardPanel, WhatIfBanner }
 import ./views/overview { Overview }
 import ./views/pen_bar { PenBar }
 import ./views/reshoot_panel { ReshootPanel }
+import ./views/script_form { ScriptForm }
 import ./views/sheet { Sheet }
 import ./views/take_forms { LoggedTakeForm, NewTakeForm }
 import ./views/top_bar { TopBar }
@@ -34,6 +36,8 @@ view Page() {
       <ReshootPanel/>
     </div>
     <Forms/>
+    if forms.script_job is some(job) { <ScriptForm job={job}/> }
+    <dialog.ConfirmDialog/>
     <tooltips.Tooltips/>
   </div>
 }

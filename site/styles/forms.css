@@ -5,3 +5,7 @@
 .choices { display: flex; flex-flow: row wrap; gap: 0.5rem 1.1rem }
 .choices .card-tag { font-size: 0.85rem }
 form footer .ghost:first-child { margin-right: auto }
+
+.script-form { width: 46rem }
+.script-form textarea { height: 45dvh; max-height: none; field-sizing: fixed; font: 0.9rem/1.35 var(--font-script) }
+.script-form p { margin: 0; font-size: 0.82rem }

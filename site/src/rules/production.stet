@@ -3,6 +3,7 @@ import json { Json }
 import unicode
 import ./cards { Card, CardId, Cards, marked }
 import ./pens { Pen, with_stroke }
+import ./revision { carried, pair_scenes }
 import ./scenes { Scene }
 import ./screenplay
 import ./stretches { Stretch }
@@ -126,4 +127,21 @@ pub fn Production.remove_take(edit self, lane: Lane) {
 
 pub fn Production.draw(edit self, lane: Lane, pen: Pen, stretch: Stretch) {
   @script[lane.scene].clips[lane.index] = with_stroke(@take_in(lane), pen, stretch)
+}
+
+// A scene that's cut from the script goes with its takes.
+pub fn Production.revise(edit self, source: Str) {
+  claim identical(@cards, old @cards)
+
+  draft = screenplay.parse(source)
+  origins = pair_scenes(@script, draft.scenes)
+  var revised = List<Scene>()
+  for at, scene in draft.scenes {
+    clips = if origins[at] is some(was) { carried(@script[was], scene.lines) } else { [] }
+    revised.push(Scene { ..scene, clips })
+  }
+
+  @script = revised
+  @title = draft.title
+  @source = source
 }

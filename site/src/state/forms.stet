@@ -48,3 +48,13 @@ fn card_in_camera(likely: CardId?) -> CardId {
   if likely is some(id) and is_readable(session.film.cards, id) { return id }
   session.film.cards.keys().last_where(id => is_readable(session.film.cards, id)) else CardId(0)
 }
+
+pub table ScriptJob | title: Str          | button: Str {
+  start             | "New film"          | "Start lining"
+  revise            | "Revise the script" | "Apply revision"
+}
+
+// The script's form points at no take, so it stays open through another tab's changes.
+pub var script_job: ScriptJob? = none
+
+pub fn edit_script(job: ScriptJob?) { @script_job = job }

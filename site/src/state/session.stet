@@ -24,6 +24,8 @@ pub fn change<E>(make: fn(edit Production) fails E) fails E {
   save(next)
 }
 
+pub fn replace_film(take other: Production) { change(film => film = copy other) }
+
 pub fn step_back() {
   var next = copy @film
   if @history.undo(edit next) { save(next) }

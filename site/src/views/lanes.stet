@@ -52,7 +52,7 @@ pub view SpareSegment(lane: Lane, line: Int, is_inked: Bool) {
   <div
     class="lane segment spare"
     id="segment-{lane.scene}-{lane.index}-{line}"
-    aria-hidden="true"
+    role="presentation"
     on.pointerdown={drawing.press(lane, line, event.handle)}
     on.click={drawing.click(lane, line, event.click_count)}
   >

@@ -1,4 +1,6 @@
 import icons { Icon }
+import widgets/menus
+import ../state/forms
 import ../state/session
 
 pub view TopBar() {
@@ -22,5 +24,16 @@ pub view TopBar() {
     >
       <Icon name={icons.redo_2}/>
     </button>
+    <FilmMenu/>
   </header>
+}
+
+view FilmMenu() {
+  <menus.Menu class="ghost" aria-label="Film">
+    view label() {
+      <Icon name={icons.film}/><span class="wide-only">"Film"</span>
+    }
+    <menus.MenuItem on.click={forms.edit_script(:start)}>"New film from a script…"</menus.MenuItem>
+    <menus.MenuItem on.click={forms.edit_script(:revise)}>"Revise the script…"</menus.MenuItem>
+  </menus.Menu>
 }

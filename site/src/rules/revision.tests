@@ -1,0 +1,33 @@
+import ./fixtures { drawn }
+import ./production { Production }
+
+// Each letter of `said` is a speech.
+fn written(place: Str, said: Str) -> Text {
+  var text = "INT. {place}\n\n"
+  for letter in said.chars { text.add("ANN\n{letter}\n\n") }
+  text
+}
+
+// Two scenes in one place are shot, and then the script becomes `source`.
+fn takes_after(source: Str) -> List<List<Take>> {
+  var film = Production(written("HALL", "abc") + written("HALL", "de"))
+  film.add_take(0, drawn("|~X"))
+  film.add_take(1, drawn("x|"))
+  film.revise(source)
+  film.script.map(scene => scene.clips)
+}
+
+test "marks follow their lines, and a new or reworded line has none" {
+  expect takes_after(written("HALL", "zayc") + written("HALL", "e"))
+    == [[drawn(".|.X")], [drawn("|")]]
+}
+
+test "takes follow their scene when it's moved, renumbered or renamed" {
+  source = written("HALL", "z") + written("HALL", "de") + written("PORCH", "abc")
+  expect takes_after(source) == [[], [drawn("x|")], [drawn("|~X")]]
+}
+
+test "a cut scene's takes go, and a copy of a scene gets none of its marks" {
+  expect takes_after(written("HALL", "de") + written("YARD", "a")) == [[drawn("x|")], []]
+  expect takes_after(written("HALL", "abc").repeat(2))[1] == [drawn("...")]
+}

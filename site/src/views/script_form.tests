@@ -1,0 +1,60 @@
+import test_tabs { BrowserTab, css, open_tab }
+import ../steps { lane_drawing, reshoot_titles, totals }
+
+with test_tabs
+
+fn open_form(item: Str) -> BrowserTab {
+  tab = open_tab("/")
+  tab.click("Film")
+  tab.click(item)
+  tab
+}
+
+test "a pasted script starts out as one reshoot, until it's lined" {
+  tab = open_form("New film from a script…")
+  expect tab.is_disabled("Start lining")
+  tab.type("Screenplay", "{example}\n\nBOB\nThe cat.\n\nEXT. YARD\n\nA cat.")
+  expect tab.texts(css(".reading")) == ["2 scenes and 2 lines, spoken by ANN, BOB."]
+  tab.click("Start lining")
+  expect tab.texts(css("h1")) == ["My Film"] and reshoot_titles(tab) == ["Scene 1, lines 1–2"]
+  tab.click("New take in scene 1")
+  tab.click("Log take")
+  expect totals(tab) == "0 2 0"
+  expect tab.is_visible("Nothing to redo. The editor has a picture of every line.")
+}
+
+test "a revision says what it will cost, and keeps the rest" {
+  tab = open_form("Revise the script…")
+  source = tab.value("Screenplay")
+  tab.type("Screenplay", "")
+  tab.paste("Screenplay", source.cut_text("EXT. CAR DECK").0.replace("Rain.", "Weather."))
+  expect tab.texts(css(".alert")) == [
+    "This removes the marks from 7 lines that are cut, moved or reworded. It deletes 3 takes whose scene is gone.",
+  ]
+  tab.click("Apply revision")
+  expect lane_drawing(tab, 0, 0) == "|||XX.||"
+  expect reshoot_titles(tab) == ["Scene 12, lines 4–6"]
+  tab.click("Undo")
+  expect totals(tab) == "4 6 13"
+}
+
+test "Escape asks before it discards a script" {
+  tab = open_form("New film from a script…")
+  tab.type("Screenplay", example)
+  tab.press("escape")
+  tab.click("Keep editing")
+  expect tab.value("Screenplay") == example
+  tab.click("Cancel")
+  tab.click("Discard")
+  expect tab.count(css("dialog")) == 0 and tab.is_disabled("Undo")
+}
+
+test "a script is read from a text file, and from no other kind" {
+  tab = open_form("New film from a script…")
+  tab.add_file("film.fountain", "text/plain", example.bytes)
+  tab.add_file("film.pdf", "application/pdf", [0xff, 0xfe, 0x80])
+  tab.type(css("dialog input[type=file]"), "film.fountain")
+  tab.type(css("dialog input[type=file]"), "film.pdf")
+  expect tab.value("Screenplay") == example
+  expect tab.is_visible("That isn't a text file. Save the script as Fountain or plain text.")
+}
