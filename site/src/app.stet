@@ -1,4 +1,5 @@
 import widgets/dialog
+import widgets/toasts
 import widgets/tooltips
 import ./state/drawing
 import ./state/forms
@@ -38,6 +39,7 @@ view Page() {
     <Forms/>
     if forms.script_job is some(job) { <ScriptForm job={job}/> }
     <dialog.ConfirmDialog/>
+    <toasts.ToastList/>
     <tooltips.Tooltips/>
   </div>
 }

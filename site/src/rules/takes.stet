@@ -49,3 +49,9 @@ pub fn Take.shows(self, line: Int) -> Bool {
 pub fn Take.runs_into(self, line: Int) -> Bool {
   @mark_at(line - 1) is not none and @mark_at(line) is not none
 }
+
+// A spoiled stretch is labeled once, at its first line.
+pub fn Take.flaw_beginning_at(self, line: Int) -> Flaw? {
+  flaw = try @mark_at(line)?.flaw
+  if @mark_at(line - 1)?.flaw == flaw { none } else { flaw }
+}

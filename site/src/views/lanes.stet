@@ -41,7 +41,7 @@ pub view Segment(clip: Take, lane: Lane, line: Int) {
     if mark is some(drawn) {
       <span class="stroke" class.wavy={not drawn.is_on_camera}></span>
     }
-    if mark?.flaw is some(flaw) and clip.mark_at(line - 1)?.flaw != flaw {
+    if clip.flaw_beginning_at(line) is some(flaw) {
       <span class="flaw">{flaw.name}</span>
     }
   </button>

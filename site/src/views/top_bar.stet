@@ -1,5 +1,7 @@
 import icons { Icon }
+import uploads
 import widgets/menus
+import ../state/files
 import ../state/forms
 import ../state/session
 
@@ -25,6 +27,16 @@ pub view TopBar() {
       <Icon name={icons.redo_2}/>
     </button>
     <FilmMenu/>
+    <uploads.FileButton
+      class="ghost"
+      aria-label="Open a project file"
+      accept=".json"
+      multiple={false}
+      on.files={for file in value { files.open_project(file) }}
+    >
+      <Icon name={icons.folder_open}/><span class="wide-only">"Open"</span>
+    </uploads.FileButton>
+    <ExportMenu/>
   </header>
 }
 
@@ -35,5 +47,21 @@ view FilmMenu() {
     }
     <menus.MenuItem on.click={forms.edit_script(:start)}>"New film from a script…"</menus.MenuItem>
     <menus.MenuItem on.click={forms.edit_script(:revise)}>"Revise the script…"</menus.MenuItem>
+    <menus.MenuItem on.click={files.open_sample()}>"Open the sample"</menus.MenuItem>
+  </menus.Menu>
+}
+
+view ExportMenu() {
+  <menus.Menu class="primary" aria-label="Export">
+    view label() {
+      <Icon name={icons.download}/><span class="wide-only">"Export"</span>
+    }
+    <menus.MenuItem on.click={files.export_lined_script()}>
+      "Lined script, to print (HTML)"
+    </menus.MenuItem>
+    <menus.MenuItem on.click={files.export_reshoots()}>"Reshoot list (CSV)"</menus.MenuItem>
+    <menus.MenuItem on.click={files.export_project()}>
+      "Project file, to reopen (JSON)"
+    </menus.MenuItem>
   </menus.Menu>
 }

@@ -1,0 +1,140 @@
+// The lined script as one HTML file, to print or to send to the editor. It begins with the state of
+// the cards and the reshoot list.
+import markup
+import ../rules/cards { Cards, ink, is_readable }
+import ../rules/coverage { coverage_of }
+import ../rules/production { Production }
+import ../rules/reshoots { Reshoot, reshoot_list }
+import ../rules/scenes { Scene }
+import ../rules/takes { Take }
+import ../rules/tally { Tally }
+import ../rules/wording { describe_coverage, describe_mark, tone }
+
+const style: Html = embed "lined_script_style.html"
+
+// No more fit across a sheet of paper, so a scene that has more is printed again for the rest.
+const lanes_per_sheet = 8
+
+pub fn lined_script_html(film: Production) -> Html {
+  scenes = film.script.flat_map(scene => scene_sheets(scene, film.cards))
+  """
+    <!doctype html><html lang="en"><meta charset="utf-8"><title>{film.title}: lined script</title>
+    {style}{front_page(film)}{scenes}</html>
+    """
+}
+
+fn front_page(film: Production) -> Html {
+  totals = Tally(film.script, film.cards)
+  var card_items = List<Html>()
+  for id, card in film.cards {
+    stake = "the only picture of {totals.only_on(id).with_noun("line", "lines")}"
+    state = if card.is_lost {
+      "LOST"
+    } else if totals.only_on(id) == 0 {
+      "no line depends on it alone"
+    } else {
+      stake
+    }
+
+    holds = film.takes_on(id).with_noun("take", "takes")
+    card_items.push("<li><b class='ink-{ink(id)}'>{card.label}</b> {holds}, {state}</li>")
+  }
+
+  entries = reshoot_list(film.script, film.cards).map(reshoot_item)
+  """
+    <header><h1>{film.title}</h1>
+    <p>Lines with no picture: {totals.unseen()}. On one card: {totals.on_one_card()}. Safe: {totals.safe()}.</p>
+    <p>A take is straight where the speaker is on camera, wavy where they're only heard,
+    hatched where it's spoiled, and gray if its card is lost.</p>
+    <h2>Cards</h2><ul>{card_items}</ul>
+    <h2>Reshoots: {entries.size}</h2><ol>{entries}</ol></header>
+    """
+}
+
+fn reshoot_item(entry: Reshoot) -> Html {
+  var dialogue = List<Html>()
+  for line in entry.lines { dialogue.push("<q>{line.speaker}: {line.words}</q>") }
+  setups = if entry.setups.is_empty() {
+    ""
+  } else {
+    " Setups to repeat: {entry.setups.join(", ")}."
+  }
+
+  """
+    <li><b>Scene {entry.scene_number}, {entry.stretch.label()}</b> {entry.heading}
+    {dialogue}{entry.causes.join("; ")}.{setups}</li>
+    """
+}
+
+fn scene_sheets(scene: Scene, held: Cards) -> List<Html> {
+  if scene.clips.is_empty() { return [sheet(scene, [], held)] }
+  var sheets = List<Html>()
+  for shown in scene.clips.chunks(lanes_per_sheet) { sheets.push(sheet(scene, shown, held)) }
+  sheets
+}
+
+// The verdicts go by all the scene's takes, whichever are `shown` on this sheet.
+fn sheet(scene: Scene, shown: [Take], held: Cards) -> Html {
+  var rows = List<Html>()
+  for at, line in scene.lines {
+    rows.append(line.lead_in.map(paragraph => action_row(paragraph, at, shown, held)))
+    rows.push(speech_row(scene, at, shown, held))
+  }
+
+  rows.append(scene.ending.map(paragraph => action_row(paragraph, scene.lines.size, shown, held)))
+  heads = shown.map(clip => lane_head(clip, held))
+  notes = shown.filter(clip => not clip.slate.note.is_empty()).map(footnote)
+  part = if shown.size < scene.clips.size {
+    " ({shown.size} of {scene.clips.size} takes)"
+  } else {
+    ""
+  }
+
+  """
+    <table><thead><tr><th class="margin">{scene.number}</th><th>{scene.heading}{part}</th>{heads}</tr></thead>
+    <tbody>{rows}</tbody></table>{notes}
+    """
+}
+
+fn lane_head(clip: Take, held: Cards) -> Html {
+  """
+    <th class="lane {ink_class(clip, held)}"><small>{clip.slate.shot}</small><b>{clip.slate.name()}</b>
+    <small>{held[clip.slate.card].label}</small></th>
+    """
+}
+
+fn speech_row(scene: Scene, at: Int, shown: [Take], held: Cards) -> Html {
+  line = scene.lines[at]
+  covered = coverage_of(scene.clips, held, at)
+  segments = shown.map(clip => segment(clip, at, held))
+  """
+    <tr class="{tone(covered)}"><td class="margin">{at + 1}. {describe_coverage(covered, held)}</td>
+    <td class="speech"><b>{line.speaker} {line.aside}</b>{line.words}</td>{segments}</tr>
+    """
+}
+
+fn segment(clip: Take, at: Int, held: Cards) -> Html {
+  mark = clip.mark_at(at) else return "<td></td>"
+  var classes = "lane {ink_class(clip, held)} {if mark.is_on_camera { "straight" } else { "wavy" }}"
+  if mark.flaw is not none { classes.add(" spoiled") }
+  if not clip.runs_into(at) { classes.add(" starts") }
+  if not clip.runs_into(at + 1) { classes.add(" stops") }
+  stamp: Html = if clip.flaw_beginning_at(at) is some(flaw) { "<em>{flaw.name}</em>" } else { "" }
+  "<td class='{classes}' title='{describe_mark(mark)}'><i></i>{stamp}</td>"
+}
+
+fn action_row(paragraph: Str, before: Int, shown: [Take], held: Cards) -> Html {
+  bridges = shown.map(clip => bridge(clip, before, held))
+  "<tr><td colspan='2' class='action'>{paragraph}</td>{bridges}</tr>"
+}
+
+fn bridge(clip: Take, before: Int, held: Cards) -> Html {
+  if not clip.runs_into(before) { return "<td></td>" }
+  "<td class='lane bridge {ink_class(clip, held)}'><i></i></td>"
+}
+
+fn footnote(clip: Take) -> Html { "<p class='note'>{clip.slate.name()}: {clip.slate.note}</p>" }
+
+fn ink_class(clip: Take, held: Cards) -> Text {
+  if is_readable(held, clip.slate.card) { "ink-{ink(clip.slate.card)}" } else { "lost" }
+}

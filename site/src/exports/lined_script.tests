@@ -1,0 +1,38 @@
+import ../rules/cards { CardId }
+import ../rules/fixtures { drawn }
+
+const source = "INT. HALL\n\nANN\n<b>One</b>\n\nBOB\nTwo.\n\nANN\nThree."
+
+// Each piece of the file that stands between these two.
+fn pieces(film: Production, open: Str, close: Str) -> List<Text> {
+  text = lined_script_html(film).text()
+  text.split_text(open).list()[1..].map(piece => "{piece.cut_text(close).0}")
+}
+
+test "the file draws each take, and judges each line" {
+  var film = Production(source)
+  film.add_card("B001")
+  film.add_take(0, drawn("|~X"))
+  film.add_take(0, drawn(".|.", card: 1))
+  film.set_lost(CardId(1), true)
+  expect pieces(film, "<td class='lane ", "'") == [
+    "ink-0 straight starts",
+    "ink-0 wavy",
+    "lost straight starts stops",
+    "ink-0 straight spoiled stops",
+  ]
+  expect pieces(film, `<td class="margin">`, "<")
+    == ["1. A001 only", "2. No picture", "3. No picture"]
+  expect pieces(film, "Lines with ", "<") == ["no picture: 2. On one card: 1. Safe: 0."]
+  expect pieces(film, "001</b> ", "<") == ["1 take, the only picture of 1 line", "1 take, LOST"]
+  expect pieces(film, "<li><b>", "<") == ["Scene 1, lines 2–3"]
+  expect pieces(film, "&lt;b&gt;", "&lt;") == ["One"]
+}
+
+test "a scene with many takes is printed twice, with the same verdicts" {
+  var film = Production(source)
+  for setup in 0..8 { film.add_take(0, drawn("|..", setup: "{setup}")) }
+  film.add_take(0, drawn(".||"))
+  expect pieces(film, "<th>INT. HALL ", "<") == ["(8 of 9 takes)", "(1 of 9 takes)"]
+  expect pieces(film, `<tr class="`, `"`) == List.filled(6, "one-card")
+}

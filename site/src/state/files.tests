@@ -1,0 +1,47 @@
+import test_tabs { BrowserTab, css, open_tab }
+import ../steps { totals }
+
+with test_tabs
+
+fn exported(tab: BrowserTab, item: Str) -> Text {
+  tab.click("Export")
+  tab.click(item)
+  file = tab.downloads().last() else panic("nothing was downloaded")
+  file.text()
+}
+
+test "the exports count a lost card, but not one that's only imagined lost" {
+  tab = open_tab("/")
+  tab.click("A001 is lost")
+  tab.click("What if A002 is unreadable?")
+  for item in ["Lined script, to print (HTML)", "Reshoot list (CSV)"] {
+    text = exported(tab, item)
+    expect text.contains("Card A001 lost") and not text.contains("Card A002 lost")
+  }
+}
+
+test "a project file carries the work to another browser" {
+  tab = open_tab("/")
+  tab.click("A002 is lost")
+  other = open_tab("/", browser: "editor")
+  other.add_file(
+    "film.json",
+    "application/json",
+    exported(tab, "Project file, to reopen (JSON)").bytes,
+  )
+  other.type(css("input[type=file]"), "film.json")
+  other.click("Open")
+  expect totals(other) == "8 9 6"
+  for step in ["Film", "Open the sample", "Cancel"] { other.click(step) }
+  expect totals(other) == "8 9 6"
+  for step in ["Film", "Open the sample", "Open"] { other.click(step) }
+  expect totals(other) == "4 6 13"
+}
+
+test "any other file is refused" {
+  tab = open_tab("/")
+  tab.add_file("other.json", "application/json", `{"title":"x"}`.bytes)
+  tab.type(css("input[type=file]"), "other.json")
+  expect tab.is_visible("That isn't a project file from this page, or it's damaged.")
+  expect tab.is_disabled("Undo")
+}
