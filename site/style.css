@@ -4,6 +4,7 @@
 @import "./styles/overview.css";
 @import "./styles/panels.css";
 @import "./styles/sheet.css";
+@import "./styles/narrow.css";
 
 @palette { color: #e9dfc7; gray: neutral; buttons: ink }
 

@@ -41,3 +41,17 @@ test "a take's line passes the action in its own lane" {
   expect tab.bounding_box(css("#line-0-3 + .action > :nth-child(2)")).x
     == tab.bounding_box(css("#segment-0-0-3")).x
 }
+
+test "on a phone, the cards and the reshoots have tabs of their own" {
+  tab = open_tab("/")
+  tab.resize(390, 800)
+  tab.click("Cards")
+  tab.click("What if A002 is unreadable?")
+  tab.click("Reshoots")
+  tab.click("Scene 13, line 9")
+  expect 0.0 < tab.bounding_box(css("#line-1-8")).y < 700.0
+  expect not tab.overflows_horizontally(css("html"))
+  tab.click("Cards")
+  tab.resize(1280, 800)
+  expect tab.is_visible("New take in scene 12") and tab.count(css(".memory-card")) == 4
+}

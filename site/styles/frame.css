@@ -27,9 +27,13 @@
 .top-bar hgroup > * { margin: 0; overflow: hidden; text-overflow: ellipsis; white-space: nowrap }
 .top-bar hgroup p { font-size: 0.72rem; color: var(--muted-foreground) }
 .top-bar h1 { font: bold 1.2rem/1.2 var(--font-script) }
+.top-bar [role="tablist"] { margin: 0 1.5rem 0 0; border: 0; box-shadow: none }
 
 .workspace { flex: 1; display: flex; min-height: 0 }
 .desk { flex: 1; display: flex; flex-direction: column; min-width: 0; min-height: 0; background: #2b2a28 }
+.part { flex: 1; display: flex; flex-direction: column; min-height: 0; margin: 0; padding: 0 }
+.part[hidden] { display: none }
+.take-log { flex: 1; padding: 1rem 1.25rem; overflow: auto; background: var(--background) }
 .sheets { flex: 1; overflow: auto; scroll-padding-top: 7rem }
 
 .pen-bar { display: flex; align-items: center; gap: 0.75rem; padding: 0.5rem 1.25rem; border-bottom: 1px solid var(--border); background: #1c1b1a }

@@ -28,7 +28,8 @@ pub fn coverage_of(clips: [Take], held: Cards, line: Int) -> Coverage {
   if has_spare { :safe } else { :one_card(card) }
 }
 
-fn is_source(clip: Take, held: Cards, line: Int) -> Bool {
+// Whether the editor could cut to this take for the line.
+pub fn is_source(clip: Take, held: Cards, line: Int) -> Bool {
   clip.shows(line) and is_readable(held, clip.slate.card)
 }
 

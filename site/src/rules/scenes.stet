@@ -16,6 +16,8 @@ pub data Scene is Json {
   clips: List<Take> = [],
 }
 
+pub fn Scene.line_positions(self) -> List<Int> { List.filled_by(@lines.size, at => at) }
+
 // The marks of a take that runs over `stretch`, with these speakers on camera.
 pub fn Scene.marks_for(self, stretch: Stretch, on_camera: [Text]) -> List<Mark?> {
   List.filled_by(@lines.size, at => {

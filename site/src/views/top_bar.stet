@@ -1,13 +1,24 @@
 import icons { Icon }
 import uploads
 import widgets/menus
+import widgets/tabs
 import ../state/files
 import ../state/forms
+import ../state/navigation
 import ../state/session
 
 pub view TopBar() {
   <header class="top-bar">
     <hgroup><p>"Lined Script Coverage"</p><h1>{session.film.title}</h1></hgroup>
+    <tabs.Tabs
+      id="parts"
+      aria-label="Parts"
+      items={navigation.parts}
+      selected={navigation.part}
+      on.select={navigation.show(value)}
+    >
+      view label(part) { {part.label} }
+    </tabs.Tabs>
     <button
       class="ghost icon"
       aria-label="Undo"
