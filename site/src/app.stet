@@ -1,9 +1,10 @@
 import widgets/dialog
 import widgets/toasts
 import widgets/tooltips
-import ./state/drawing
+import ./state/commands
 import ./state/forms
 import ./views/card_form { CardForm }
+import ./views/help { Help }
 import ./views/overview { Overview }
 import ./views/script_form { ScriptForm }
 import ./views/take_forms { LoggedTakeForm, NewTakeForm }
@@ -11,7 +12,7 @@ import ./views/top_bar { TopBar }
 import ./views/workspace { Workspace }
 
 view Page() {
-  <div class="app dark" on.keydown.escape={drawing.call_off()}>
+  <div class="app dark" on.keydown={commands.hear(event)}>
     <TopBar/>
     <Overview/>
     <Workspace/>
@@ -28,6 +29,7 @@ view Forms() {
 
   match shown {
     :new_take(scene, draft) => <NewTakeForm scene={scene} draft={draft}/>
+    :help => <Help/>
     :card(id) => <CardForm card={id}/>
     :logged_take(lane) => <LoggedTakeForm lane={lane}/>
   }

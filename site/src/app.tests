@@ -55,3 +55,10 @@ test "on a phone, the cards and the reshoots have tabs of their own" {
   tab.resize(1280, 800)
   expect tab.is_visible("New take in scene 12") and tab.count(css(".memory-card")) == 4
 }
+
+test "the welcome stays away once it's been read" {
+  tab = open_tab("/")
+  tab.click("Got it")
+  tab.reload()
+  expect not tab.is_visible("Got it")
+}

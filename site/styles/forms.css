@@ -9,3 +9,6 @@ form footer .ghost:first-child { margin-right: auto }
 .script-form { width: 46rem }
 .script-form textarea { height: 45dvh; max-height: none; field-sizing: fixed; font: 0.9rem/1.35 var(--font-script) }
 .script-form p { margin: 0; font-size: 0.82rem }
+
+.help { width: 48rem }
+.help ol { display: grid; gap: 0.7rem; margin: 0; padding-left: 1.2rem }

@@ -43,3 +43,6 @@
 .nib { --ink: currentColor; position: relative; flex: none; width: 14px; height: 18px }
 .nib .wavy { mask-size: 14px 10px }
 .nib.hatched { background: repeating-linear-gradient(135deg, #e5544a 0 2px, transparent 2px 5px) }
+
+.welcome { display: flex; flex-wrap: wrap; align-items: center; gap: 0.5rem; max-width: 64.5rem; margin: auto; padding: 0.9rem 1.25rem 0 }
+.welcome p { flex: 1 1 20rem; margin: 0; font-size: 0.85rem }

@@ -5,7 +5,11 @@ import ../rules/production { Lane }
 import ../rules/stretches { Stretch }
 import ./session
 
-pub type OpenForm = new_take(scene: Int, draft: TakeDraft) | logged_take(Lane) | card(CardId?)
+pub type OpenForm =
+  | new_take(scene: Int, draft: TakeDraft)
+  | logged_take(Lane)
+  | card(CardId?)
+  | help
 
 var opened: (OpenForm, Int)? = none
 var card_last_used: CardId? = none

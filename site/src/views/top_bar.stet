@@ -37,6 +37,9 @@ pub view TopBar() {
     >
       <Icon name={icons.redo_2}/>
     </button>
+    <button class="ghost icon" aria-label="Help" data-tip="Help" on.click={forms.open(:help)}>
+      <Icon name={icons.info}/>
+    </button>
     <FilmMenu/>
     <uploads.FileButton
       class="ghost"

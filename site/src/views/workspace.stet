@@ -5,6 +5,7 @@ import ../state/navigation
 import ../state/outlook
 import ../state/session
 import ./card_panel { CardPanel, WhatIfBanner }
+import ./help { Welcome }
 import ./log_table { LogTable }
 import ./pen_bar { PenBar }
 import ./reshoot_panel { ReshootPanel }
@@ -38,6 +39,7 @@ view Script(...div) {
       id="sheets"
       on.touchmove={if drawing.stroke is not none { event.prevent_default() }}
     >
+      <Welcome/>
       for position, scene in session.film.script key position {
         <Sheet position={position} scene={scene}/>
       }
