@@ -1,6 +1,5 @@
 .script-sheet {
   --lane: 3.1rem;
-  --rule: #e7e0cd;
   width: calc(100% - 2.5rem);
   min-width: min-content;
   max-width: 62rem;
@@ -10,6 +9,10 @@
   background: var(--paper);
   color: #24211c;
   box-shadow: 0 2px 14px #0007;
+
+  /* A feature has over 10,000 segments, so only the scenes in view are laid out and painted. */
+  content-visibility: auto;
+  contain-intrinsic-height: auto 40rem;
 }
 
 .script-row { display: flex; padding-right: 0.5rem; background: var(--wash, var(--paper)) }

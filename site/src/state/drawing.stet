@@ -67,12 +67,9 @@ pub fn press(lane: Lane, line: Int, handle: EventHandle) {
 }
 
 // The browser also sends a click when a drag ends where it began, even one that was called off.
-// A key's click has no count. The second half of a double click is ignored, since it may have been
-// meant for a dialog that the first half closed.
+// A key's click has no count.
 pub fn click(lane: Lane, line: Int, click_count: Int) {
-  if click_count == 0 or (click_count == 1 and not @was_dragged) {
-    apply(lane, Stretch.between(line, line))
-  }
+  if click_count == 0 or not @was_dragged { apply(lane, Stretch.between(line, line)) }
 }
 
 pub fn call_off() { @latest = none }
