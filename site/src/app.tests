@@ -62,3 +62,15 @@ test "the welcome stays away once it's been read" {
   tab.reload()
   expect not tab.is_visible("Got it")
 }
+
+test "saved work that can't be read isn't passed over in silence" {
+  tab = open_tab("/")
+  tab.store(:unsent, "film", "damaged")
+  tab.reload()
+  expect tab.has_text(css(".desk > .alert"), "can't be read")
+}
+
+test "nothing that's pressed or typed at random makes the page panic" {
+  set_time_limit(120s)
+  open_tab("/").run_random_steps(80)
+}

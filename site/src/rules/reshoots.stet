@@ -54,7 +54,7 @@ fn entry_for(position: Int, scene: Scene, held: Cards, gap: Stretch) -> Reshoot 
     causes: without_repeats(missing.flat_map(line => causes(scene.clips, held, line))),
     setups: without_repeats(
       missing.flat_map(line => framing(scene.clips, line)).map(clip => clip.slate.setup)
-    ),
+    ).sorted(),
   }
 }
 

@@ -80,3 +80,15 @@ test "a finger draws after resting on a take" {
   tab.finger_up()
   expect lane_drawing(tab, 0, 1) == "||||||.."
 }
+
+test "a stroke that's held at the window's edge scrolls on to the scene's end" {
+  tab = open_tab("/")
+  tab.resize(1440, 560)
+  tab.click("Got it")
+  point_to(tab, 0, 3, 0)
+  tab.pointer_down()
+  tab.point_at(css("#sheets"), 600, tab.bounding_box(css("#sheets")).height - 5.0)
+  wait(2s)
+  tab.pointer_up()
+  expect lane_drawing(tab, 0, 3) == "||||||||"
+}

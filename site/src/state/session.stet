@@ -14,6 +14,7 @@ var history = undo.History<Production>.new(max_steps: 100)
 pub var edition = 0
 
 pub live film = @saved.value
+pub live is_unreadable = @saved.is_unreadable
 pub live can_undo = @history.can_undo()
 pub live can_redo = @history.can_redo()
 

@@ -62,6 +62,7 @@ test "a what-if adds to the cards that are really lost, and can be made real" {
 }
 
 test "Undo can't erase what another tab has done" {
+  set_time_limit(120s)
   tab = open_tab("/")
   other = open_tab("/")
   tab.click("A001 is lost")

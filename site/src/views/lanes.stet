@@ -13,6 +13,9 @@ pub view LaneHead(slate: Slate, ...button) {
     class="plain lane lane-head ink-{ink(slate.card)}"
     class.lost={not is_readable(outlook.held, slate.card)}
     aria-label="Edit take {slate.name()}"
+    data-tip={[slate.name(), slate.shot, slate.note]
+      .filter(part => not part.is_empty())
+      .join(" · ")}
     ...
   >
     <span class="shot">{slate.shot}</span>

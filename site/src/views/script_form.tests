@@ -58,3 +58,11 @@ test "a script is read from a text file, and from no other kind" {
   expect tab.value("Screenplay") == example
   expect tab.is_visible("That isn't a text file. Save the script as Fountain or plain text.")
 }
+
+test "a take whose scene has lost all its dialogue can be deleted, but not repeated" {
+  tab = open_form("Revise the script…")
+  tab.type("Screenplay", "EXT. CAR DECK - DAWN\n\nINT. A\n\nANN\nHi.")
+  tab.click("Apply revision")
+  tab.click("Edit take 14A-1")
+  expect tab.texts(css("dialog footer button")) == ["Delete", "Cancel", "Save"]
+}

@@ -78,9 +78,11 @@ pub view LoggedTakeForm(lane: Lane) {
         >
           "Delete"
         </button>
-        <button type="button" on.click={if save() { forms.log_another(lane) }}>
-          "Save and go again"
-        </button>
+        if not session.film.script[lane.scene].lines.is_empty() {
+          <button type="button" on.click={if save() { forms.log_another(lane) }}>
+            "Save and go again"
+          </button>
+        }
         <button type="button" on.click={forms.close()}>"Cancel"</button>
         <button class="primary">"Save"</button>
       </footer>

@@ -15,6 +15,11 @@ pub view Workspace() {
   <div class="workspace">
     if not navigation.is_narrow { <CardPanel/> }
     <main class="desk">
+      if session.is_unreadable {
+        <p class="alert danger" role="alert">
+          "The film that was saved here can't be read, so this is the sample. Open your project file to go on."
+        </p>
+      }
       if outlook.suspect is some(id) { <WhatIfBanner id={id}/> }
       <tabs.Panel id="parts" class="part">
         // The script is only hidden, so that it's still at the same line when it comes back.
