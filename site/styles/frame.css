@@ -34,7 +34,27 @@
 .part { flex: 1; display: flex; flex-direction: column; min-height: 0; margin: 0; padding: 0 }
 .part[hidden] { display: none }
 .take-log { flex: 1; padding: 1rem 1.25rem; overflow: auto; background: var(--background) }
-.sheets { flex: 1; overflow: auto; scroll-padding-top: 7rem }
+
+.sheets {
+  --desk-margin: 1.25rem;
+  flex: 1;
+  display: grid;
+  grid: auto-flow max-content / min-content;
+  padding-bottom: 1rem;
+  overflow: auto;
+  scroll-padding-top: 7rem;
+  container-type: inline-size;
+}
+
+/* A scene that fits stays put while a wider one is scrolled sideways, or its takes would be hidden. */
+.sheets > * {
+  --gutter: max(var(--desk-margin), (100cqw - 62rem) / 2);
+  --sheet-width: calc(100cqw - 2 * var(--gutter));
+  position: sticky;
+  left: var(--gutter);
+  width: var(--sheet-width);
+  margin: 1rem var(--gutter) 0;
+}
 
 .pen-bar { display: flex; align-items: center; gap: 0.75rem; padding: 0.5rem 1.25rem; border-bottom: 1px solid var(--border); background: #1c1b1a }
 .pen-bar .segmented, .pen-bar select { flex: none; width: auto }
@@ -44,5 +64,6 @@
 .nib .wavy { mask-size: 14px 10px }
 .nib.hatched { background: repeating-linear-gradient(135deg, #e5544a 0 2px, transparent 2px 5px) }
 
-.welcome { display: flex; flex-wrap: wrap; align-items: center; gap: 0.5rem; max-width: 64.5rem; margin: auto; padding: 0.9rem 1.25rem 0 }
+.welcome { display: flex; flex-wrap: wrap; align-items: center; gap: 0.5rem }
+.welcome button:not(.ghost) { background: #474541 }
 .welcome p { flex: 1 1 20rem; margin: 0; font-size: 0.85rem }

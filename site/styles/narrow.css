@@ -3,8 +3,8 @@
   .reshoots { width: 15rem }
   .pen-bar { flex-wrap: wrap }
   .pen-bar p { display: none }
-  .script-sheet { width: calc(100% - 1rem); margin-block: 0.5rem }
-  .script-text { min-width: 13rem }
+  .sheets { --desk-margin: 0.5rem }
+  .script-sheet { --least-text: 13rem }
   .speech .script-text { grid-template-columns: minmax(0, 38ch); gap: 0.15rem }
 }
 
@@ -39,9 +39,12 @@
   .pen-bar .segmented, .pen-bar select { width: 100% }
   .pen-bar button { flex: auto; flex-direction: column; gap: 0.15rem; height: auto; padding: 0.3rem 0; font-size: 0.7rem }
   .pen-bar svg { width: 18px; height: 18px }
-  .script-sheet { --lane: 2.45rem; width: 100% }
+  .what-if p { flex-basis: 100%; font-size: 0.82rem }
+  .welcome { padding-inline: 0.6rem }
+  .sheets { --desk-margin: 0px }
+  .script-sheet { --lane: 2.45rem; --least-text: 9.5rem }
   .script-row { padding-right: 0 }
-  .script-text { min-width: 9.5rem; padding-inline: 0.6rem 0.2rem; font-size: 0.78rem }
+  .script-text { padding-inline: 0.6rem 0.2rem; font-size: 0.78rem }
   h2.script-text { gap: 0.4rem; font-size: 0.78rem }
   .cue { padding-left: 0 }
   .lane-head { font-size: 0.66rem }

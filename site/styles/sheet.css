@@ -1,9 +1,7 @@
 .script-sheet {
   --lane: 3.1rem;
-  width: calc(100% - 2.5rem);
+  --least-text: 20rem;
   min-width: min-content;
-  max-width: 62rem;
-  margin: 1.25rem auto;
   padding-bottom: 1.25rem;
   border-radius: 3px;
   background: var(--paper);
@@ -25,9 +23,10 @@ header.script-row { position: sticky; top: 0; z-index: 3; border-bottom: 1px sol
   left: 0;
   z-index: 2;
   flex: 1;
-  min-width: 20rem;
+  min-width: var(--least-text);
   margin: 0;
   padding: 0.5rem 1rem;
+  border-right: 1px solid #0000001a;
   background: inherit;
   font: 0.92rem/1.3 var(--font-script);
   overflow-wrap: anywhere;
@@ -35,6 +34,11 @@ header.script-row { position: sticky; top: 0; z-index: 3; border-bottom: 1px sol
 
 .script-text p { margin: 0; text-wrap: wrap }
 h2.script-text { display: flex; align-items: center; gap: 0.75rem; font-size: 1rem; font-weight: bold; border-radius: inherit }
+
+/* Chromium misplaces a sticky element that's inside two others. So in a scene that fits, the
+   heading's edge is put too far to the left for it ever to stick. */
+h2.script-text { left: min(0px, (var(--least-text) + var(--lanes) * var(--lane) - var(--sheet-width)) * 1000) }
+
 .scene-number { flex: none; padding: 0.15rem 0.45rem; border: 2px solid }
 .action .script-text { display: grid; gap: 0.6rem; color: #655f52 }
 

@@ -18,7 +18,12 @@ pub view Sheet(position: Int, scene: Scene) {
   live clips = drawing.preview(scene.clips, @stroke)
   live new_take = if @stroke?.lane.index == scene.clips.size { @stroke?.stretch() } else { none }
 
-  <section class="script-sheet light" id="scene-{position}" aria-label="Scene {scene.number}">
+  <section
+    class="script-sheet light"
+    style.--lanes="{scene.clips.size + 1}"
+    id="scene-{position}"
+    aria-label="Scene {scene.number}"
+  >
     <header class="script-row">
       <h2 class="script-text">
         <span class="scene-number">{scene.number}</span>" {scene.heading}"
