@@ -25,7 +25,16 @@ test "the totals, the strip and the reshoot list agree with the script" {
     "Soft focus in 12C-1",
     "Bad light in 14A-1",
   ]
+  expect tab.texts(css(".reshoot blockquote p"))[..2]
+    == ["MARA On a clear night.", "TEO Then what's that?"]
   expect tab.texts(css(".setups b")) == ["12A, 12B, 12C", "14A"]
+}
+
+test "each lane names its card, and has a tick where its take starts and stops" {
+  tab = open_tab("/")
+  expect tab.texts(css("#scene-0 .card-tag")).join(" ") == "A001 A001 B001 A002 B001"
+  expect tab.count(css("#scene-0 .starts")) == 5 and tab.count(css("#scene-0 .stops")) == 5
+  expect tab.count(css("#segment-0-3-4.starts, #segment-0-3-7.stops")) == 2
 }
 
 test "a reshoot entry leads to its lines" {

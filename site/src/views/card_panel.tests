@@ -40,6 +40,7 @@ test "a what-if shows the loss without recording it" {
   expect tab.is_visible("If A002 were unreadable, the editor would lose 4 lines.")
   expect totals(tab) == "8 9 6"
   expect tab.count(css(".verdict", text: "Would lose")) == 4
+  expect tab.count(css(".frame.unseen")) == 8 and reshoot_titles(tab).size == 5
   expect tab.is_disabled("Undo") and not tab.is_checked("A002 is lost")
   expect totals(open_tab("/")) == "4 6 13"
   tab.click("End preview")
