@@ -91,15 +91,16 @@ fn sheet(scene: Scene, shown: [Take], held: Cards) -> Html {
   }
 
   """
-    <table><thead><tr><th class="margin">{scene.number}</th><th>{scene.heading}{part}</th>{heads}</tr></thead>
+    <table>
+    <thead><tr><th class="margin">{scene.number}</th><th>{scene.heading}{part}</th>{heads}</tr></thead>
     <tbody>{rows}</tbody></table>{notes}
     """
 }
 
 fn lane_head(clip: Take, held: Cards) -> Html {
   """
-    <th class="lane {ink_class(clip, held)}"><small>{clip.slate.shot}</small><b>{clip.slate.name()}</b>
-    <small>{held[clip.slate.card].label}</small></th>
+    <th class="lane {ink_class(clip, held)}"><small>{clip.slate.shot}</small>
+    <b>{clip.slate.name()}</b><small>{held[clip.slate.card].label}</small></th>
     """
 }
 

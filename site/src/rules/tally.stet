@@ -13,7 +13,6 @@ pub fn verdicts_in(scene: Scene, held: Cards) -> List<Coverage> {
   List.filled_by(scene.lines.size, line => coverage_of(scene.clips, held, line))
 }
 
-pub fn Tally.lines(self) -> Int { @verdicts.size }
 pub fn Tally.unseen(self) -> Int { @verdicts.count(verdict => verdict is :unseen) }
 pub fn Tally.on_one_card(self) -> Int { @verdicts.count(verdict => verdict is :one_card(_)) }
 pub fn Tally.safe(self) -> Int { @verdicts.count(verdict => verdict is :safe) }

@@ -26,19 +26,23 @@ pub view Help() {
       <ol>
         <li>
           <b>"Draw a take."</b>
-          " Drag down the dashed lane, then say who's on camera and which card holds it. With a finger, rest it a moment first."
+          " Drag down the dashed lane, then say who's on camera and which card holds it. With a "
+          "finger, rest it a moment first."
         </li>
         <li>
           <b>"Note what went wrong."</b>
-          " Pick a pen and drag over the take. Press its name to change its card, go again or delete it."
+          " Pick a pen and drag over the take. Press its name to change its card, go again or "
+          "delete it."
         </li>
         <li>
           <b>"Read the margin."</b>
-          " A line has a picture only where a take is straight, unspoiled and on a readable card. It's safe once two cards have one."
+          " A line has a picture only where a take is straight, unspoiled and on a readable card."
+          " It's safe once two cards have one."
         </li>
         <li>
           <b>"Keep a copy."</b>
-          " Your work is saved in this browser alone. Export its project file to back it up or pass it on."
+          " Your work is saved in this browser alone. Export its project file to back it up or "
+          "pass it on."
         </li>
       </ol>
       <shortcuts.Sheet commands={commands.listed}/>

@@ -64,9 +64,11 @@ pub view ScriptForm(job: ScriptJob) {
       </label>
       <p class="reading muted" role="status">
         if @lines.is_empty() {
-          "No dialogue yet. Begin a scene with INT. or EXT., and each speech with a blank line and a name in capitals."
+          "No dialogue yet. Begin a scene with INT. or EXT., and each speech with a blank line "
+          "and a name in capitals."
         } else {
-          "{@outcome.script.size.with_noun("scene", "scenes")} and {@lines.size.with_noun("line", "lines")}, "
+          "{@outcome.script.size.with_noun("scene", "scenes")} and "
+          "{@lines.size.with_noun("line", "lines")}, "
           "spoken by {speakers_of(@lines).join(", ")}."
         }
       </p>
@@ -103,7 +105,8 @@ view Consequences(job: ScriptJob, outcome: Production) {
     </p>
   } else if lost.lined_speeches > 0 or lost.clips > 0 {
     <p class="alert warning">
-      "This removes the marks from {lost.lined_speeches.with_noun("line that's", "lines that are")} cut, moved or reworded."
+      "This removes the marks from "
+      "{lost.lined_speeches.with_noun("line that's", "lines that are")} cut, moved or reworded."
       if lost.clips > 0 {
         " It deletes {lost.clips.with_noun("take", "takes")} whose scene is gone."
       }

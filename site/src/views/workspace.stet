@@ -17,7 +17,8 @@ pub view Workspace() {
     <main class="desk">
       if session.is_unreadable {
         <p class="alert danger" role="alert">
-          "The film that was saved here can't be read, so this is the sample. Open your project file to go on."
+          "The film that was saved here can't be read, so this is the sample. Open your project "
+          "file to go on."
         </p>
       }
       if outlook.suspect is some(id) { <WhatIfBanner id={id}/> }
