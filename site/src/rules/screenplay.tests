@@ -42,6 +42,25 @@ test "notes, cut passages and outlines are left out" {
   expect speeches(source) == ["ANN||Yes.", "BOB||No /* way."]
 }
 
+test "a row with only a revision star parts two speeches" {
+  source = """
+    20 INT. BAR - NIGHT 20
+
+         ANN
+      One more.          *
+                         *
+         BOB             *
+      I said *no*
+    """
+  expect speeches(source) == ["ANN||One more.", "BOB||I said *no*"]
+}
+
+test "only a single star that ends a row is a revision star" {
+  words = each("No*", "No **", "**", "* No", "2 * 3", "No\u{a0}*")
+  expect speeches("ANN\n{words}") == ["ANN||{words}"]
+  expect speeches("ANN\nNo * *\n\nBOB\nNo * [[Why?]]") == ["ANN||No *", "BOB||No *"]
+}
+
 expect parse("") == Screenplay { title: "Untitled", scenes: [] }
 
 const fragments: List<Text> = [

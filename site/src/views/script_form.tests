@@ -66,3 +66,42 @@ test "a take whose scene has lost all its dialogue can be deleted, but not repea
   tab.click("Edit take 14A-1")
   expect tab.texts(css("dialog footer button")) == ["Delete", "Cancel", "Save"]
 }
+
+const starred_script = """
+  14   INT. CAR - DAY   14   *
+
+            ANN
+       Drive.
+
+            ANN                 *
+       Faster than that,        *
+       please.                  *
+  """
+
+test "revision stars aren't shown, and a take outlasts their clearing and their return" {
+  tab = open_form("New film from a script…")
+  tab.paste("Screenplay", starred_script)
+  expect tab.texts(css(".reading")) == ["1 scene and 2 lines, spoken by ANN."]
+  for step in ["Start lining", "New take in scene 14", "Log take"] { tab.click(step) }
+  expect_car_covered(tab)
+  for draft in [starred_script.replace("*", ""), starred_script] {
+    revise_without_loss(tab, draft)
+    expect_car_covered(tab)
+  }
+}
+
+fn revise_without_loss(tab: BrowserTab, draft: Str) {
+  for step in ["Film", "Revise the script…"] { tab.click(step) }
+  tab.type("Screenplay", "")
+  tab.paste("Screenplay", draft)
+  expect tab.texts(css(".alert")) == []
+  tab.click("Apply revision")
+}
+
+fn expect_car_covered(tab: BrowserTab) {
+  expect tab.texts(css(".script-sheet h2")) == ["14 INT. CAR - DAY"]
+  expect tab.texts(css(".speech p")) == ["ANN Drive.", "ANN Faster than that, please."]
+  expect lane_drawing(tab, 0, 0) == "||"
+  expect tab.texts(css(".verdict")) == ["A001 only", "A001 only"]
+  expect reshoot_titles(tab).is_empty()
+}
