@@ -71,3 +71,33 @@ test "any jumble of a screenplay's parts can be read" (picks: List<u8>) {
   read = parse(picks.map(pick => fragments[Int(pick) % fragments.size]).join(""))
   expect read.scenes.all(scene => scene.lines.all(line => not line.words.is_empty()))
 }
+
+const row_kinds: List<Text> = [
+  "", "Title: Fog", "\n14   INT. CAR   14", "\nEXT. YARD #7#", "\n.the void", "\nANN", "\n@Bob",
+  "\n     BOB (O.S.) ^", "(low)", "  Drive.", "I said *no*", "2 * 3 **", "!BANG", "CUT TO:", "#",
+  "# Act one", "===", "[[Louder?]]", "Yes. [[Or", "no?]]", "/*", "*/", "\u{feff}",
+]
+
+type Gap = space | tab | margin
+type Trail = nothing | spaces | tab | hard_space
+data DrawnRow { kind: u8, star: (Gap, Trail)? }
+
+fn starred(row: Str, gap: Gap, trail: Trail) -> Text {
+  is_bare = gap == :space and row is "" | "\u{feff}"
+  before = if is_bare { "" } else { [" ", "\t", "        "][Int(gap)] }
+  "{row}{before}*{["", "  ", "\t", "\u{a0}"][Int(trail)]}"
+}
+
+test "stars on any rows change nothing that's read" (drawn: List<DrawnRow>, is_windows: Bool) {
+  var plain = List<Text>(), revised = List<Text>()
+  for pick in drawn {
+    for row in row_kinds[Int(pick.kind) % row_kinds.size].split('\n') {
+      plain.push(row)
+      revised.push(if pick.star is some((gap, trail)) { starred(row, gap, trail) } else { row })
+    }
+  }
+
+  row_end = if is_windows { "\r\n" } else { "\n" }
+  opening = each("", "INT. HALL\n\nANN\n")
+  expect parse(opening + revised.join(row_end)) == parse(opening + plain.join(row_end))
+}
