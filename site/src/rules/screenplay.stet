@@ -10,7 +10,9 @@ const heading_starts: List<Text> = [
 
 // Any text can be read, since whatever isn't a heading or a speech is action.
 pub fn parse(source: Str) -> Screenplay {
-  var blocks = paragraphs(without(without(source, "/*", "*/"), "[[", "]]"))
+  // Stars go first, so that a note with a star beside it still has its row to itself.
+  unstarred = source.split_text("\n").map(row => without_star(row)).join("\n")
+  var blocks = paragraphs(without(without(unstarred, "/*", "*/"), "[[", "]]"))
   var title = "Untitled"
   if blocks.first() is some(first) and title_in(first) is some(found) {
     title = found
@@ -52,6 +54,13 @@ fn paragraphs(source: Str) -> List<List<Text>> {
   }
 
   found.filter(rows => not rows.is_empty())
+}
+
+// Drops the star that marks a revised row, with the margin that leads to it.
+fn without_star(row: Str) -> Str {
+  written = unicode.trim(row)
+  is_starred = written == "*" or written.ends_with(" *") or written.ends_with("\t*")
+  if is_starred { row.cut_last('*').0.trim_end() } else { row }
 }
 
 // Drops each passage that's between `open` and `close`. One that's never closed stays.
