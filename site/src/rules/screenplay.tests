@@ -23,6 +23,11 @@ test "scenes keep the numbers that the script gives them" {
     == ["1|INT. A", "2|THE VOID"]
 }
 
+test "an inserted scene is a scene of its own" {
+  source = "12 INT. HALL 12\n\nA13  EXT. PORCH - DAY  A13\n\nB52 bombers pass.\n\nAA13 INT. CAR"
+  expect headings(source) == ["12|INT. HALL", "A13|EXT. PORCH - DAY", "AA13|INT. CAR"]
+}
+
 test "a name's brackets are kept apart from it" {
   expect speeches("ANN (O.S.) ^\n(low)\nOne.\n(beat)\nTwo.")
     == ["ANN|(O.S.) (low)|One. (beat) Two."]
