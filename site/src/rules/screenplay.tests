@@ -28,6 +28,25 @@ test "an inserted scene is a scene of its own" {
   expect headings(source) == ["12|INT. HALL", "A13|EXT. PORCH - DAY", "AA13|INT. CAR"]
 }
 
+// % stands for the number.
+const numbered_rows: List<Text> = [
+  "% INT. HALL", "%. int. hall", "%\tINT. HALL\t%", "  %.  INT. HALL  %.", "% .INT. HALL %",
+  "INT. HALL #%#", "%   INT. HALL   %   *",
+]
+
+test "capitals may lead a scene's number, however the heading is laid out" {
+  number = each("", "A", "Z", "AA", "ABC", "Б") + each("1", "13", "13B", "13.2")
+  row = numbered_rows[each(0..numbered_rows.size)].replace("%", number)
+  read = parse("12 EXT. YARD\n\nANN\nOne.\n\n{row}\n{each("", "\n")}BOB\nTwo.")
+  expect read.scenes.map(scene => "{scene.number}|{scene.heading}|{scene.lines.size}")
+    == ["12|EXT. YARD|1", "{number}|INT. HALL|1"]
+}
+
+test "no other word is a scene's number" {
+  word = each("A", "THE", "a13", "Aa13", "A-13", "A.13", "A 13", "李13")
+  expect headings("{word} INT. HALL {word}").is_empty()
+}
+
 test "a name's brackets are kept apart from it" {
   expect speeches("ANN (O.S.) ^\n(low)\nOne.\n(beat)\nTwo.")
     == ["ANN|(O.S.) (low)|One. (beat) Two."]
