@@ -94,7 +94,7 @@ fn scene_headed(row: Str, position: Int) -> Scene? {
   var number = "{position}", heading = row
   if row.strip_suffix("#") is some(open) and open.cut_last('#') is (before, some(tag)) {
     (number, heading) = (tag, before.trim())
-  } else if row[0].is_digit() and row.words().list() is [first, _, ..] {
+  } else if starts_with_scene_number(row) and row.words().list() is [first, _, ..] {
     number = first.strip_suffix(".") else first
     heading = row[first.size..].trim()
     if heading.words().list().last() == first {
@@ -114,6 +114,12 @@ fn scene_headed(row: Str, position: Int) -> Scene? {
   } else {
     none
   }
+}
+
+// An inserted scene has capitals before its first digit, as in A13.
+fn starts_with_scene_number(row: Str) -> Bool {
+  (_, rest) = unicode.split_prefix_where(row, unicode.is_upper)
+  not rest.is_empty() and rest[0].is_digit()
 }
 
 // A speech is a name in capitals, or after an @, with words on the rows below it.
