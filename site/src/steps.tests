@@ -6,6 +6,13 @@ pub fn totals(tab: BrowserTab) -> Text { tab.texts(css(".totals dd")).join(" ") 
 
 pub fn reshoot_titles(tab: BrowserTab) -> List<Text> { tab.texts(css(".reshoot h3")) }
 
+pub fn exported(tab: BrowserTab, item: Str) -> Text {
+  tab.click("Export")
+  tab.click(item)
+  file = tab.downloads().last() else panic("nothing was downloaded")
+  file.text()
+}
+
 // A take as it's drawn on the screen, in the symbols of `fixtures.drawn`.
 pub fn lane_drawing(tab: BrowserTab, scene: Int, lane: Int) -> Text {
   var symbols = ""

@@ -61,6 +61,24 @@ test "capitals alone don't make a speech" {
   expect speeches("BANG!\n\n!THE DOOR\nopens.\n\nCUT TO:\nA field.\n\n1984\nA year.").is_empty()
 }
 
+test "MacLEOD speaks, but action that begins with a name is still action" {
+  source = """
+    INT. BUNKER - DAY
+
+    B52 bombers pass overhead.
+
+    McKay ducks.
+    The lamp swings.
+
+    DR. MacLEOD (O.S.)
+    Stay down.
+    """
+  lead_in: List<Text> = ["B52 bombers pass overhead.", "McKay ducks. The lamp swings."]
+  line = Line { speaker: "DR. MacLEOD", aside: "(O.S.)", words: "Stay down.", lead_in }
+  expect parse(source).scenes
+    == [Scene { number: "1", heading: "INT. BUNKER - DAY", lines: [line] }]
+}
+
 test "notes, cut passages and outlines are left out" {
   source = "# Act one\n\nANN\n[[Louder?]]\nYes.\n\n/* BOB\nCut.\n*/\n\nBOB\nNo /* way."
   expect speeches(source) == ["ANN||Yes.", "BOB||No /* way."]

@@ -1,14 +1,7 @@
-import test_tabs { BrowserTab, css, open_tab }
-import ../steps { totals }
+import test_tabs { css, open_tab }
+import ../steps { exported, totals }
 
 with test_tabs
-
-fn exported(tab: BrowserTab, item: Str) -> Text {
-  tab.click("Export")
-  tab.click(item)
-  file = tab.downloads().last() else panic("nothing was downloaded")
-  file.text()
-}
 
 test "the exports count a lost card, but not one that's only imagined lost" {
   tab = open_tab("/")

@@ -1,5 +1,6 @@
-import test_tabs { BrowserTab, css, open_tab }
-import ../steps { lane_drawing, reshoot_titles, totals }
+import csv
+import test_tabs { BrowserTab, css, open_tab, role }
+import ../steps { exported, lane_drawing, reshoot_titles, totals }
 
 with test_tabs
 
@@ -104,4 +105,55 @@ fn expect_car_covered(tab: BrowserTab) {
   expect lane_drawing(tab, 0, 0) == "||"
   expect tab.texts(css(".verdict")) == ["A001 only", "A001 only"]
   expect reshoot_titles(tab).is_empty()
+}
+
+const shooting_script = """
+  12   INT. HALL - DAY   12
+
+            ANN
+       Who's there?
+
+            McKAY
+       Police.
+
+  A13  EXT. PORCH - DAY  A13
+
+            ANN
+       Show me a badge.
+
+  13   INT. KITCHEN - DAY   13
+
+            ANN
+       Tea?
+  """
+
+test "scene A13 and McKAY's line are among the reshoots, on the page and in both exports" {
+  tab = open_form("New film from a script…")
+  tab.paste("Screenplay", shooting_script)
+  expect tab.texts(css(".reading")) == ["3 scenes and 4 lines, spoken by ANN, McKAY."]
+  tab.click("Start lining")
+  expect tab.texts(css("#scene-1 h2")) == ["A13 EXT. PORCH - DAY"]
+  expect tab.texts(css(".cue")) == ["ANN", "McKAY", "ANN", "ANN"]
+
+  titles: List<Text> = ["Scene 12, lines 1–2", "Scene A13, line 1", "Scene 13, line 1"]
+  expect reshoot_titles(tab) == titles
+  printed = exported(tab, "Lined script, to print (HTML)")
+  expect printed.split_text("<li><b>")[1..].map(item => "{item.cut('<').0}") == titles
+  rows = csv.rows(exported(tab, "Reshoot list (CSV)"), ',')
+  expect rows[1..].map(row => row[..5].join("|")) == [
+    "12|INT. HALL - DAY|1|2|ANN, McKAY",
+    "A13|EXT. PORCH - DAY|1|1|ANN",
+    "13|INT. KITCHEN - DAY|1|1|ANN",
+  ]
+}
+
+test "takes of ANN in scenes 12 and 13 cover neither McKAY nor scene A13" {
+  tab = open_form("New film from a script…")
+  tab.paste("Screenplay", shooting_script)
+  for step in ["Start lining", "New take in scene 12"] { tab.click(step) }
+  tab.click(role(:checkbox, "McKAY"))
+  for step in ["Log take", "New take in scene 13", "Log take"] { tab.click(step) }
+  expect totals(tab) == "2 2 0"
+  expect reshoot_titles(tab) == ["Scene 12, line 2", "Scene A13, line 1"]
+  expect tab.texts(css(".causes li")) == ["Never on camera", "Never shot"]
 }
