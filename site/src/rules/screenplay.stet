@@ -137,8 +137,23 @@ fn speech_in(rows: [Text]) -> Line? {
 
 fn speaker_named(name: Str) -> Text? {
   if name.strip_prefix("@") is some(forced) { return forced }
-  is_capitals = name == unicode.upper(name) and name != unicode.lower(name)
+
+  // Punctuation parts words too, as in LEE-McKAY, but an accent that's typed apart mustn't.
+  composed = unicode.nfc(name)
+  words = unicode.split_where(composed, c => not (unicode.is_letter(c) or unicode.is_lower(c)))
+  is_capitals = words.all(counts_as_capitals) and name != unicode.lower(name)
   is_direction =
     name.starts_with("!") or name.starts_with(">") or name.ends_with("TO:") or name.ends_with("IN:")
   if is_capitals and not is_direction { name } else { none }
+}
+
+// A script keeps the small letters of a name such as McKAY or MacLEOD.
+fn counts_as_capitals(word: Str) -> Bool {
+  if word == unicode.upper(word) { return true }
+  (initial, rest) = unicode.split_prefix_where(word, unicode.is_upper)
+  (small, capitals) = unicode.split_prefix_where(rest, unicode.is_lower)
+  initial.char_count() == 1
+    and 1 <= small.char_count() <= 2
+    and capitals.char_count() >= 2
+    and capitals.char_list().all(unicode.is_upper)
 }
