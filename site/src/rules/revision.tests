@@ -31,3 +31,10 @@ test "a cut scene's takes go, and a copy of a scene gets none of its marks" {
   expect takes_after(written("HALL", "de") + written("YARD", "a")) == [[drawn("x|")], []]
   expect takes_after(written("HALL", "abc").repeat(2))[1] == [drawn("...")]
 }
+
+test "a star doesn't move a take to another scene of the same number and heading" {
+  var film = Production("8 {written("HALL", "a")}8 {written("HALL", "aa")}")
+  film.add_take(0, drawn("|"))
+  film.revise("{film.source}*")
+  expect film.script.map(scene => scene.clips) == [[drawn("|")], []]
+}
