@@ -38,3 +38,26 @@ test "a star doesn't move a take to another scene of the same number and heading
   film.revise("{film.source}*")
   expect film.script.map(scene => scene.clips) == [[drawn("|")], []]
 }
+
+type Word = a | b
+data Sketch { is_numbered: Bool, place: Word, said: List<Word> }
+
+test "a draft that only adds or clears stars changes no scene or take" (sketches: List<Sketch>) {
+  var source = ""
+  for sketch in sketches {
+    if sketch.is_numbered { source.add("2 ") }
+    source.add(written(sketch.place.name, sketch.said.map(word => word.name).join("")))
+  }
+
+  var film = Production(source)
+  for at, sketch in sketches {
+    drawing = "|~X.x".repeat(sketch.said.size)
+    film.add_take(at, drawn(drawing[..sketch.said.size], setup: "{at}"))
+  }
+
+  lined = copy film.script
+  for draft in [source.replace("\n", " *\n"), source] {
+    film.revise(draft)
+    expect film.script == lined
+  }
+}
