@@ -101,6 +101,11 @@ test "a word like McKAY doesn't make a name of the rest of its row" {
   expect speeches("{row}\nThe lamp swings.").is_empty()
 }
 
+test "a speech that's split at a page break is two lines" {
+  expect speeches("ANN\nOne,\n(MORE)\n\n2.\n\nANN (CONT'D)\ntwo.")
+    == ["ANN||One, (MORE)", "ANN|(CONT'D)|two."]
+}
+
 test "notes, cut passages and outlines are left out" {
   source = "# Act one\n\nANN\n[[Louder?]]\nYes.\n\n/* BOB\nCut.\n*/\n\nBOB\nNo /* way."
   expect speeches(source) == ["ANN||Yes.", "BOB||No /* way."]

@@ -86,17 +86,19 @@ test "revision stars aren't shown, and a take outlasts their clearing and their 
   for step in ["Start lining", "New take in scene 14", "Log take"] { tab.click(step) }
   expect_car_covered(tab)
   for draft in [starred_script.replace("*", ""), starred_script] {
-    revise_without_loss(tab, draft)
+    expect revise_to(tab, draft) == []
     expect_car_covered(tab)
   }
 }
 
-fn revise_without_loss(tab: BrowserTab, draft: Str) {
+// Returns the warnings that the form gave.
+fn revise_to(tab: BrowserTab, draft: Str) -> List<Text> {
   for step in ["Film", "Revise the script…"] { tab.click(step) }
   tab.type("Screenplay", "")
   tab.paste("Screenplay", draft)
-  expect tab.texts(css(".alert")) == []
+  warnings = tab.texts(css(".alert"))
   tab.click("Apply revision")
+  warnings
 }
 
 fn expect_car_covered(tab: BrowserTab) {
@@ -156,4 +158,24 @@ test "takes of ANN in scenes 12 and 13 cover neither McKAY nor scene A13" {
   expect totals(tab) == "2 2 0"
   expect reshoot_titles(tab) == ["Scene 12, line 2", "Scene A13, line 1"]
   expect tab.texts(css(".causes li")) == ["Never on camera", "Never shot"]
+}
+
+// The page wrote this before it could read revision stars, scene A15 or McKAY.
+const misread_project: Str = embed "golden/misread_project.json"
+
+fn open_misread_project() -> BrowserTab {
+  tab = open_tab("/")
+  tab.add_file("film.json", "application/json", misread_project.bytes)
+  tab.type(css("input[type=file]"), "film.json")
+  tab.click("Open")
+  tab
+}
+
+test "a project file and a saved film open as they were, and aren't read afresh" {
+  tab = open_misread_project()
+  if each(false, true) { tab.reload() }
+  expect tab.texts(css(".script-sheet h2")) == ["14 INT. CAR - DAY 14 *"]
+  expect tab.texts(css(".speech p"))
+    == ["ANN Drive.", "ANN * Faster than that, * please. *", "ANN Stop."]
+  expect lane_drawing(tab, 0, 0) == "|||"
 }
