@@ -1,4 +1,5 @@
 import csv
+import json
 import test_tabs { BrowserTab, css, open_tab, role }
 import ../steps { exported, lane_drawing, reshoot_titles, totals }
 
@@ -178,4 +179,15 @@ test "a project file and a saved film open as they were, and aren't read afresh"
   expect tab.texts(css(".speech p"))
     == ["ANN Drive.", "ANN * Faster than that, * please. *", "ANN Stop."]
   expect lane_drawing(tab, 0, 0) == "|||"
+}
+
+test "a film that was saved with stars in its lines keeps its take when they're cleared" {
+  tab = open_misread_project()
+  source = json.decode<Production>(misread_project).source
+
+  // The line that moves is scene A15's, which a take of scene 14 mustn't cover.
+  expect revise_to(tab, source.replace("*", ""))
+    == ["This removes the marks from 1 line that's cut, moved or reworded."]
+  expect lane_drawing(tab, 0, 0) == "||."
+  expect reshoot_titles(tab) == ["Scene 14, line 3", "Scene A15, line 1"]
 }
