@@ -3,7 +3,7 @@ import json { Json }
 import unicode
 import ./cards { Card, CardId, Cards, marked }
 import ./pens { Pen, with_stroke }
-import ./revision { carried, pair_scenes }
+import ./revision { carried, pair_scenes, with_stars_cleared }
 import ./scenes { Scene }
 import ./screenplay
 import ./stretches { Stretch }
@@ -134,10 +134,11 @@ pub fn Production.revise(edit self, source: Str) {
   claim identical(@cards, old @cards)
 
   draft = screenplay.parse(source)
-  origins = pair_scenes(@script, draft.scenes)
+  before = with_stars_cleared(@script, @source)
+  origins = pair_scenes(before, draft.scenes)
   var revised = List<Scene>()
   for at, scene in draft.scenes {
-    clips = if origins[at] is some(was) { carried(@script[was], scene.lines) } else { [] }
+    clips = if origins[at] is some(was) { carried(before[was], scene.lines) } else { [] }
     revised.push(Scene { ..scene, clips })
   }
 
