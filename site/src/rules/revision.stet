@@ -29,12 +29,7 @@ fn wording(line: Line) -> Text {
 
 // A starred heading may have kept its closing number as well, so this goes by how it starts.
 fn cleared_heading(heading: Str, reread: [Scene]) -> Text {
-  starts = reread.filter_map(scene => if heading.starts_with(scene.heading) {
-    scene.heading
-  } else {
-    none
-  })
-
+  starts = reread.map(scene => scene.heading).filter(start => heading.starts_with(start))
   starts.max_by(start => start.size) else heading
 }
 

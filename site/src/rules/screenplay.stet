@@ -137,14 +137,19 @@ fn speech_in(rows: [Text]) -> Line? {
 
 fn speaker_named(name: Str) -> Text? {
   if name.strip_prefix("@") is some(forced) { return forced }
+  is_capitals = is_in_capitals(name) and name != unicode.lower(name)
+  is_direction =
+    name.starts_with("!") or name.starts_with(">") or name.ends_with("TO:") or name.ends_with("IN:")
+  if is_capitals and not is_direction { name } else { none }
+}
+
+fn is_in_capitals(name: Str) -> Bool {
+  if name == unicode.upper(name) { return true }
 
   // Punctuation parts words too, as in LEE-McKAY, but an accent that's typed apart mustn't.
   composed = unicode.nfc(name)
   words = unicode.split_where(composed, c => not (unicode.is_letter(c) or unicode.is_lower(c)))
-  is_capitals = words.all(counts_as_capitals) and name != unicode.lower(name)
-  is_direction =
-    name.starts_with("!") or name.starts_with(">") or name.ends_with("TO:") or name.ends_with("IN:")
-  if is_capitals and not is_direction { name } else { none }
+  words.all(counts_as_capitals)
 }
 
 // A script keeps the small letters of a name such as McKAY or MacLEOD.
