@@ -15,6 +15,11 @@ pub fn is_readable(cards: Cards, id: CardId) -> Bool {
 
 // The same cards, except that one has been lost or recovered.
 pub fn marked(take cards: Cards, id: CardId, is_lost: Bool) -> Cards {
+  claim result.keys() == (old cards).keys()
+  claim every other, card in old cards {
+    result.get(other) == if other == id { Card { ..card, is_lost } } else { card }
+  }
+
   if edit cards.get(id) is some(card) { card.is_lost = is_lost }
   cards
 }

@@ -57,7 +57,8 @@ pub fn Production.takes_on(self, id: CardId) -> Int {
 }
 
 pub fn Production.set_lost(edit self, id: CardId, is_lost: Bool) {
-  claim identical(@script, old @script)
+  claim identical(@script, old @script) and @title == old @title and @source == old @source
+  claim @cards.keys() == (old @cards).keys()
   claim every other, card in old @cards {
     @cards.get(other) == if other == id { Card { ..card, is_lost } } else { card }
   }
@@ -66,7 +67,13 @@ pub fn Production.set_lost(edit self, id: CardId, is_lost: Bool) {
 }
 
 pub fn Production.add_card(edit self, label: Str) {
+  claim succeeds == is_free_label(old @cards, label, none)
+  claim if fails { identical(self, old self) }
+  claim identical(@script, old @script) and @title == old @title and @source == old @source
   claim every id, card in old @cards { @cards.get(id) == card }
+  claim if succeeds {
+    @cards.values() == (old @cards).values() + [Card { label: unicode.trim(label) }]
+  }
 
   @check_label(label, none)
   var id = 0
@@ -75,16 +82,39 @@ pub fn Production.add_card(edit self, label: Str) {
 }
 
 pub fn Production.rename_card(edit self, id: CardId, label: Str) {
+  claim succeeds == is_free_label(old @cards, label, id)
+  claim if fails { identical(self, old self) }
+  claim identical(@script, old @script) and @title == old @title and @source == old @source
+  claim @cards.keys() == (old @cards).keys()
+  claim every other, card in old @cards {
+    @cards.get(other)
+      == if succeeds and other == id { Card { ..card, label: unicode.trim(label) } } else { card }
+  }
+
   @check_label(label, id)
   @cards[id].label = unicode.trim(label)
 }
 
 pub fn Production.remove_card(edit self, id: CardId) {
+  claim fails == any scene in old @script {
+    any clip in scene.clips { clip.slate.card == id }
+  }
+
+  claim if fails { identical(self, old self) } else { not @cards.has(id) }
+  claim identical(@script, old @script) and @title == old @title and @source == old @source
+  claim every other: CardId { other == id or @cards.get(other) == (old @cards).get(other) }
+
   if @script.any(scene => scene.clips.any(clip => clip.slate.card == id)) {
     fail Refusal.card_in_use
   }
 
   @cards.retain((other, _) => other != id)
+}
+
+spec fn is_free_label(held: Cards, label: Str, own_id: CardId?) -> Bool {
+  key = unicode.name_key(label)
+  not key.is_blank()
+    and every id, card in held { id == own_id or unicode.name_key(card.label) != key }
 }
 
 // One card under two entries would pass for two cards, and make its lines look safe.
