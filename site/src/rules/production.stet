@@ -129,6 +129,16 @@ fn Production.check_label(self, label: Str, own_id: CardId?) {
 // The take goes beside the others of its setup, or else at the end.
 pub fn Production.add_take(edit self, scene: Int, take clip: Take) {
   require clip.marks.size == @script[scene].lines.size
+  spec before = (old @script)[scene].clips
+  claim succeeds == is_free_slate(old self, clip.slate, scene, none)
+  claim if fails { identical(self, old self) }
+  claim if succeeds {
+    any at in 0..=before.size {
+      @script[scene].clips == before[..at] + [old clip] + before[at..]
+    }
+  }
+
+  claim differs_only_in_takes_of(scene, old self, self)
 
   @check_slate(clip.slate, scene, none)
   edit clips = @script[scene].clips
@@ -137,8 +147,33 @@ pub fn Production.add_take(edit self, scene: Int, take clip: Take) {
 }
 
 pub fn Production.set_slate(edit self, lane: Lane, take slate: Slate) {
+  require 0 <= lane.index < @script[lane.scene].clips.size
+  spec before = (old @script)[lane.scene].clips
+  claim succeeds == is_free_slate(old self, old slate, lane.scene, lane.index)
+  claim if fails { identical(self, old self) }
+  claim if succeeds {
+    @script[lane.scene].clips
+      == before.with_item_at(lane.index, Take { ..before[lane.index], slate: old slate })
+  }
+
+  claim differs_only_in_takes_of(lane.scene, old self, self)
+
   @check_slate(slate, lane.scene, lane.index)
   @script[lane.scene].clips[lane.index].slate = slate
+}
+
+spec fn is_free_slate(film: Production, slate: Slate, scene: Int, own_index: Int?) -> Bool {
+  require 0 <= scene < film.script.size
+
+  not slate.setup.is_blank()
+    and film.cards.has(slate.card)
+    and every index, clip in film.script[scene].clips {
+      index == own_index or not is_same_take(clip.slate, slate)
+    }
+}
+
+spec fn is_same_take(one: Slate, other: Slate) -> Bool {
+  one.setup == other.setup and one.number == other.number and one.card == other.card
 }
 
 // Two cameras can share a slate, so it only has to be unique on its card.
@@ -152,11 +187,31 @@ fn Production.check_slate(self, slate: Slate, scene: Int, own_index: Int?) {
 }
 
 pub fn Production.remove_take(edit self, lane: Lane) {
+  claim @script[lane.scene].clips == (old @script)[lane.scene].clips.without(lane.index)
+  claim differs_only_in_takes_of(lane.scene, old self, self)
+
   _ = @script[lane.scene].clips.remove(lane.index)
 }
 
 pub fn Production.draw(edit self, lane: Lane, pen: Pen, stretch: Stretch) {
+  spec before = (old @script)[lane.scene].clips
+  claim @script[lane.scene].clips
+    == before.with_item_at(lane.index, with_stroke(before[lane.index], pen, stretch))
+  claim differs_only_in_takes_of(lane.scene, old self, self)
+
   @script[lane.scene].clips[lane.index] = with_stroke(@take_in(lane), pen, stretch)
+}
+
+// The cards, the script's text and the takes of every other scene are the same.
+spec fn differs_only_in_takes_of(scene: Int, before: Production, after: Production) -> Bool {
+  identical(after.cards, before.cards)
+    and after.title == before.title
+    and after.source == before.source
+    and after.script.size == before.script.size
+    and every at, was in before.script {
+      after.script[at]
+        == if at == scene { Scene { ..was, clips: after.script[at].clips } } else { was }
+    }
 }
 
 // A scene that's cut from the script goes with its takes.
