@@ -6,6 +6,20 @@ pub type Pen = straight | wavy | spoil(Flaw) | unspoil | erase
 
 // Redrawing a line keeps its flaw, and a line that the take doesn't have can't be spoiled.
 pub fn Pen.over(self, mark: Mark?) -> Mark? {
+  spec is_inking = self is :straight | :wavy
+  claim (result is not none) == (is_inking or (mark is not none and self != :erase))
+  claim if result is some(drawn) {
+    drawn.is_on_camera == if is_inking { self == :straight } else { mark?.is_on_camera == true }
+  }
+
+  claim if result is some(drawn) {
+    match self {
+      :spoil(flaw) => drawn.flaw == flaw
+      :unspoil => drawn.flaw is none
+      else => drawn.flaw == mark?.flaw
+    }
+  }
+
   match self {
     :straight => Mark { is_on_camera: true, flaw: mark?.flaw }
     :wavy => Mark { is_on_camera: false, flaw: mark?.flaw }

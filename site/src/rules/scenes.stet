@@ -20,6 +20,14 @@ pub fn Scene.line_positions(self) -> List<Int> { List.filled_by(@lines.size, at 
 
 // The marks of a take that runs over `stretch`, with these speakers on camera.
 pub fn Scene.marks_for(self, stretch: Stretch, on_camera: [Text]) -> List<Mark?> {
+  claim result.size == @lines.size
+  claim every at, mark in result { (mark is not none) == stretch.has(at) }
+  claim every at, mark in result {
+    if mark is some(drawn) {
+      drawn.is_on_camera == on_camera.has(@lines[at].speaker) and drawn.flaw is none
+    }
+  }
+
   List.filled_by(@lines.size, at => {
     if stretch.has(at) { Mark { is_on_camera: on_camera.has(@lines[at].speaker) } } else { none }
   })

@@ -2,10 +2,18 @@
 pub data Stretch { first: Int, last: Int }
 
 pub fn Stretch.between(one: Int, other: Int) -> Stretch {
+  claim every line: Int {
+    result.has(line) == (one <= line <= other or other <= line <= one)
+  }
+
   Stretch { first: min(one, other), last: max(one, other) }
 }
 
-pub fn Stretch.has(self, line: Int) -> Bool { @first <= line <= @last }
+pub fn Stretch.has(self, line: Int) -> Bool {
+  claim result == not (line < @first or line > @last)
+
+  @first <= line <= @last
+}
 
 pub fn Stretch.line_count(self) -> Int { @last - @first + 1 }
 

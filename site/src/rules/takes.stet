@@ -35,7 +35,11 @@ pub fn Slate.name(self) -> Text { "{@setup}-{@number}" }
 // `marks` has an item for each line of the scene, which is none where the take doesn't run.
 pub data Take is Json { slate: Slate, marks: List<Mark?> }
 
-pub fn Take.mark_at(self, line: Int) -> Mark? { try @marks.get(line) }
+pub fn Take.mark_at(self, line: Int) -> Mark? {
+  claim if 0 <= line < @marks.size { result == @marks[line] } else { result is none }
+
+  try @marks.get(line)
+}
 
 // Whether the take has a good picture of the line, whatever has become of its card.
 pub fn Take.shows(self, line: Int) -> Bool {
