@@ -1,5 +1,6 @@
 // The memory cards that takes are recorded on.
 import json { Json }
+import unicode
 
 pub type CardId = distinct Int
 pub data Card is Json { label: Text, is_lost: Bool = false }
@@ -11,6 +12,15 @@ pub fn is_readable(cards: Cards, id: CardId) -> Bool {
   claim result == (cards.has(id) and not cards[id].is_lost)
 
   cards.get(id) is some(card) and not card.is_lost
+}
+
+// Labels are the same if they differ only in case, in the spaces around them, or in how an accent
+// was typed. This is tested whenever a film is read, so it works out each key just once.
+pub spec fn has_distinct_labels(cards: Cards) -> Bool {
+  keys = cards.values().map(card => unicode.name_key(card.label))
+  every later in 0..keys.size {
+    every earlier in 0..later { keys[earlier] != keys[later] }
+  }
 }
 
 // The same cards, except that one has been lost or recovered.

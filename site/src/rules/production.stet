@@ -1,7 +1,7 @@
 // Everything that's recorded about one film, and each way to change it.
 import json { Json }
 import unicode
-import ./cards { Card, CardId, Cards, marked }
+import ./cards { Card, CardId, Cards, has_distinct_labels, marked }
 import ./pens { Pen, with_stroke }
 import ./revision { carried, pair_scenes, with_stars_cleared }
 import ./scenes { Scene }
@@ -32,6 +32,14 @@ pub type Production {
   claim every scene in @script {
     every clip in scene.clips {
       @cards.has(clip.slate.card) and clip.marks.size == scene.lines.size
+    }
+  }
+  claim has_distinct_labels(@cards)
+  // No scene has the same take twice on one card.
+  // allow(slow-guard): it only compares the takes of one scene, and those are few.
+  claim every scene in @script {
+    every later, clip in scene.clips {
+      every earlier in 0..later { not is_same_take(scene.clips[earlier].slate, clip.slate) }
     }
   }
 

@@ -51,6 +51,30 @@ test "saved text is refused if a take doesn't fit its scene or its card" {
   expect json.try_decode<Production>(saved.replace(",null]", "]")) is none
 }
 
+test "saved text is refused if two cards share a label, however it's typed" {
+  saved = json.encode(two_cards()).replace("A001", "C000")
+  expect json.try_decode<Production>(saved.replace("B001", "C001")) is not none
+  expect json.try_decode<Production>(saved.replace("B001", each("C000", "c000", " C000 "))) is none
+}
+
+test "saved text is refused if two cards share an id" {
+  var film = two_cards()
+  film.add_card("C001")
+  expect json.try_decode<Production>(json.encode(film).replace("[2,", "[1,")) is none
+}
+
+test "saved text is refused if a scene has the same take twice on one card" {
+  copied = json.encode(two_cards()).replace("1B", "1A")
+  expect json.try_decode<Production>(copied) is not none
+  expect json.try_decode<Production>(copied.replace(`"card":1`, `"card":0`)) is none
+}
+
+test "a take that runs on into the next scene is logged in both, and reads back" {
+  var film = Production("INT. HALL\n\nANN\nOne.\n\nEXT. YARD\n\nBOB\nTwo.")
+  for scene in 0..2 { film.add_take(scene, drawn("|")) }
+  expect json.try_decode<Production>(json.encode(film)) == film
+}
+
 // The film as a page saved it that took each row's stars for part of its text.
 fn saved_with_stars(heading: Str, cue: Str, rows: [Text]) -> Production {
   source = "14 {heading}\n\n{cue}\n{rows.join("\n")}"

@@ -38,3 +38,13 @@ test "any other file is refused" {
   expect tab.is_visible("That isn't a project file from this page, or it's damaged.")
   expect tab.is_disabled("Undo")
 }
+
+test "a project file with one label on two cards, or a take twice on a card, is refused" {
+  tab = open_tab("/")
+  (written, repeated) = each(("A002", "A001"), (`"12A","number":2`, `"12A","number":1`))
+  damaged = exported(tab, "Project file, to reopen (JSON)").replace(written, repeated)
+  tab.add_file("film.json", "application/json", damaged.bytes)
+  tab.type(css("input[type=file]"), "film.json")
+  expect tab.is_visible("That isn't a project file from this page, or it's damaged.")
+  expect tab.is_disabled("Undo")
+}
