@@ -9,8 +9,17 @@ pub spec fn is_seen(clips: [Take], held: Cards, line: Int) -> Bool {
   any clip in clips { clip.shows(line) and is_readable(held, clip.slate.card) }
 }
 
+// The line has a picture, and would have none if this card were lost.
+pub spec fn depends_on(clips: [Take], held: Cards, line: Int, id: CardId) -> Bool {
+  is_seen(clips, held, line) and not is_seen(clips, marked(held, id, true), line)
+}
+
 pub fn coverage_of(clips: [Take], held: Cards, line: Int) -> Coverage {
   claim (result is :unseen) == not is_seen(clips, held, line)
+  claim every id: CardId {
+    (result == :one_card(id)) == depends_on(clips, held, line, id)
+  }
+
   claim if result is :one_card(only) {
     every clip in clips {
       if clip.shows(line) and is_readable(held, clip.slate.card) { clip.slate.card == only }

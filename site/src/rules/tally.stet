@@ -1,29 +1,111 @@
 // Counts a script's lines by their coverage.
-import ./cards { CardId, Cards }
-import ./coverage { Coverage, coverage_of }
+import ./cards { CardId, Cards, is_readable, marked }
+import ./coverage { Coverage, coverage_of, depends_on, is_seen }
 import ./scenes { Scene }
+import ./takes { Take }
 
-pub type Tally { verdicts: List<Coverage> }
+// `script` and `held` are what was counted. They're only there for the claims, and are never built.
+pub type Tally { verdicts: List<Coverage>, script: ProofOnly<List<Scene>>, held: ProofOnly<Cards> }
+  claim @verdicts == lines_of(@script).map(spot => coverage_of(spot.clips, @held, spot.line))
+
+// A line's position in its scene, with that scene's takes.
+data Spot { clips: List<Take>, line: Int }
+
+spec fn lines_of(script: [Scene]) -> List<Spot> {
+  script.flat_map(scene => {
+    range_list(0, scene.lines.size).map(line => Spot { clips: scene.clips, line })
+  })
+}
 
 pub fn Tally.new(script: [Scene], held: Cards) -> Tally {
-  Tally { verdicts: script.flat_map(scene => verdicts_in(scene, held)) }
+  claim result.is_of(script, held)
+
+  Tally {
+    verdicts: script.flat_map(scene => verdicts_in(scene, held)),
+    script: proof_only(script),
+    held: proof_only(held),
+  }
+}
+
+pub spec fn Tally.is_of(self, script: [Scene], held: Cards) -> Bool {
+  @script == script and identical(@held, held)
 }
 
 pub fn verdicts_in(scene: Scene, held: Cards) -> List<Coverage> {
+  claim result == range_list(0, scene.lines.size).map(line => coverage_of(scene.clips, held, line))
+
   List.filled_by(scene.lines.size, line => coverage_of(scene.clips, held, line))
 }
 
-pub fn Tally.unseen(self) -> Int { @verdicts.count(verdict => verdict is :unseen) }
-pub fn Tally.on_one_card(self) -> Int { @verdicts.count(verdict => verdict is :one_card(_)) }
-pub fn Tally.safe(self) -> Int { @verdicts.count(verdict => verdict is :safe) }
+pub fn Tally.unseen(self) -> Int {
+  claim result == lines_of(@script).count(spot => not is_seen(spot.clips, @held, spot.line))
+
+  @verdicts.count(verdict => verdict is :unseen)
+}
+
+pub fn Tally.on_one_card(self) -> Int {
+  claim result
+    == lines_of(@script).count(spot => coverage_of(spot.clips, @held, spot.line) is :one_card(_))
+
+  @verdicts.count(verdict => verdict is :one_card(_))
+}
+
+pub fn Tally.safe(self) -> Int {
+  claim result
+    == lines_of(@script).count(spot => coverage_of(spot.clips, @held, spot.line) is :safe)
+
+  @verdicts.count(verdict => verdict is :safe)
+}
 
 // How many lines have their only picture on this card.
 pub fn Tally.only_on(self, id: CardId) -> Int {
+  claim result == lines_of(@script).count(spot => depends_on(spot.clips, @held, spot.line, id))
+
   @verdicts.count(verdict => verdict == :one_card(id))
 }
 
 // Whether this is a card to back up first. Several can tie.
 pub fn Tally.is_riskiest(self, id: CardId, held: Cards) -> Bool {
+  claim if identical(held, @held) {
+    result == (@only_on(id) > 0 and every other: CardId { @only_on(other) <= @only_on(id) })
+  }
+
   at_stake = @only_on(id)
   at_stake > 0 and held.all((other, _) => @only_on(other) <= at_stake)
+}
+
+// How many lines have a picture with this card, and none without it. `script` and `held` have to be
+// those that were counted.
+pub fn Tally.lines_at_stake(self, id: CardId, script: [Scene], held: Cards) -> Int {
+  claim if @is_of(script, held) {
+    result == lines_of(script).count(spot => {
+      is_seen(spot.clips, marked(held, id, false), spot.line)
+        and not is_seen(spot.clips, marked(held, id, true), spot.line)
+    })
+  }
+
+  if is_readable(held, id) { return @only_on(id) }
+  Tally(script, marked(held, id, false)).only_on(id)
+}
+
+// No line is left out of the totals, or counted in two of them.
+pub proof fn totals_add_up(totals: Tally) {
+  claim totals.unseen() + totals.on_one_card() + totals.safe()
+    == totals.script.sum(scene => scene.lines.size)
+
+  prove totals.unseen() + totals.on_one_card() + totals.safe() == lines_of(totals.script).size
+
+  lists_each_line(totals.script)
+}
+
+proof fn lists_each_line(script: [Scene]) {
+  claim lines_of(script).size == script.sum(scene => scene.lines.size)
+
+  if script.size > 0 { lists_each_line(script[..script.size - 1]) }
+}
+
+// The harm would be a card whose loss costs more than the page said that it would.
+pub proof fn a_loss_costs_what_was_said(before: Tally, after: Tally, id: CardId) {
+  require after.is_of(before.script, marked(before.held, id, true))
+  claim after.unseen() == before.unseen() + before.only_on(id)
 }

@@ -30,8 +30,4 @@ task forget_stale_question {
 
 pub fn imagine_losing(id: CardId?) { @asked_about = id }
 
-// How many lines have a picture with this card, and none without it.
-pub fn lines_at_stake(id: CardId) -> Int {
-  if is_readable(@held, id) { return @totals.only_on(id) }
-  Tally(session.film.script, marked(@held, id, false)).only_on(id)
-}
+pub fn lines_at_stake(id: CardId) -> Int { @totals.lines_at_stake(id, session.film.script, @held) }

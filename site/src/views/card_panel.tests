@@ -1,4 +1,4 @@
-import test_tabs { css, open_tab }
+import test_tabs { BrowserTab, css, open_tab }
 import ../steps { reshoot_titles, totals }
 
 with test_tabs
@@ -60,6 +60,22 @@ test "a what-if adds to the cards that are really lost, and can be made real" {
   expect totals(tab) == "8 9 6"
   tab.click("Redo")
   expect totals(tab) == "15 4 4"
+}
+
+test "each card's stake is what its switch then does to the totals, even during a what-if" {
+  tab = open_tab("/")
+  tab.click("A002 is lost")
+  tab.click("What if B002 is unreadable?")
+  for at, label in ["A001", "A002", "B001"] {
+    said = tab.texts(css(".stake"))[at].words().list().filter_map(word => word.to_int())
+    before = unseen_count(tab)
+    tab.click("{label} is lost")
+    expect said == [(unseen_count(tab) - before).abs()]
+  }
+}
+
+fn unseen_count(tab: BrowserTab) -> Int {
+  totals(tab).cut(' ').0.to_int() else panic("a total is a number")
 }
 
 test "Undo can't erase what another tab has done" {

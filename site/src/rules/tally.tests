@@ -1,0 +1,34 @@
+import ./fixtures { drawn, scene_with, three_cards }
+
+// Card 0 alone has lines 1 and 2, and card 1 has line 4 and the second scene's. Both have line 3.
+fn two_scenes() -> List<Scene> {
+  [
+    scene_with([drawn("|||X~"), drawn("|...."), drawn("..||.", card: 1), drawn("~x~X.", card: 2)]),
+    scene_with([drawn("|", card: 1)]),
+  ]
+}
+
+// The three totals, then each card's lines at stake, then the cards to back up first.
+fn figures(lost: [Int]) -> (List<Int>, List<Int>, List<Int>) {
+  held = three_cards(lost: lost)
+  totals = Tally(two_scenes(), held)
+  (
+    [totals.unseen(), totals.on_one_card(), totals.safe()],
+    [0, 1, 2].map(id => totals.lines_at_stake(CardId(id), two_scenes(), held)),
+    [0, 1, 2].filter(id => totals.is_riskiest(CardId(id), held)),
+  )
+}
+
+test "cards that tie are both to be backed up first" {
+  expect figures([]) == ([1, 4, 1], [2, 2, 0], [0, 1])
+}
+
+test "a lost card's stake is what it would bring back, and it can't be backed up" {
+  expect figures([0]) == ([3, 3, 0], [2, 3, 0], [1])
+  expect figures([0, 1]) == ([6, 0, 0], [3, 3, 0], [])
+}
+
+test "a script with no lines has nothing at stake" {
+  totals = Tally([], three_cards())
+  expect totals.unseen() == 0 and not totals.is_riskiest(CardId(0), three_cards())
+}
