@@ -1,8 +1,9 @@
 // Every take of the film, with what it's worth to the editor.
 import fields
 import ./cards { Cards }
-import ./coverage { is_source }
+import ./coverage { is_seen, is_source }
 import ./scenes { Scene }
+import ./takes { Take }
 
 // `usable` counts the lines that the take gives a picture of, and `sole` those that no other does.
 pub data LogRow {
@@ -20,23 +21,52 @@ pub data LogRow {
 pub LogRow is fields.Fields
 
 pub fn log_rows(script: [Scene], held: Cards) -> List<LogRow> {
+  claim result.size == script.sum(scene => scene.clips.size)
+
   var rows = List<LogRow>()
   for position, scene in script {
-    for index, clip in scene.clips {
-      usable = scene.line_positions().filter(line => is_source(clip, held, line))
-      rows.push(LogRow {
-        position,
-        index,
-        name: clip.slate.name(),
-        scene: scene.number,
-        shot: clip.slate.shot,
-        card: held[clip.slate.card].label,
-        usable: usable.size,
-        sole: usable.count(line => scene.clips.count(other => is_source(other, held, line)) == 1),
-        note: clip.slate.note,
-      })
-    }
+    for index in 0..scene.clips.size { rows.push(row_for(position, scene, index, held)) }
   }
 
   rows
+}
+
+fn row_for(position: Int, scene: Scene, index: Int, held: Cards) -> LogRow {
+  spec given =
+    range_list(0, scene.lines.size).filter(line => is_seen([scene.clips[index]], held, line))
+  claim result.usable == given.size
+
+  // The harm would be a take that's deleted as spare, though a line needed it.
+  claim result.sole == given.count(line => not is_seen(scene.clips.without(index), held, line))
+
+  clip = scene.clips[index]
+  usable = scene.line_positions().filter(line => is_source(clip, held, line))
+  prove usable == given
+  prove every line in usable {
+    (scene.clips.count(other => is_source(other, held, line)) == 1)
+      == not is_seen(scene.clips.without(index), held, line)
+  } by {
+    only_source(scene.clips, index, held, line)
+  }
+
+  LogRow {
+    position,
+    index,
+    name: clip.slate.name(),
+    scene: scene.number,
+    shot: clip.slate.shot,
+    card: held[clip.slate.card].label,
+    usable: usable.size,
+    sole: usable.count(line => scene.clips.count(other => is_source(other, held, line)) == 1),
+    note: clip.slate.note,
+  }
+}
+
+proof fn only_source(clips: [Take], index: Int, held: Cards, line: Int) {
+  require 0 <= index < clips.size and is_source(clips[index], held, line)
+  claim (clips.count(clip => is_source(clip, held, line)) == 1)
+    == not is_seen(clips.without(index), held, line)
+
+  prove clips.count(clip => is_source(clip, held, line))
+    == clips.without(index).count(clip => is_source(clip, held, line)) + 1
 }
