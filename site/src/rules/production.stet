@@ -3,7 +3,9 @@ import json { Json }
 import unicode
 import ./cards { Card, CardId, Cards, has_distinct_labels, marked }
 import ./pens { Pen, with_stroke }
-import ./revision { carried, pair_scenes, with_stars_cleared }
+import ./revision { carried }
+import ./saved_stars { with_stars_cleared }
+import ./scene_pairs { pair_scenes }
 import ./scenes { Scene }
 import ./screenplay
 import ./stretches { Stretch }

@@ -7,6 +7,9 @@ import ./takes { Mark, Take }
 // brackets after the speaker's name, such as "(O.S.)" or "(quietly)".
 pub data Line is Json { speaker: Text, words: Text, aside: Text = "", lead_in: List<Text> = [] }
 
+// What has to stay the same for a line to count as the one that was shot.
+pub fn speech(line: Line) -> (Text, Text) { (line.speaker, line.words) }
+
 // `ending` is the action that follows the last speech.
 pub data Scene is Json {
   number: Text,
