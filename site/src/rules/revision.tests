@@ -39,6 +39,20 @@ test "a star doesn't move a take to another scene of the same number and heading
   expect film.script.map(scene => scene.clips) == [[drawn("|")], []]
 }
 
+test "a new scene can't take an unchanged one's takes by repeating its dialogue" {
+  source = written("HALL", "abc") + written("HALL", "de") + written("YARD", "ded")
+  expect takes_after(source) == [[drawn("|~X")], [drawn("x|")], []]
+}
+
+test "a new scene can't take them by having that scene's old number either" {
+  source = written("HALL", "abc") + written("YARD", "dez") + written("HALL", "de")
+  expect takes_after(source) == [[drawn("|~X")], [], [drawn("x|")]]
+}
+
+test "a cut scene's takes don't go to one that only repeats a line of it" {
+  expect takes_after(written("YARD", "aa") + written("HALL", "de")) == [[], [drawn("x|")]]
+}
+
 type Word = a | b
 data Sketch { is_numbered: Bool, place: Word, said: List<Word> }
 

@@ -10,6 +10,11 @@ pub data Line is Json { speaker: Text, words: Text, aside: Text = "", lead_in: L
 // What has to stay the same for a line to count as the one that was shot.
 pub fn speech(line: Line) -> (Text, Text) { (line.speaker, line.words) }
 
+// Claims use this and not `speech`, so that a slip there can't change them too.
+pub spec fn is_same_speech(one: Line, other: Line) -> Bool {
+  one.speaker == other.speaker and one.words == other.words
+}
+
 // `ending` is the action that follows the last speech.
 pub data Scene is Json {
   number: Text,
