@@ -1,7 +1,7 @@
 // Carries the takes over to a new draft of the script.
-import diff
-import ./scenes { Line, Scene, speech }
-import ./takes { Mark, Take }
+import ./line_pairs { pair_lines }
+import ./scenes { Line, Scene, is_same_speech }
+import ./takes { Take }
 
 // The takes of a scene, redrawn beside its new lines.
 pub fn carried(before: Scene, lines: [Line]) -> List<Take> {
@@ -10,11 +10,18 @@ pub fn carried(before: Scene, lines: [Line]) -> List<Take> {
     clip.slate == before.clips[index].slate and clip.marks.size == lines.size
   }
 
+  // A line has every mark of the old line that it's paired with, and no others.
+  claim every at, origin in pair_lines(before.lines, lines) {
+    every index, clip in before.clips {
+      result[index].marks[at] == if origin is some(was) { clip.mark_at(was) } else { none }
+    }
+  }
+
   // The harm would be a line that looks covered, though nobody was filmed saying it.
   claim every index, clip in result {
     every at, mark in clip.marks {
       mark is none or any was, line in before.lines {
-        speech(line) == speech(lines[at]) and before.clips[index].mark_at(was) == mark
+        is_same_speech(line, lines[at]) and before.clips[index].mark_at(was) == mark
       }
     }
   }
@@ -22,24 +29,8 @@ pub fn carried(before: Scene, lines: [Line]) -> List<Take> {
   origins = pair_lines(before.lines, lines)
   before.clips.map(clip => Take {
     slate: clip.slate,
-    marks: List.filled_by(lines.size, at => carried_mark(before, clip, lines[at], origins.get(at))),
+    marks: origins.map(origin => clip.mark_at(try origin)),
   })
-}
-
-// The diff proposes where a line came from, and this checks that it's the same speech.
-fn carried_mark(before: Scene, clip: Take, line: Line, origin: Int?) -> Mark? {
-  was = try origin
-  if speech(try before.lines.get(was)) == speech(line) { clip.mark_at(was) } else { none }
-}
-
-// The old position of each line that's unchanged, by its new one.
-fn pair_lines(before: [Line], after: [Line]) -> Map<Int, Int> {
-  var origins = Map<Int, Int>()
-  for change in diff.items(before.map(speech), after.map(speech)) {
-    if change is :same(was, at) { origins[at] = was }
-  }
-
-  origins
 }
 
 // What a revision would take away, to be shown before it's made.
