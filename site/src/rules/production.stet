@@ -3,9 +3,8 @@ import json { Json }
 import unicode
 import ./cards { Card, CardId, Cards, has_distinct_labels, marked }
 import ./pens { Pen, with_stroke }
-import ./revision { carried }
+import ./revision { are_within, losses, speeches_lost, takes_lost, with_takes_carried }
 import ./saved_stars { with_stars_cleared }
-import ./scene_pairs { pair_scenes }
 import ./scenes { Scene }
 import ./screenplay
 import ./stretches { Stretch }
@@ -226,18 +225,21 @@ spec fn differs_only_in_takes_of(scene: Int, before: Production, after: Producti
 
 // A scene that's cut from the script goes with its takes.
 pub fn Production.revise(edit self, source: Str) {
+  spec before = with_stars_cleared(old @script, old @source)
   claim identical(@cards, old @cards)
+  claim @source == source and @title == screenplay.parse(source).title
+  claim @script == with_takes_carried(before, screenplay.parse(source).scenes)
+
+  // The form counts from the script as it's saved, which comes to the same.
+  claim losses(old @script, @script).clips == takes_lost(before, @script)
+  claim losses(old @script, @script).lined_speeches == speeches_lost(before, @script)
+
+  // No take or mark is made up, and none goes without a warning.
+  claim are_within(@script, before)
+  claim losses(old @script, @script).is_any() or are_within(before, @script)
 
   draft = screenplay.parse(source)
-  before = with_stars_cleared(@script, @source)
-  origins = pair_scenes(before, draft.scenes)
-  var revised = List<Scene>()
-  for at, scene in draft.scenes {
-    clips = if origins[at] is some(was) { carried(before[was], scene.lines) } else { [] }
-    revised.push(Scene { ..scene, clips })
-  }
-
-  @script = revised
+  @script = with_takes_carried(with_stars_cleared(@script, @source), draft.scenes)
   @title = draft.title
   @source = source
 }

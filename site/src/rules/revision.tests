@@ -1,5 +1,6 @@
 import ./fixtures { drawn }
 import ./production { Production }
+import ./takes { Mark }
 
 // Each letter of `said` is a speech.
 fn written(place: Str, said: Str) -> Text {
@@ -74,4 +75,62 @@ test "a draft that only adds or clears stars changes no scene or take" (sketches
     film.revise(draft)
     expect film.script == lined
   }
+}
+
+// Every speech and every take of this film is one of a kind, so a test can look for each by name.
+// Nothing has a mark on c, and the last scene has a take but no dialogue.
+fn one_of_each() -> Production {
+  var film = Production(written("HALL", "abcd") + written("HALL", "ef") + written("YARD", ""))
+  for at, (scene, drawing) in [(0, "|~.."), (0, ".X.x"), (1, "x|"), (2, "")] {
+    film.add_take(scene, drawn(drawing, setup: "{at}"))
+  }
+
+  film
+}
+
+// Each mark, with its take's setup and its line's words.
+fn marks_in(film: Production) -> List<(Text, Text, Mark)> {
+  var found = List<(Text, Text, Mark)>()
+  for scene in film.script {
+    for clip in scene.clips {
+      for at, mark in clip.marks {
+        if mark is some(made) { found.push((clip.slate.setup, scene.lines[at].words, made)) }
+      }
+    }
+  }
+
+  found
+}
+
+type Place = hall | yard | porch
+type Letter = a | b | c | d | e | f | z
+
+test "the warning counts just what any draft takes away" (draft: List<(Place, List<Letter>)>) {
+  before = one_of_each()
+  var after = copy before
+  after.revise(
+    draft
+      .map(((place, said)) => written(place.name, said.map(letter => letter.name).join("")))
+      .join("")
+  )
+
+  kept = marks_in(after)
+  expect kept.all(mark => marks_in(before).has(mark) and kept.count(other => other == mark) == 1)
+  setups = after.script.flat_map(scene => scene.clips.map(clip => clip.slate.setup))
+  expect losses(before.script, after.script) == Losses {
+    clips: ["0", "1", "2", "3"].count(setup => not setups.has(setup)),
+    lined_speeches: Set.of(
+      marks_in(before).filter(mark => not kept.has(mark)).map(mark => mark.1)
+    ).size,
+  }
+}
+
+test "a line keeps its marks through a new direction or action, but not a new speaker" {
+  edited =
+    written("HALL", "abc").replace("ANN\na", "Rain.\n\nANN (O.S.)\na").replace("ANN\nb", "BOB\nb")
+  expect takes_after(edited) == [[drawn("|.X")]]
+}
+
+test "a line that's moved past others loses its marks" {
+  expect takes_after(written("HALL", "bca")) == [[drawn("~X.")]]
 }

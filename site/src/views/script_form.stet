@@ -103,7 +103,7 @@ view Consequences(job: ScriptJob, outcome: Production) {
     <p class="muted">
       "This replaces “{session.film.title}”. To keep that, export its project file first."
     </p>
-  } else if lost.lined_speeches > 0 or lost.clips > 0 {
+  } else if lost.is_any() {
     <p class="alert warning">
       "This removes the marks from "
       "{lost.lined_speeches.with_noun("line that's", "lines that are")} cut, moved or reworded."

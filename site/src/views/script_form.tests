@@ -40,6 +40,15 @@ test "a revision says what it will cost, and keeps the rest" {
   expect totals(tab) == "4 6 13"
 }
 
+test "a revision warns of a take that it deletes, even one with no marks" {
+  tab = open_form("New film from a script…")
+  tab.paste("Screenplay", "{example}\n\nEXT. YARD\n\nBOB\nThe cat.")
+  for step in ["Start lining", "New take in scene 2", "Log take", "Erase"] { tab.click(step) }
+  tab.click("2A-1, line 1: on camera")
+  warnings = revise_to(tab, example)
+  expect warnings.size == 1 and warnings[0].ends_with("It deletes 1 take whose scene is gone.")
+}
+
 test "Escape asks before it discards a script" {
   tab = open_form("New film from a script…")
   tab.type("Screenplay", example)
