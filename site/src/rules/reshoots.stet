@@ -44,6 +44,12 @@ pub fn reshoot_list(script: [Scene], held: Cards) -> List<Reshoot> {
 }
 
 fn entry_for(position: Int, scene: Scene, held: Cards, gap: Stretch) -> Reshoot {
+  claim result.scene == position and result.stretch == gap
+  claim result.scene_number == scene.number and result.heading == scene.heading
+  claim if 0 <= gap.first <= gap.last < scene.lines.size {
+    result.lines == scene.lines[gap.first..=gap.last]
+  }
+
   missing = List.filled_by(gap.line_count(), offset => gap.first + offset)
   Reshoot {
     scene: position,

@@ -26,3 +26,17 @@ test "undoing a take while it's being drawn on drops the stroke" {
   tab.pointer_up()
   expect lane_drawing(tab, 0, 2) == "~|~X~|~|"
 }
+
+test "Undo goes back 100 steps, and none after a reload" {
+  set_time_limit(120s)
+  tab = open_tab("/")
+  tab.focus("A002 is lost")
+  for _ in 0..101 { tab.press("space") }
+  for _ in 0..99 { tab.press("ctrl+z") }
+  expect not tab.is_disabled("Undo")
+  tab.press("ctrl+z")
+  expect tab.is_disabled("Undo") and tab.is_checked("A002 is lost")
+  tab.click("Redo")
+  tab.reload()
+  expect tab.is_disabled("Undo") and not tab.is_checked("A002 is lost")
+}

@@ -13,6 +13,13 @@ test "the exports count a lost card, but not one that's only imagined lost" {
   }
 }
 
+test "a what-if doesn't reach the project file" {
+  tab = open_tab("/")
+  recorded = exported(tab, "Project file, to reopen (JSON)")
+  tab.click("What if A002 is unreadable?")
+  expect exported(tab, "Project file, to reopen (JSON)") == recorded and tab.downloads().size == 2
+}
+
 test "a project file carries the work to another browser" {
   tab = open_tab("/")
   tab.click("A002 is lost")
