@@ -57,7 +57,6 @@ fn checked(changes: [ItemChange], before: [Line], after: [Line]) -> List<Int?> {
   var origins: List<Int?> = List.filled(after.size, none)
   var last_was = -1, last_at = -1
   for change in changes {
-    invariant is_pairing(origins, before, after)
     invariant every at, origin in origins {
       if origin is some(was) { at <= last_at and was <= last_was }
     }

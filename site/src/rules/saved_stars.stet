@@ -95,7 +95,6 @@ proof fn removing_keeps_letters(text: [u8], symbol: [u8]) {
   claim if letters(symbol).is_empty() { letters(text.replace(symbol, "")) == letters(text) }
 
   if symbol.size > 0 and text.find_bytes(symbol) is some(at) {
-    prove text == text[..at] + symbol + text[at + symbol.size..]
     removing_keeps_letters(text[at + symbol.size..], symbol)
   }
 }

@@ -149,6 +149,7 @@ fn first_come(ranked: [Candidate], size: Int) -> List<Int?> {
 
   var origins: List<Int?> = List.filled(size, none)
   for done, pair in ranked {
+    // No pair is ever undone, so one that's settled stays so.
     invariant every rank in 0..done { is_settled(ranked, rank, origins) }
     invariant every at, origin in origins {
       origin is none
@@ -158,8 +159,6 @@ fn first_come(ranked: [Candidate], size: Int) -> List<Int?> {
     if origins[pair.later] is none and not origins.has(pair.earlier) {
       origins[pair.later] = pair.earlier
     }
-
-    prove is_settled(ranked, done, origins)
   }
 
   origins

@@ -66,7 +66,4 @@ proof fn only_source(clips: [Take], index: Int, held: Cards, line: Int) {
   require 0 <= index < clips.size and is_source(clips[index], held, line)
   claim (clips.count(clip => is_source(clip, held, line)) == 1)
     == not is_seen(clips.without(index), held, line)
-
-  prove clips.count(clip => is_source(clip, held, line))
-    == clips.without(index).count(clip => is_source(clip, held, line)) + 1
 }

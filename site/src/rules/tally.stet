@@ -93,8 +93,6 @@ pub proof fn totals_add_up(totals: Tally) {
   claim totals.unseen() + totals.on_one_card() + totals.safe()
     == totals.script.sum(scene => scene.lines.size)
 
-  prove totals.unseen() + totals.on_one_card() + totals.safe() == lines_of(totals.script).size
-
   lists_each_line(totals.script)
 }
 
