@@ -11,11 +11,12 @@ pub fn with_stars_cleared(script: [Scene], source: Str) -> List<Scene> {
   claim every at, scene in script { is_same_but_for_stars(scene, result[at]) }
 
   // A film that was read as it would be today is left alone, even if a star is spoken in it.
-  claim if without_takes(script) == screenplay.parse(source).scenes { result == script }
+  spec as_read = script.map(scene => Scene { ..scene, clips: [] })
+  claim if as_read == screenplay.parse(source).scenes { result == script }
 
   if not source.has('*') { return script }
   reread = screenplay.parse(source).scenes
-  if without_takes(script) == reread { return script }
+  if script.map(scene => Scene { ..scene, clips: [] }) == reread { return script }
   lines =
     cleared_lines(script.flat_map(scene => scene.lines), reread.flat_map(scene => scene.lines))
   var cleared = List<Scene>(), from = 0
@@ -31,10 +32,6 @@ pub fn with_stars_cleared(script: [Scene], source: Str) -> List<Scene> {
   }
 
   cleared
-}
-
-pub fn without_takes(script: [Scene]) -> List<Scene> {
-  script.map(scene => Scene { ..scene, clips: [] })
 }
 
 pub spec fn is_same_but_for_stars(saved: Scene, cleared: Scene) -> Bool {
