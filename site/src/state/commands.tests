@@ -1,4 +1,6 @@
+import json
 import test_tabs { open_tab }
+import ../rules/production { Production }
 import ../steps { begin_stroke, lane_drawing, totals }
 
 with test_tabs
@@ -30,13 +32,15 @@ test "undoing a take while it's being drawn on drops the stroke" {
 test "Undo goes back 100 steps, and none after a reload" {
   set_time_limit(120s)
   tab = open_tab("/")
-  tab.focus("A002 is lost")
+  tab.store(:unsent, "film", json.encode(Production("")))
+  tab.reload()
+  tab.focus("A001 is lost")
   for _ in 0..101 { tab.press("space") }
   for _ in 0..99 { tab.press("ctrl+z") }
   expect not tab.is_disabled("Undo")
   tab.press("ctrl+z")
-  expect tab.is_disabled("Undo") and tab.is_checked("A002 is lost")
+  expect tab.is_disabled("Undo") and tab.is_checked("A001 is lost")
   tab.click("Redo")
   tab.reload()
-  expect tab.is_disabled("Undo") and not tab.is_checked("A002 is lost")
+  expect tab.is_disabled("Undo") and not tab.is_checked("A001 is lost")
 }
