@@ -111,6 +111,11 @@ test "notes, cut passages and outlines are left out" {
   expect speeches(source) == ["ANN||Yes.", "BOB||No /* way."]
 }
 
+test "a note under a speaker's name doesn't hide the speech" {
+  notes = each("    [[Louder?]]", "[[Louder?]] ", "[[Louder?]]\n[[No.]]", "    /* Maybe. */")
+  expect speeches("ANN\n{notes}\nYes.") == ["ANN||Yes."]
+}
+
 test "a row with only a revision star parts two speeches" {
   source = """
     20 INT. BAR - NIGHT 20
