@@ -162,6 +162,38 @@ fn starred(row: Str, gap: Gap, trail: Trail) -> Text {
   "{row}{before}*{["", "  ", "\t", "\u{a0}"][Int(trail)]}"
 }
 
+const paddings: List<Text> = ["", " ", "        ", "\t", "\u{a0}"]
+
+const passages: List<Text> = [
+  "[[Louder?]]", "[[Or\nnot?]]", "[[One]] [[Two]]", "/* No. */", "/*\nBOB\nCut.\n\n*/",
+  "/* No. */ [[Why?]]", "[[Why?]]/* No. */",
+]
+
+data PassageRow { indent: u8, kind: u8, trail: u8, is_starred: Bool }
+
+fn picked(choices: [Text], pick: u8) -> Text { choices[Int(pick) % choices.size] }
+
+test "rows of notes and cut passages, wherever they're put, change nothing that's read" (
+  drawn: List<(u8, List<PassageRow>)>,
+  is_windows: Bool,
+) {
+  // Passages can't nest, so the script that they're put in has none left open.
+  closed_kinds = row_kinds.filter(kind => kind is not "/*" | "Yes. [[Or")
+  var plain: List<Text> = ["INT. HALL", "", "ANN"], noted = copy plain
+  for (kind, extras) in drawn {
+    for extra in extras {
+      padded = picked(paddings, extra.indent) + picked(passages, extra.kind)
+      noted.push(padded + picked(paddings, extra.trail) + if extra.is_starred { " *" } else { "" })
+    }
+
+    plain.push(picked(closed_kinds, kind))
+    noted.push(picked(closed_kinds, kind))
+  }
+
+  row_end = if is_windows { "\r\n" } else { "\n" }
+  expect parse(noted.join(row_end)) == parse(plain.join(row_end))
+}
+
 test "stars on any rows change nothing that's read" (drawn: List<DrawnRow>, is_windows: Bool) {
   var plain = List<Text>(), revised = List<Text>()
   for pick in drawn {
