@@ -65,20 +65,22 @@ fn without_star(row: Str) -> Str {
 
 // Drops each passage that's between `open` and `close`. One that's never closed stays.
 fn without(source: Str, open: Str, close: Str) -> Text {
-  var kept = "", rest = source
+  var kept = "", rest = source, starts_row = true
   while rest.cut_text(open) is (before, some(inside))
       and inside.cut_text(close) is (_, some(after)) {
     kept.add(before)
     rest = after
 
-    // A note that has a row to itself mustn't leave a blank one, which would end a speech.
-    if before.ends_with("\n") {
-      rest = after.strip_prefix("\r\n") else after.strip_prefix("\n") else after
-    }
+    // A passage that has a row to itself mustn't leave a blank one, which would end a speech.
+    indent = before.cut_last('\n').1
+    starts_row = if indent is some(text) { is_blank(text) } else { starts_row and is_blank(before) }
+    if starts_row and after.cut('\n') is (trail, some(below)) and is_blank(trail) { rest = below }
   }
 
   kept + rest
 }
+
+fn is_blank(text: Str) -> Bool { unicode.trim(text).is_empty() }
 
 // The title follows "Title:", on the same row or the next.
 fn title_in(rows: [Text]) -> Text? {
