@@ -116,6 +116,12 @@ test "a note under a speaker's name doesn't hide the speech" {
   expect speeches("ANN\n{notes}\nYes.") == ["ANN||Yes."]
 }
 
+test "a note that's never closed doesn't swallow the script as far as the next note" {
+  source = "INT. HALL\n\nANN\nYes. [[Check]\n\nBOB\nNo.\n\nEXT. YARD\n\nANN\nGo. [[Good.]]"
+  expect speeches(source) == ["ANN||Yes. [[Check]", "BOB||No.", "ANN||Go."]
+  expect headings(source) == ["1|INT. HALL", "2|EXT. YARD"]
+}
+
 test "a row with only a revision star parts two speeches" {
   source = """
     20 INT. BAR - NIGHT 20
