@@ -183,8 +183,8 @@ test "rows of notes and cut passages, wherever they're put, change nothing that'
   drawn: List<(u8, List<PassageRow>)>,
   is_windows: Bool,
 ) {
-  // Passages can't nest, so the script that they're put in has none left open.
-  closed_kinds = row_kinds.filter(kind => kind is not "/*" | "Yes. [[Or")
+  // The script may leave a note open, but a cut passage would run on to the end of the next one.
+  kinds = row_kinds.filter(kind => kind is not "/*" | "no?]]")
   var plain: List<Text> = ["INT. HALL", "", "ANN"], noted = copy plain
   for (kind, extras) in drawn {
     for extra in extras {
@@ -192,8 +192,8 @@ test "rows of notes and cut passages, wherever they're put, change nothing that'
       noted.push(padded + picked(paddings, extra.trail) + if extra.is_starred { " *" } else { "" })
     }
 
-    plain.push(picked(closed_kinds, kind))
-    noted.push(picked(closed_kinds, kind))
+    plain.push(picked(kinds, kind))
+    noted.push(picked(kinds, kind))
   }
 
   row_end = if is_windows { "\r\n" } else { "\n" }
