@@ -12,7 +12,7 @@ const heading_starts: List<Text> = [
 pub fn parse(source: Str) -> Screenplay {
   // Stars go first, so that a note with a star beside it still has its row to itself.
   unstarred = source.split_text("\n").map(row => without_star(row)).join("\n")
-  var blocks = paragraphs(without(without(unstarred, "/*", "*/"), "[[", "]]"))
+  var blocks = paragraphs(without(without(unstarred, :cut), :note))
   var title = "Untitled"
   if blocks.first() is some(first) and title_in(first) is some(found) {
     title = found
@@ -63,12 +63,25 @@ fn without_star(row: Str) -> Str {
   if is_starred { row.cut_last('*').0.trim_end() } else { row }
 }
 
-// Drops each passage that's between `open` and `close`. One that's never closed stays.
-fn without(source: Str, open: Str, close: Str) -> Text {
+// As in Fountain, a cut passage runs to the next `close` whatever it holds. But if a note meets
+// another `open` first, it was never closed.
+table Passage | open: Str | close: Str | may_hold_open: Bool {
+  cut         | "/*"      | "*/"       | true
+  note        | "[["      | "]]"       | false
+}
+
+// Drops each passage of this kind. One that's never closed stays.
+fn without(source: Str, kind: Passage) -> Text {
   var kept = "", rest = source, starts_row = true
-  while rest.cut_text(open) is (before, some(inside))
-      and inside.cut_text(close) is (_, some(after)) {
+  while rest.cut_text(kind.open) is (before, some(inside))
+      and inside.cut_text(kind.close) is (passage, some(after)) {
     kept.add(before)
+    if passage.contains(kind.open) and not kind.may_hold_open {
+      kept.add(kind.open)
+      (rest, starts_row) = (inside, false)
+      continue
+    }
+
     rest = after
 
     // A passage that has a row to itself mustn't leave a blank one, which would end a speech.
