@@ -61,6 +61,19 @@ test "capitals alone don't make a speech" {
   expect speeches("BANG!\n\n!THE DOOR\nopens.\n\nCUT TO:\nA field.\n\n1984\nA year.").is_empty()
 }
 
+test "action that introduces somebody isn't a speech" {
+  expect speeches("MARA (30s, tired) steers the ferry through\nthe fog.").is_empty()
+}
+
+test "action that begins with a spaced ellipsis isn't a heading" {
+  expect headings("INT. HALL\n\n. . . and then it's dark.") == ["1|INT. HALL"]
+}
+
+test "a title that's shown in the first scene doesn't make it a title page" {
+  source = "EXT. LONDON\nTITLE: 1941\n\nANN\nRun!"
+  expect headings(source) == ["1|EXT. LONDON"] and parse(source).title == "Untitled"
+}
+
 test "MacLEOD speaks, but action that begins with a name is still action" {
   source = """
     INT. BUNKER - DAY
