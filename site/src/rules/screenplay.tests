@@ -213,6 +213,43 @@ test "rows of notes and cut passages, wherever they're put, change nothing that'
   expect parse(noted.join(row_end)) == parse(plain.join(row_end))
 }
 
+// Each of these begins as a speech, a heading or a title page might.
+const action_openings: List<Text> = [
+  "MARA (30s) steers", "McKAY (52), a cop", "MARA (thirties, in a\nwet coat) steers",
+  "A MAN (40s), TEO (19) and", "TEO (the cook (retired)) waits", "MARA (30s) eyes TEO (19,",
+  ". . . and", "...and", "3 men", "B52 bombers", "TITLE: London", "Interiors glow",
+]
+
+const action_pieces: List<Text> = [" the fog.", "\nthe fog.", "\nBANG!", " (a ferry)", "\n(low)"]
+
+test "action adds no scene or line, however it's begun and wrapped" (picks: List<u8>) {
+  opening = action_openings[each(0..action_openings.size)]
+  paragraph = opening + picks.map(pick => picked(action_pieces, pick)).join("")
+  read = parse("INT. HALL\n{each("", "\n")}{paragraph}\n\nANN\nHi.")
+  line = Line { speaker: "ANN", words: "Hi.", lead_in: [paragraph.replace("\n", " ")] }
+  expect read == Screenplay {
+    title: "Untitled",
+    scenes: [Scene { number: "1", heading: "INT. HALL", lines: [line] }],
+  }
+}
+
+test "a speech is still one, whatever is in its name's brackets" {
+  cue = each(
+    "ANN (into phone)",
+    "ANN (low) (cont'd)",
+    "ANN (low) CONT'D",
+    "ANN (V.O.) cont'd",
+    "ANN (O.S.) on radio",
+    "ANN (on TV (muted))",
+    "ANN (into\nphone)",
+    "ANN (cont'd",
+    "ANN (19)",
+    "@ANN (low) off",
+  )
+  words = each("Hi.", "(low)\nHi (again) there.")
+  expect parse("{cue}\n{words}").scenes[0].lines.map(line => line.speaker) == ["ANN"]
+}
+
 test "stars on any rows change nothing that's read" (drawn: List<DrawnRow>, is_windows: Bool) {
   var plain = List<Text>(), revised = List<Text>()
   for pick in drawn {
