@@ -14,7 +14,9 @@ pub fn parse(source: Str) -> Screenplay {
   unstarred = source.split_text("\n").map(row => without_star(row)).join("\n")
   var blocks = paragraphs(without(without(unstarred, :cut), :note))
   var title = "Untitled"
-  if blocks.first() is some(first) and title_in(first) is some(found) {
+  if blocks.first() is some(first)
+      and scene_headed(first[0], 1) is none
+      and title_in(first) is some(found) {
     title = found
     _ = blocks.remove(0)
   }
@@ -119,7 +121,7 @@ fn scene_headed(row: Str, position: Int) -> Scene? {
 
   if heading.strip_prefix(".") is some(forced)
       and not forced.is_empty()
-      and not forced.starts_with(".") {
+      and not forced.trim().starts_with(".") {
     return Scene { number, heading: unicode.upper(forced) }
   }
 
@@ -139,7 +141,7 @@ fn starts_with_scene_number(row: Str) -> Bool {
 
 // A speech is a name in capitals, or after an @, with words on the rows below it.
 fn speech_in(rows: [Text]) -> Line? {
-  if rows.size < 2 { return none }
+  if rows.size < 2 or introduces_somebody(rows) { return none }
   cue = (rows[0].strip_suffix("^") else rows[0]).trim()
   name = cue.cut('(').0
   speaker = try speaker_named(name.trim())
@@ -150,15 +152,35 @@ fn speech_in(rows: [Text]) -> Line? {
   Line { speaker, aside: aside.trim(), words: rows[words_from..].join(" ") }
 }
 
-fn speaker_named(name: Str) -> Text? {
-  if name.strip_prefix("@") is some(forced) { return forced }
-  is_capitals = is_in_capitals(name) and name != unicode.lower(name)
-  is_direction =
-    name.starts_with("!") or name.starts_with(">") or name.ends_with("TO:") or name.ends_with("IN:")
-  if is_capitals and not is_direction { name } else { none }
+// Action such as "MARA (30s) steers" goes on in small letters after its brackets, which may close
+// on a later row. Brackets that are in capitals, such as (V.O.), follow a speaker's name.
+fn introduces_somebody(rows: [Text]) -> Bool {
+  if rows[0].starts_with("@") { return false }
+  bracketed = rows[0].cut('(').1 else return false
+  if is_in_capitals(bracketed.cut(')').0) { return false }
+  var depth = 0, outside = ""
+  for letter in rows.join("\n").chars {
+    match letter {
+      '(' => depth += 1
+      ')' => depth -= 1
+      '\n' if depth <= 0 => break
+      else => if depth == 0 { outside.push_char(letter) }
+    }
+  }
+
+  not has_no_small_words(outside)
 }
 
-fn is_in_capitals(name: Str) -> Bool {
+fn speaker_named(name: Str) -> Text? {
+  if name.strip_prefix("@") is some(forced) { return forced }
+  is_direction =
+    name.starts_with("!") or name.starts_with(">") or name.ends_with("TO:") or name.ends_with("IN:")
+  if is_in_capitals(name) and not is_direction { name } else { none }
+}
+
+fn is_in_capitals(text: Str) -> Bool { has_no_small_words(text) and text != unicode.lower(text) }
+
+fn has_no_small_words(name: Str) -> Bool {
   if name == unicode.upper(name) { return true }
 
   // Punctuation parts words too, as in LEE-McKAY, but an accent that's typed apart mustn't.
