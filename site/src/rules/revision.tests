@@ -50,6 +50,14 @@ test "a new scene can't take them by having that scene's old number either" {
   expect takes_after(source) == [[drawn("|~X")], [], [drawn("x|")]]
 }
 
+test "two scenes that differ only in their action don't swap takes when they're renumbered" {
+  mornings = "INT. BED\n\nShe wakes.\n\nANN\nNo.\n\nINT. BED\n\nShe wakes, bleeding.\n\nANN\nNo."
+  var film = Production(mornings)
+  film.add_take(0, drawn("|"))
+  film.revise("EXT. YARD\n\n{mornings}")
+  expect film.script.map(scene => scene.clips) == [[], [drawn("|")], []]
+}
+
 test "a cut scene's takes don't go to one that only repeats a line of it" {
   expect takes_after(written("YARD", "aa") + written("HALL", "de")) == [[], [drawn("x|")]]
 }
