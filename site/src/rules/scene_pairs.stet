@@ -84,8 +84,9 @@ spec fn has_double(script: [Scene], was: Int, draft: [Scene], at: Int) -> Bool {
     or (any other, scene in draft { other != at and is_double(script[was], scene) })
 }
 
+// A number doesn't make a double, since inserting a scene can pass one scene's number to another.
 spec fn is_double(one: Scene, other: Scene) -> Bool {
-  one.heading == other.heading and (one.number == other.number or one.lines == other.lines)
+  one.heading == other.heading and one.lines == other.lines
 }
 
 // A pair of scenes that are related. The likeliest sorts first.
