@@ -90,7 +90,7 @@ spec fn is_double(one: Scene, other: Scene) -> Bool {
 }
 
 // A pair of scenes that are related. The likeliest sorts first.
-data Candidate { unlikeness: Int, is_changed: Bool, earlier: Int, later: Int }
+data Candidate { is_changed: Bool, unlikeness: Int, earlier: Int, later: Int }
 Candidate is Ordered
 
 fn candidates(script: [Scene], draft: [Scene]) -> List<Candidate> {
@@ -111,8 +111,8 @@ fn candidates(script: [Scene], draft: [Scene]) -> List<Candidate> {
       score = likeness(before, after, count_shared(before, said_before, after, said_after[later]))
       if score > 0 {
         found.push(Candidate {
-          unlikeness: -score,
           is_changed: is_changed(before, after),
+          unlikeness: -score,
           earlier,
           later,
         })
@@ -127,10 +127,6 @@ spec fn is_candidate(pair: Candidate, script: [Scene], draft: [Scene]) -> Bool {
   script.get(pair.earlier) is some(before)
     and draft.get(pair.later) is some(after)
     and are_related(before, after)
-    and -pair.unlikeness
-      == shared_lines(before, after) * 3
-        + Int(before.heading == after.heading)
-        + Int(before.number == after.number)
     and pair.is_changed == is_changed(before, after)
 }
 
@@ -208,7 +204,7 @@ fn likeness(before: Scene, after: Scene, shared: Int) -> Int {
   shared * 3 + [is_same_place, before.number == after.number].count(is_same => is_same)
 }
 
-// This breaks a tie, so that a scene that's at most renumbered is paired with itself.
+// This outranks any likeness, so that a scene that's at most renumbered is paired with itself.
 fn is_changed(before: Scene, after: Scene) -> Bool {
   before.heading != after.heading or before.lines != after.lines
 }
