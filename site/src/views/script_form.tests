@@ -49,6 +49,15 @@ test "a revision warns of a take that it deletes, even one with no marks" {
   expect warnings.size == 1 and warnings[0].ends_with("It deletes 1 take whose scene is gone.")
 }
 
+const overtaken =
+  "Another tab has changed the script since this form was opened. This revision would undo that."
+
+test "a revision warns that it would undo another tab's" {
+  tab = open_form("Revise the script…")
+  expect revise_to(open_tab("/"), "{tab.value("Screenplay")}\n\nBOY\nLand!") == []
+  expect tab.texts(css(".alert")) == [overtaken]
+}
+
 test "Escape asks before it discards a script" {
   tab = open_form("New film from a script…")
   tab.type("Screenplay", example)
