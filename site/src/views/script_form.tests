@@ -58,6 +58,26 @@ test "a revision warns that it would undo another tab's" {
   expect tab.texts(css(".alert")) == [overtaken]
 }
 
+test "whatever another tab does, an open revision warns exactly if it wouldn't keep that" {
+  set_time_limit(120s)
+  other = open_tab("/")
+  _ = revise_to(other, "Title: Fog\n\n{example}")
+  tab = open_form("Revise the script…")
+  match each("lose a card", "log a take", "add a line", "reword", "open a film", "undo") {
+    "lose a card" => other.click("A001 is lost")
+    "log a take" => for step in ["New take in scene 1", "Log take"] { other.click(step) }
+    "add a line" => _ = revise_to(other, "Title: Fog\n\n{example}\n\nBOB\nThe cat.")
+    "reword" => _ = revise_to(other, "Title: Fog\n\nINT. KITCHEN - DAY\n\nBOB\nThe cat.")
+    "open a film" => for step in ["Film", "Open the sample", "Open"] { other.click(step) }
+    else => other.click("Undo")
+  }
+
+  theirs = other.stored(:unsent, "film")
+  is_warned = tab.texts(css(".alert")).has(overtaken)
+  tab.click("Apply revision")
+  expect is_warned == (tab.stored(:unsent, "film") != theirs)
+}
+
 test "Escape asks before it discards a script" {
   tab = open_form("New film from a script…")
   tab.type("Screenplay", example)
