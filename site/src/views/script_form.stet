@@ -13,6 +13,7 @@ const example =
 
 pub view ScriptForm(job: ScriptJob) {
   var source: Text = if job == :revise { copy session.film.source } else { "" }
+  var source_when_opened = copy session.film.source
   var problem = ""
   live outcome = film_after(job, session.film, @source)
   live lines = @outcome.script.flat_map(scene => scene.lines)
@@ -72,6 +73,12 @@ pub view ScriptForm(job: ScriptJob) {
           "spoken by {speakers_of(@lines).join(", ")}."
         }
       </p>
+      if job == :revise and session.film.source != @source_when_opened {
+        <p class="alert warning" role="alert">
+          "Another tab has changed the script since this form was opened. This revision would "
+          "undo that."
+        </p>
+      }
       <Consequences job={job} outcome={@outcome}/>
       if not @problem.is_empty() { <p class="alert danger" role="alert">{@problem}</p> }
       <footer>
