@@ -57,6 +57,15 @@ test "going again repeats the framing without the flaws" {
   expect lane_drawing(tab, 0, 4) == "~|~|~|~|"
 }
 
+test "a take number that can't be read stops either way of saving" {
+  tab = open_tab("/")
+  tab.click("Edit take 12B-1")
+  typed = each("4b", "1000", "")
+  tab.type("Take", typed)
+  tab.click(each("Save", "Save and go again"))
+  expect tab.texts(css("dialog h2")) == ["Take 12B-1"] and tab.value("Take") == typed
+}
+
 test "a take can move to another card, or be deleted" {
   tab = open_tab("/")
   tab.click("Edit take 13C-2")
