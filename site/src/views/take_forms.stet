@@ -1,4 +1,5 @@
 // The forms that log a new take, and change one that's logged.
+import browser
 import unicode
 import widgets/dialog
 import ../rules/cards { ink }
@@ -65,8 +66,15 @@ pub view LoggedTakeForm(lane: Lane) {
     true
   }
 
+  // The browser only checks the fields by itself for the button that submits them.
+  fn save_and_go_again() {
+    fields = document.get_element_by_id("logged-take")?.as<HTMLFormElement>()
+      else panic("this button is in that form")
+    if fields.report_validity() and save() { forms.log_another(lane) }
+  }
+
   <dialog.AlertDialog class="take-form" aria-label="Logged take" on.close={forms.close()}>
-    <form on.submit={_ = save()}>
+    <form id="logged-take" on.submit={_ = save()}>
       <h2>"Take {session.film.take_in(lane).slate.name()}"</h2>
       <SlateFields slate={edit @slate}></SlateFields>
       if not @problem.is_empty() { <p class="alert danger" role="alert">{@problem}</p> }
@@ -79,9 +87,7 @@ pub view LoggedTakeForm(lane: Lane) {
           "Delete"
         </button>
         if not session.film.script[lane.scene].lines.is_empty() {
-          <button type="button" on.click={if save() { forms.log_another(lane) }}>
-            "Save and go again"
-          </button>
+          <button type="button" on.click={save_and_go_again()}>"Save and go again"</button>
         }
         <button type="button" on.click={forms.close()}>"Cancel"</button>
         <button class="primary">"Save"</button>
