@@ -36,3 +36,23 @@ test "going left in a wide scene doesn't hide the focus behind the words" {
   expect not tab.bounding_box(css(":focus"))
     .overlaps(tab.bounding_box(css("#line-0-0 .script-text")))
 }
+
+test "all round a crowded scene, each arrow moves one step or none, and the focus is in sight" {
+  set_time_limit(120s)
+  tab = open_crowded_scene(each(1280, 390))
+  var lane = 0, line = 0
+  for (key, across, down) in [("right", 1, 0), ("down", 0, 1), ("left", -1, 0), ("up", 0, -1)] {
+    for _ in 0..max(lane_count, line_count) {
+      tab.press(key)
+      lane = (lane + across).clamp(0, lane_count - 1)
+      line = (line + down).clamp(0, line_count - 1)
+      expect tab.is_focused(css("#segment-0-{lane}-{line}"))
+      focus = tab.bounding_box(css(":focus"))
+      words = tab.bounding_box(css("#line-0-{line} .script-text"))
+      head = tab.bounding_box(css("#scene-0 header"))
+      desk = tab.bounding_box(css("#sheets"))
+      expect words.x + words.width < focus.x + focus.width / 2.0 < desk.x + desk.width
+      expect head.y + head.height < focus.y + focus.height / 2.0 < desk.y + desk.height
+    }
+  }
+}
