@@ -119,6 +119,9 @@ h2.script-text { left: min(0px, (var(--least-text) + var(--lanes) * var(--lane) 
 }
 
 .segment { cursor: crosshair; user-select: none }
+
+/* A lane that gets the focus is scrolled clear of the words, which would cover it. */
+button.lane { scroll-margin-left: calc(var(--least-text) + 0.5rem) }
 button.lane:hover { background-color: #0000000d }
 button.lane:focus-visible { outline: 2px solid #24211c; outline-offset: -2px }
 .spotlit .script-text { outline: 2px solid var(--tone); outline-offset: -2px }

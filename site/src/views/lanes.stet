@@ -78,7 +78,11 @@ fn move_focus(event: KeyEvent, lane: Lane, line: Int) {
 
   event.prevent_default()
   neighbor = "segment-{lane.scene}-{lane.index + across}-{line + down}"
-  if page.exists("#{neighbor}") { Window.focus(neighbor) }
+  if not page.exists("#{neighbor}:not(.spare)") { return }
+  Window.focus(neighbor)
+
+  // The focus alone doesn't scroll to a segment that's partly in sight.
+  Window.scroll_into_view(neighbor)
 }
 
 // Carries a take's line past the action between two speeches.
