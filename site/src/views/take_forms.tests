@@ -1,4 +1,6 @@
+import json
 import test_tabs { css, open_tab, role }
+import ../rules/production { Production }
 import ../steps { begin_stroke, lane_drawing, reshoot_titles, totals }
 
 with test_tabs
@@ -46,6 +48,18 @@ test "a form with a mistake stays open, and one that's abandoned leaves nothing"
   expect tab.is_disabled("Undo")
   tab.click("New take in scene 14")
   expect tab.value("Setup") == "14D"
+}
+
+test "each new take starts with a setup of its own, however its scene's number is written" {
+  tab = open_tab("/")
+  number = each("1a", " 1A")
+  tab.store(:unsent, "film", json.encode(Production("INT. HALL #{number}#\n\nANN\nHi.")))
+  for _ in 0..2 {
+    tab.click(css(".lane-head.spare"))
+    tab.click("Log take")
+  }
+
+  expect tab.texts(css(".lane-head b")) == ["1AA-1", "1AB-1"]
 }
 
 test "going again repeats the framing without the flaws" {
