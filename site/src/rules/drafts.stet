@@ -2,7 +2,7 @@
 import ./cards { CardId }
 import ./scenes { Scene, speakers_of, without_repeats }
 import ./stretches { Stretch }
-import ./takes { Slate, Take, TakeNumber }
+import ./takes { Slate, Take, TakeNumber, tidied_setup }
 
 pub data TakeDraft { slate: Slate, stretch: Stretch, on_camera: List<Text> }
 
@@ -40,7 +40,7 @@ fn unused_setup(scene: Scene) -> Text {
   var repeats = 1
   loop {
     for letter in setup_letters.chars {
-      setup = scene.number + "{letter}".repeat(repeats)
+      setup = tidied_setup(scene.number + "{letter}".repeat(repeats))
       if not scene.clips.any(clip => clip.slate.setup == setup) { return setup }
     }
 

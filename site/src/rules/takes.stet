@@ -1,6 +1,7 @@
 // A take, and the line that's drawn for it beside the script. Stet reserves the word `take`, so a
 // variable that holds one is called `clip`, which is what a take becomes on a card.
 import json { Json }
+import unicode
 import ./cards { CardId }
 
 // What spoiled a stretch of a take.
@@ -29,6 +30,9 @@ pub data Slate is Json {
   shot: Text = "",
   note: Text = "",
 }
+
+// A setup is logged in capitals, however it was typed.
+pub fn tidied_setup(typed: Str) -> Text { unicode.upper(unicode.trim(typed)) }
 
 pub fn Slate.name(self) -> Text { "{@setup}-{@number}" }
 

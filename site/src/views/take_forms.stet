@@ -1,13 +1,12 @@
 // The forms that log a new take, and change one that's logged.
 import browser
-import unicode
 import widgets/dialog
 import ../rules/cards { ink }
 import ../rules/drafts { TakeDraft }
 import ../rules/production { Lane }
 import ../rules/scenes { Line, speakers_of }
 import ../rules/stretches { Stretch }
-import ../rules/takes { Slate, Take }
+import ../rules/takes { Slate, Take, tidied_setup }
 import ../state/forms
 import ../state/session
 
@@ -99,7 +98,7 @@ pub view LoggedTakeForm(lane: Lane) {
 fn tidied(slate: Slate) -> Slate {
   Slate {
     ..slate,
-    setup: unicode.upper(unicode.trim(slate.setup)),
+    setup: tidied_setup(slate.setup),
     shot: slate.shot.trim(),
     note: slate.note.trim(),
   }
