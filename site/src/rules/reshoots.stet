@@ -35,12 +35,22 @@ pub fn reshoot_list(script: [Scene], held: Cards) -> List<Reshoot> {
     result.filter(entry => entry.scene == position).map(entry => entry.stretch) == gaps(scene, held)
   }
 
+  claim every entry in result { is_quoted_from(entry, script) }
+
   var entries = List<Reshoot>()
   for position, scene in script {
     entries.append(gaps(scene, held).map(gap => entry_for(position, scene, held, gap)))
   }
 
   entries
+}
+
+spec fn is_quoted_from(entry: Reshoot, script: [Scene]) -> Bool {
+  script.get(entry.scene) is some(scene)
+    and entry.scene_number == scene.number
+    and entry.heading == scene.heading
+    and 0 <= entry.stretch.first <= entry.stretch.last < scene.lines.size
+    and entry.lines == scene.lines[entry.stretch.first..=entry.stretch.last]
 }
 
 fn entry_for(position: Int, scene: Scene, held: Cards, gap: Stretch) -> Reshoot {

@@ -22,6 +22,9 @@ pub LogRow is fields.Fields
 
 pub fn log_rows(script: [Scene], held: Cards) -> List<LogRow> {
   claim result.size == script.sum(scene => scene.clips.size)
+  claim every position, scene in script {
+    every index in 0..scene.clips.size { result.has(row_for(position, scene, index, held)) }
+  }
 
   var rows = List<LogRow>()
   for position, scene in script {
@@ -34,6 +37,7 @@ pub fn log_rows(script: [Scene], held: Cards) -> List<LogRow> {
 fn row_for(position: Int, scene: Scene, index: Int, held: Cards) -> LogRow {
   spec given =
     range_list(0, scene.lines.size).filter(line => is_seen([scene.clips[index]], held, line))
+  claim result.position == position and result.index == index
   claim result.usable == given.size
 
   // The harm would be a take that's deleted as spare, though a line needed it.
