@@ -168,7 +168,7 @@ fn introduces_somebody(rows: [Text]) -> Bool {
     }
   }
 
-  not has_no_small_words(outside)
+  has_small_word(outside)
 }
 
 fn speaker_named(name: Str) -> Text? {
@@ -178,15 +178,15 @@ fn speaker_named(name: Str) -> Text? {
   if is_in_capitals(name) and not is_direction { name } else { none }
 }
 
-fn is_in_capitals(text: Str) -> Bool { has_no_small_words(text) and text != unicode.lower(text) }
+fn is_in_capitals(text: Str) -> Bool { not has_small_word(text) and text != unicode.lower(text) }
 
-fn has_no_small_words(name: Str) -> Bool {
-  if name == unicode.upper(name) { return true }
+fn has_small_word(text: Str) -> Bool {
+  if text == unicode.upper(text) { return false }
 
   // Punctuation parts words too, as in LEE-McKAY, but an accent that's typed apart mustn't.
-  composed = unicode.nfc(name)
+  composed = unicode.nfc(text)
   words = unicode.split_where(composed, c => not (unicode.is_letter(c) or unicode.is_lower(c)))
-  words.all(counts_as_capitals)
+  not words.all(counts_as_capitals)
 }
 
 // A script keeps the small letters of a name such as McKAY or MacLEOD.
