@@ -202,16 +202,16 @@ test "takes of ANN in scenes 12 and 13 cover neither McKAY nor scene A13" {
 // The page wrote this before it could read revision stars, scene A15 or McKAY.
 const misread_project: Str = embed "golden/misread_project.json"
 
-fn open_misread_project() -> BrowserTab {
+fn open_project(saved: Str) -> BrowserTab {
   tab = open_tab("/")
-  tab.add_file("film.json", "application/json", misread_project.bytes)
+  tab.add_file("film.json", "application/json", saved.bytes)
   tab.type(css("input[type=file]"), "film.json")
   tab.click("Open")
   tab
 }
 
 test "a project file and a saved film open as they were, and aren't read afresh" {
-  tab = open_misread_project()
+  tab = open_project(misread_project)
   if each(false, true) { tab.reload() }
   expect tab.texts(css(".script-sheet h2")) == ["14 INT. CAR - DAY 14 *"]
   expect tab.texts(css(".speech p"))
@@ -220,7 +220,7 @@ test "a project file and a saved film open as they were, and aren't read afresh"
 }
 
 test "a film that was saved with stars in its lines keeps its take when they're cleared" {
-  tab = open_misread_project()
+  tab = open_project(misread_project)
   source = json.decode<Production>(misread_project).source
 
   // The line that moves is scene A15's, which a take of scene 14 mustn't cover.
@@ -228,4 +228,16 @@ test "a film that was saved with stars in its lines keeps its take when they're 
     == ["This removes the marks from 1 line that's cut, moved or reworded."]
   expect lane_drawing(tab, 0, 0) == "||."
   expect reshoot_titles(tab) == ["Scene 14, line 3", "Scene A15, line 1"]
+}
+
+// The page wrote this when a new take was straight on an (O.S.) line, a heading always needed a
+// blank row, and a speech stopped at a row like an outline's.
+const overstated_project: Str = embed "golden/overstated_project.json"
+
+test "a saved take stays straight on off-screen lines, and its scene stays as it was read" {
+  tab = open_project(overstated_project)
+  if each(false, true) { tab.reload() }
+  expect tab.texts(css(".script-sheet h2")) == ["1 INT. HALL - DAY"]
+  expect tab.texts(css(".speech p")) == ["ANN (O.S.) Tell them we're", "BOB (V.O.) Wait."]
+  expect lane_drawing(tab, 0, 0) == "||" and totals(tab) == "0 2 0"
 }
