@@ -1,5 +1,5 @@
 import json
-import test_tabs { css, open_tab, role }
+import test_tabs { BrowserTab, css, open_tab, role }
 import ../rules/production { Production }
 import ../steps { begin_stroke, lane_drawing, reshoot_titles, totals }
 
@@ -109,4 +109,40 @@ test "a form closes when another tab changes the takes under it" {
   expect tab.is_visible("Delete")
   other.click("Delete")
   expect not tab.is_visible("Delete")
+}
+
+const hall = """
+  INT. HALL - DAY
+
+  ANN (O.S.)
+  Anyone home?
+
+  BOB
+  In here.
+
+  ANN
+  (CLOSE TO TEARS)
+  There you are.
+
+  BOB (vo) (CONT'D)
+  I lied.
+  """
+
+fn open_first_take_of_hall() -> BrowserTab {
+  tab = open_tab("/")
+  tab.store(:unsent, "film", json.encode(Production(hall)))
+  tab.click("New take in scene 1")
+  tab
+}
+
+test "a line that's spoken off screen starts wavy, and still needs a picture" {
+  tab = open_first_take_of_hall()
+  expect tab.is_checked(role(:checkbox, "ANN")) and tab.is_checked(role(:checkbox, "BOB"))
+  tab.click("Log take")
+  expect lane_drawing(tab, 0, 0) == "~||~"
+  expect totals(tab) == "2 2 0"
+  expect reshoot_titles(tab) == ["Scene 1, line 1", "Scene 1, line 4"]
+  expect tab.texts(css(".causes li")) == ["Never on camera", "Never on camera"]
+  tab.click("1A-1, line 1: only heard")
+  expect lane_drawing(tab, 0, 0) == "|||~" and totals(tab) == "1 3 0"
 }
