@@ -1,0 +1,32 @@
+import ./screenplay
+
+const off_screen_words: List<Text> = [
+  "O.S.", "O.C.", "V.O.", "OS", "OC", "VO", "o.s.", "oc", "Vo", "V.O", "O.s", "OC.",
+]
+
+// Most of these have one of those inside them.
+const other_words: List<Text> = [
+  "CONT'D", "CLOSE", "voice", "DOC", "ROS.", "S.O.S.", "O.C.D.", "P.O.V.", "VO2", "VOÛTE", "ÉOS",
+  "OS\u{301}", "O", "S.",
+]
+
+const separators: List<Text> = [" ", ", ", "/", "-", ";", ") (", ")(", "\u{a0}", "—", "..."]
+
+fn picked(choices: [Text], pick: u8) -> Text { choices[Int(pick) % choices.size] }
+
+test "a new take is straight on a ticked speaker's line unless a word says that it's off screen" (
+  others: List<(u8, u8)>,
+  off_screen: (u8, u8, u8)?,
+) {
+  var parts = others.map(((word, gap)) => picked(other_words, word) + picked(separators, gap))
+  if off_screen is some((word, gap, at)) {
+    part = picked(off_screen_words, word) + picked(separators, gap)
+    parts.insert(Int(at) % (parts.size + 1), part)
+  }
+
+  cue = each("ANN (%)", "ANN\n(%)", "ANN (low)\n(%)").replace("%", parts.join(""))
+  scene = screenplay.parse("INT. OS\n\nV.O. ends.\n\n{cue}\nIt's the O.C.").scenes[0]
+  expect scene.marks_for(Stretch.between(0, 0), ["ANN"])
+    == [some(Mark { is_on_camera: off_screen is none })]
+  expect scene.marks_for(Stretch.between(0, 0), []) == [some(Mark { is_on_camera: false })]
+}
