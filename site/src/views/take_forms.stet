@@ -41,6 +41,9 @@ pub view NewTakeForm(scene: Int, draft: TakeDraft) {
           speakers={speakers_of(@lines[@stretch.first..@stretch.last + 1])}
           chosen={edit @on_camera}
         />
+        <p class="hint muted">
+          "An O.S., O.C. or V.O. line starts wavy, even if its speaker is ticked."
+        </p>
       </SlateFields>
       if not @problem.is_empty() { <p class="alert danger" role="alert">{@problem}</p> }
       <footer>

@@ -138,6 +138,7 @@ fn open_first_take_of_hall() -> BrowserTab {
 test "a line that's spoken off screen starts wavy, and still needs a picture" {
   tab = open_first_take_of_hall()
   expect tab.is_checked(role(:checkbox, "ANN")) and tab.is_checked(role(:checkbox, "BOB"))
+  expect tab.is_visible("An O.S., O.C. or V.O. line starts wavy, even if its speaker is ticked.")
   tab.click("Log take")
   expect lane_drawing(tab, 0, 0) == "~||~"
   expect totals(tab) == "2 2 0"
