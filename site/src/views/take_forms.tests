@@ -147,3 +147,25 @@ test "a line that's spoken off screen starts wavy, and still needs a picture" {
   tab.click("1A-1, line 1: only heard")
   expect lane_drawing(tab, 0, 0) == "|||~" and totals(tab) == "1 3 0"
 }
+
+fn go_again(tab: BrowserTab, name: Str) {
+  for step in ["Edit take {name}", "Save and go again"] { tab.click(step) }
+}
+
+test "going again starts each line as the repeated take has it, until a tick is changed" {
+  tab = open_first_take_of_hall()
+  for step in ["Log take", "1A-1, line 1: only heard", "Spoil", "1A-1, line 2: on camera"] {
+    tab.click(step)
+  }
+
+  for step in ["Only heard", "1A-1, line 3: on camera"] { tab.click(step) }
+  expect lane_drawing(tab, 0, 0) == "|X~~"
+  go_again(tab, "1A-1")
+  tab.click("Log take")
+  expect lane_drawing(tab, 0, 1) == "||~~"
+  expect reshoot_titles(tab) == ["Scene 1, lines 3–4"]
+  go_again(tab, "1A-2")
+  tab.click(role(:checkbox, "ANN"))
+  tab.click("Log take")
+  expect lane_drawing(tab, 0, 2) == "~|~~"
+}
