@@ -2,9 +2,14 @@
 import ./cards { CardId }
 import ./scenes { Scene, speakers_of, without_repeats }
 import ./stretches { Stretch }
-import ./takes { Slate, Take, TakeNumber, tidied_setup }
+import ./takes { Mark, Slate, Take, TakeNumber, tidied_setup }
 
 pub data TakeDraft { slate: Slate, stretch: Stretch, on_camera: List<Text> }
+
+// The marks of the take, once the form has this stretch and these speakers ticked.
+pub fn TakeDraft.marks(self, scene: Scene, stretch: Stretch, ticked: [Text]) -> List<Mark?> {
+  scene.marks_for(stretch, ticked)
+}
 
 // Slates skip I and O, which look like digits.
 const setup_letters = "ABCDEFGHJKLMNPQRSTUVWXYZ"
@@ -17,6 +22,12 @@ pub fn new_setup(scene: Scene, stretch: Stretch, card: CardId) -> TakeDraft {
 
 // The next take of the same setup, which starts with none of this one's flaws or notes.
 pub fn going_again(scene: Scene, clip: Take, card: CardId) -> TakeDraft {
+  // The harm would be a picture that the repeated take doesn't have. Left as it's offered, the form
+  // has each of that take's lines, straight or wavy as it was.
+  claim every at, mark in result.marks(scene, result.stretch, result.on_camera) {
+    if clip.mark_at(at) is some(before) { mark == Mark { is_on_camera: before.is_on_camera } }
+  }
+
   numbers = scene.clips
     .filter(other => other.slate.setup == clip.slate.setup)
     .map(other => Int(other.slate.number))

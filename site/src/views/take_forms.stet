@@ -22,7 +22,7 @@ pub view NewTakeForm(scene: Int, draft: TakeDraft) {
   fn log() {
     clip = Take {
       slate: tidied(@slate),
-      marks: session.film.script[scene].marks_for(@stretch, @on_camera),
+      marks: draft.marks(session.film.script[scene], @stretch, @on_camera),
     }
 
     forms.remember_card(clip.slate.card)
