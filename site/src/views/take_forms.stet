@@ -42,7 +42,13 @@ pub view NewTakeForm(scene: Int, draft: TakeDraft) {
           chosen={edit @on_camera}
         />
         <p class="hint muted">
-          "An O.S., O.C. or V.O. line starts wavy, even if its speaker is ticked."
+          if draft.repeated is some(clip) {
+            "Each line of {clip.slate.name()} starts as it is there, unless you change its speaker's "
+            "tick. Otherwise, an "
+          } else {
+            "An "
+          }
+          "O.S., O.C. or V.O. line starts wavy, even if its speaker is ticked."
         </p>
       </SlateFields>
       if not @problem.is_empty() { <p class="alert danger" role="alert">{@problem}</p> }

@@ -161,6 +161,7 @@ test "going again starts each line as the repeated take has it, until a tick is 
   for step in ["Only heard", "1A-1, line 3: on camera"] { tab.click(step) }
   expect lane_drawing(tab, 0, 0) == "|X~~"
   go_again(tab, "1A-1")
+  expect tab.has_text(css(".hint"), "Each line of 1A-1 starts as it is there, unless you change")
   tab.click("Log take")
   expect lane_drawing(tab, 0, 1) == "||~~"
   expect reshoot_titles(tab) == ["Scene 1, lines 3–4"]
@@ -168,4 +169,13 @@ test "going again starts each line as the repeated take has it, until a tick is 
   tab.click(role(:checkbox, "ANN"))
   tab.click("Log take")
   expect lane_drawing(tab, 0, 2) == "~|~~"
+}
+
+test "a tick that's changed and changed back is as it was offered" {
+  tab = open_first_take_of_hall()
+  for step in ["Log take", "1A-1, line 1: only heard"] { tab.click(step) }
+  go_again(tab, "1A-1")
+  for _ in 0..2 { tab.click(role(:checkbox, "ANN")) }
+  tab.click("Log take")
+  expect lane_drawing(tab, 0, 1) == "|||~"
 }
