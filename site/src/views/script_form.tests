@@ -1,6 +1,7 @@
 import csv
 import json
 import test_tabs { BrowserTab, css, open_tab, role }
+import ../sample/sample { sample_film }
 import ../steps { exported, lane_drawing, reshoot_titles, totals }
 
 with test_tabs
@@ -240,4 +241,31 @@ test "a saved take stays straight on off-screen lines, and its scene stays as it
   expect tab.texts(css(".script-sheet h2")) == ["1 INT. HALL - DAY"]
   expect tab.texts(css(".speech p")) == ["ANN (O.S.) Tell them we're", "BOB (V.O.) Wait."]
   expect lane_drawing(tab, 0, 0) == "||" and totals(tab) == "0 2 0"
+}
+
+fn start_film(source: Str) -> BrowserTab {
+  tab = open_form("New film from a script…")
+  tab.paste("Screenplay", source)
+  tab.click("Start lining")
+  tab
+}
+
+test "a revision warns that a scene's take will move to another heading, if it has one" {
+  tab = start_film("INT. HALL - DAY\n\nANN\nHello?")
+  draft = "INT. HALL - DAY\n\nANN\nAnyone there?\n\nEXT. BEACH - DAY\n\nANN\nHello?"
+  expect revise_to(tab, draft) == []
+  for step in ["Undo", "New take in scene 1", "Log take"] { tab.click(step) }
+  expect revise_to(tab, draft)
+    == ["1 take will move from scene 1, INT. HALL - DAY, to scene 2, EXT. BEACH - DAY."]
+  expect lane_drawing(tab, 1, 0) == "|"
+}
+
+test "a reworded heading is another one, but a new number isn't" {
+  tab = open_tab("/")
+  source = sample_film().source
+  expect revise_to(tab, source.replace("#14#", "#15#")) == []
+  tab.click("Undo")
+  expect revise_to(tab, source.replace("DAWN", "DAY"))
+    == ["3 takes will move from scene 14, EXT. CAR DECK - DAWN, to scene 14, EXT. CAR DECK - DAY."]
+  expect totals(tab) == "4 6 13"
 }
