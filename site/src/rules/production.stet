@@ -3,7 +3,9 @@ import json { Json }
 import unicode
 import ./cards { Card, CardId, Cards, has_distinct_labels, marked }
 import ./pens { Pen, with_stroke }
-import ./revision { are_within, losses, speeches_lost, takes_lost, with_takes_carried }
+import ./revision {
+  are_within, losses, speeches_lost, stay_in_place, takes_lost, with_takes_carried,
+}
 import ./saved_stars { with_stars_cleared }
 import ./scenes { Scene }
 import ./screenplay
@@ -234,9 +236,9 @@ pub fn Production.revise(edit self, source: Str) {
   claim losses(old @script, @script).clips == takes_lost(before, @script)
   claim losses(old @script, @script).lined_speeches == speeches_lost(before, @script)
 
-  // No take or mark is made up, and none goes without a warning.
+  // No take or mark is made up, and none goes, or moves to another heading, without a warning.
   claim are_within(@script, before)
-  claim losses(old @script, @script).is_any() or are_within(before, @script)
+  claim losses(old @script, @script).is_any() or stay_in_place(before, @script)
 
   draft = screenplay.parse(source)
   @script = with_takes_carried(with_stars_cleared(@script, @source), draft.scenes)

@@ -126,6 +126,16 @@ pub spec fn are_within(scenes: [Scene], others: [Scene]) -> Bool {
   }
 }
 
+// As `are_within`, and under the same heading too.
+pub spec fn stay_in_place(scenes: [Scene], others: [Scene]) -> Bool {
+  every scene in scenes {
+    scene.clips.is_empty() or any other in others {
+      other.heading == scene.heading
+        and is_within(scene.lines, scene.clips, other.lines, other.clips)
+    }
+  }
+}
+
 spec fn is_within(lines: [Line], clips: [Take], other_lines: [Line], other_clips: [Take]) -> Bool {
   clips.size == other_clips.size and every index, clip in clips {
     clip.slate == other_clips[index].slate and every at, line in lines {
