@@ -3,14 +3,14 @@ import json { Json }
 import unicode
 import ./cards { Card, CardId, Cards, has_distinct_labels, marked }
 import ./pens { Pen, with_stroke }
-import ./revision {
-  are_within, losses, speeches_lost, stay_in_place, takes_lost, with_takes_carried,
-}
+import ./revision { are_within, speeches_lost, stay_in_place, takes_lost, with_takes_carried }
 import ./saved_stars { with_stars_cleared }
+import ./scene_pairs { pair_scenes }
 import ./scenes { Scene }
 import ./screenplay
 import ./stretches { Stretch }
 import ./takes { Slate, Take }
+import ./warnings { Warnings, are_the_moves, is_silent, warnings_about }
 
 // Where a take is drawn: its scene's position in the script, and its own among that scene's takes.
 pub data Lane { scene: Int, index: Int }
@@ -225,23 +225,27 @@ spec fn differs_only_in_takes_of(scene: Int, before: Production, after: Producti
     }
 }
 
-// A scene that's cut from the script goes with its takes.
-pub fn Production.revise(edit self, source: Str) {
+// A scene that's cut from the script goes with its takes. The form tries this on a copy of the
+// film, to show the warnings first.
+pub fn Production.revise(edit self, source: Str) -> Warnings {
   spec before = with_stars_cleared(old @script, old @source)
+  spec pairs = pair_scenes(before, screenplay.parse(source).scenes)
   claim identical(@cards, old @cards)
   claim @source == source and @title == screenplay.parse(source).title
-  claim @script == with_takes_carried(before, screenplay.parse(source).scenes)
-
-  // The form counts from the script as it's saved, which comes to the same.
-  claim losses(old @script, @script).clips == takes_lost(before, @script)
-  claim losses(old @script, @script).lined_speeches == speeches_lost(before, @script)
+  claim @script == with_takes_carried(before, screenplay.parse(source).scenes, pairs)
+  claim result.lost.clips == takes_lost(before, @script)
+  claim result.lost.lined_speeches == speeches_lost(before, @script)
+  claim are_the_moves(result.moves, before, pairs, @script)
 
   // No take or mark is made up, and none goes, or moves to another heading, without a warning.
   claim are_within(@script, before)
-  claim losses(old @script, @script).is_any() or stay_in_place(before, @script)
+  claim if is_silent(result) { stay_in_place(before, @script) }
 
   draft = screenplay.parse(source)
-  @script = with_takes_carried(with_stars_cleared(@script, @source), draft.scenes)
+  cleared = with_stars_cleared(@script, @source)
+  origins = pair_scenes(cleared, draft.scenes)
+  @script = with_takes_carried(cleared, draft.scenes, origins)
   @title = draft.title
   @source = source
+  warnings_about(cleared, origins, @script)
 }

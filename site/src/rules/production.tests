@@ -92,6 +92,6 @@ test "saved stars cost no take or mark in a revision, though new words still cos
   cleared = film.source.lines().map(row => row.trim_suffix("*")).join("\n")
   (words, drawing) = each(("2 * 3", "X"), ("2 3", "."), ("four", "."))
   draft = each(copy film.source, cleared).replace("2 * 3", words)
-  film.revise(draft)
+  expect film.revise(draft).moves.is_empty()
   expect film.script == [Scene { ..Production(draft).script[0], clips: [drawn(drawing)] }]
 }

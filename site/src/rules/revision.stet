@@ -1,16 +1,15 @@
 // Carries the takes over to a new draft of the script.
 import ./line_pairs { has_same_dialogue, pair_lines }
-import ./scene_pairs { pair_scenes }
 import ./scenes { Line, Scene, is_same_speech }
 import ./takes { Take }
 
 part proofs/revision
 
-// The scenes of `draft`, each with the takes of the scene that it revises.
-pub fn with_takes_carried(script: [Scene], draft: [Scene]) -> List<Scene> {
-  spec pairs = pair_scenes(script, draft)
+// The scenes of `draft`, each with the takes of the scene at its origin in `script`.
+pub fn with_takes_carried(script: [Scene], draft: [Scene], origins: [Int?]) -> List<Scene> {
+  proved require origins.size == draft.size and are_distinct(origins, script.size)
   claim result.size == draft.size
-  claim every at, origin in pairs {
+  claim every at, origin in origins {
     clips = if origin is some(was) { carried(script[was], draft[at].lines) } else { [] }
     result[at] == Scene { ..draft[at], clips }
   }
@@ -21,18 +20,17 @@ pub fn with_takes_carried(script: [Scene], draft: [Scene]) -> List<Scene> {
 
   // The warning counts the takes and the lined speeches of each scene that's cut, and the lined
   // speeches that each other scene drops.
-  claim takes_lost(script, result) == sum_unpaired(script.map(take_count), pairs)
+  claim takes_lost(script, result) == sum_unpaired(script.map(take_count), origins)
   claim speeches_lost(script, result)
-    == sum_unpaired(script.map(lined_count), pairs)
-      + sum_dropped(script.map(lined_count), pairs, result.map(lined_count))
+    == sum_unpaired(script.map(lined_count), origins)
+      + sum_dropped(script.map(lined_count), origins, result.map(lined_count))
 
   // The harms would be a take or a mark that was never shot, and one that goes with no warning.
   claim are_within(result, script)
   claim takes_lost(script, result) > 0
     or speeches_lost(script, result) > 0
-    or are_within(script, result)
+    or are_carried_whole(script, origins, result)
 
-  origins = pair_scenes(script, draft)
   var revised = List<Scene>()
   for at, scene in draft {
     invariant revised.size == at
@@ -132,6 +130,16 @@ pub spec fn stay_in_place(scenes: [Scene], others: [Scene]) -> Bool {
     scene.clips.is_empty() or any other in others {
       other.heading == scene.heading
         and is_within(scene.lines, scene.clips, other.lines, other.clips)
+    }
+  }
+}
+
+// As `are_within`, and in the scene that it's paired with.
+pub spec fn are_carried_whole(script: [Scene], origins: [Int?], revised: [Scene]) -> Bool {
+  every was, scene in script {
+    scene.clips.is_empty() or any at, after in revised {
+      origins.get(at) == some(some(was))
+        and is_within(scene.lines, scene.clips, after.lines, after.clips)
     }
   }
 }

@@ -14,7 +14,7 @@ fn takes_after(source: Str) -> List<List<Take>> {
   var film = Production(written("HALL", "abc") + written("HALL", "de"))
   film.add_take(0, drawn("|~X"))
   film.add_take(1, drawn("x|"))
-  film.revise(source)
+  _ = film.revise(source)
   film.script.map(scene => scene.clips)
 }
 
@@ -36,7 +36,7 @@ test "a cut scene's takes go, and a copy of a scene gets none of its marks" {
 test "a star doesn't move a take to another scene of the same number and heading" {
   var film = Production("8 {written("HALL", "a")}8 {written("HALL", "aa")}")
   film.add_take(0, drawn("|"))
-  film.revise("{film.source}*")
+  _ = film.revise("{film.source}*")
   expect film.script.map(scene => scene.clips) == [[drawn("|")], []]
 }
 
@@ -54,7 +54,7 @@ test "two scenes that differ only in their action don't swap takes when they're 
   mornings = "INT. BED\n\nShe wakes.\n\nANN\nNo.\n\nINT. BED\n\nShe wakes, bleeding.\n\nANN\nNo."
   var film = Production(mornings)
   film.add_take(0, drawn("|"))
-  film.revise("EXT. YARD\n\n{mornings}")
+  _ = film.revise("EXT. YARD\n\n{mornings}")
   expect film.script.map(scene => scene.clips) == [[], [drawn("|")], []]
 }
 
@@ -80,7 +80,7 @@ test "a draft that only adds or clears stars changes no scene or take" (sketches
 
   lined = copy film.script
   for draft in [source.replace("\n", " *\n"), source] {
-    film.revise(draft)
+    expect film.revise(draft).moves.is_empty()
     expect film.script == lined
   }
 }
@@ -116,7 +116,7 @@ type Letter = a | b | c | d | e | f | z
 test "the warning counts just what any draft takes away" (draft: List<(Place, List<Letter>)>) {
   before = one_of_each()
   var after = copy before
-  after.revise(
+  warnings = after.revise(
     draft
       .map(((place, said)) => written(place.name, said.map(letter => letter.name).join("")))
       .join("")
@@ -125,7 +125,7 @@ test "the warning counts just what any draft takes away" (draft: List<(Place, Li
   kept = marks_in(after)
   expect kept.all(mark => marks_in(before).has(mark) and kept.count(other => other == mark) == 1)
   setups = after.script.flat_map(scene => scene.clips.map(clip => clip.slate.setup))
-  expect losses(before.script, after.script) == Losses {
+  expect warnings.lost == Losses {
     clips: ["0", "1", "2", "3"].count(setup => not setups.has(setup)),
     lined_speeches: Set.of(
       marks_in(before).filter(mark => not kept.has(mark)).map(mark => mark.1)
@@ -141,4 +141,14 @@ test "a line keeps its marks through a new direction or action, but not a new sp
 
 test "a line that's moved past others loses its marks" {
   expect takes_after(written("HALL", "bca")) == [[drawn("~X.")]]
+}
+
+test "rewording a line first, and adding the scene that has it second, moves no take" {
+  var film = Production(written("HALL", "a"))
+  film.add_take(0, drawn("|"))
+  for draft in [written("HALL", "z"), written("HALL", "z") + written("BEACH", "a")] {
+    expect film.revise(draft).moves.is_empty()
+  }
+
+  expect film.script.map(scene => scene.clips) == [[drawn(".")], []]
 }

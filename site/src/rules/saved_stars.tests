@@ -20,7 +20,7 @@ fn saved_as_text(source: Str) -> Production {
 fn keeps_its_takes(source: Str) -> Bool {
   saved = saved_as_text(source)
   var film = copy saved
-  film.revise(saved.source)
+  _ = film.revise(saved.source)
   film.script[0].clips == saved.script[0].clips
 }
 

@@ -2,8 +2,8 @@
 import uploads
 import widgets/dialog
 import ../rules/production { Production }
-import ../rules/revision { losses }
 import ../rules/scenes { speakers_of }
+import ../rules/warnings { Warnings }
 import ../state/forms { ScriptJob }
 import ../state/outlook
 import ../state/session
@@ -15,8 +15,8 @@ pub view ScriptForm(job: ScriptJob) {
   var source: Text = if job == :revise { copy session.film.source } else { "" }
   var source_when_opened = copy session.film.source
   var problem = ""
-  live outcome = film_after(job, session.film, @source)
-  live lines = @outcome.script.flat_map(scene => scene.lines)
+  live outcome = outcome_of(job, session.film, @source)
+  live lines = @outcome.film.script.flat_map(scene => scene.lines)
 
   action read_file(file: File) {
     restart if running
@@ -47,7 +47,7 @@ pub view ScriptForm(job: ScriptJob) {
 
   fn accept() {
     if job == :start { outlook.imagine_losing(none) }
-    session.replace_film(@outcome)
+    session.replace_film(@outcome.film)
     forms.edit_script(none)
   }
 
@@ -68,7 +68,7 @@ pub view ScriptForm(job: ScriptJob) {
           "No dialogue yet. Begin a scene with INT. or EXT., and each speech with a blank line "
           "and a name in capitals."
         } else {
-          "{@outcome.script.size.with_noun("scene", "scenes")} and "
+          "{@outcome.film.script.size.with_noun("scene", "scenes")} and "
           "{@lines.size.with_noun("line", "lines")}, "
           "spoken by {speakers_of(@lines).join(", ")}."
         }
@@ -79,7 +79,13 @@ pub view ScriptForm(job: ScriptJob) {
           "undo that."
         </p>
       }
-      <Consequences job={job} outcome={@outcome}/>
+      if @outcome.warnings is some(warnings) {
+        <Consequences warnings={warnings}/>
+      } else {
+        <p class="muted">
+          "This replaces “{session.film.title}”. To keep that, export its project file first."
+        </p>
+      }
       if not @problem.is_empty() { <p class="alert danger" role="alert">{@problem}</p> }
       <footer>
         <uploads.FileButton
@@ -97,26 +103,31 @@ pub view ScriptForm(job: ScriptJob) {
   </dialog.AlertDialog>
 }
 
-fn film_after(job: ScriptJob, take film: Production, source: Str) -> Production {
-  if job == :start { return Production(source) }
-  film.revise(source)
-  film
+// Only a revision has warnings, since a new film keeps nothing of the old one.
+data Outcome { film: Production, warnings: Warnings? = none }
+
+fn outcome_of(job: ScriptJob, take film: Production, source: Str) -> Outcome {
+  if job == :start { return Outcome { film: Production(source) } }
+  warnings = film.revise(source)
+  Outcome { film, warnings }
 }
 
-view Consequences(job: ScriptJob, outcome: Production) {
-  lost = losses(session.film.script, outcome.script)
+view Consequences(warnings: Warnings) {
+  lost = warnings.lost
 
-  if job == :start {
-    <p class="muted">
-      "This replaces “{session.film.title}”. To keep that, export its project file first."
-    </p>
-  } else if lost.is_any() {
+  if lost.is_any() {
     <p class="alert warning">
       "This removes the marks from "
       "{lost.lined_speeches.with_noun("line that's", "lines that are")} cut, moved or reworded."
       if lost.clips > 0 {
         " It deletes {lost.clips.with_noun("take", "takes")} whose scene is gone."
       }
+    </p>
+  }
+  for move in warnings.moves key move.was {
+    <p class="alert warning">
+      "{move.clips.with_noun("take", "takes")} will move from scene {move.from.number}, "
+      "{move.from.heading}, to scene {move.to.number}, {move.to.heading}."
     </p>
   }
 }

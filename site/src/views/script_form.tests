@@ -269,3 +269,15 @@ test "a reworded heading is another one, but a new number isn't" {
     == ["3 takes will move from scene 14, EXT. CAR DECK - DAWN, to scene 14, EXT. CAR DECK - DAY."]
   expect totals(tab) == "4 6 13"
 }
+
+test "moves are listed in the old script's order, beside what's lost" {
+  tab = open_tab("/")
+  (indoors, some(deck)) = sample_film().source.cut_text("EXT. CAR DECK - DAWN #14#")
+    else panic("the sample has that scene")
+  rest = indoors.replace("Title: Slack Water", "").replace("WHEELHOUSE", "BRIDGE")
+  expect revise_to(tab, "EXT. QUAY #11#{deck}{rest.replace("Rain.", "Weather.")}") == [
+    "This removes the marks from 1 line that's cut, moved or reworded.",
+    "5 takes will move from scene 12, INT. FERRY WHEELHOUSE - NIGHT, to scene 12, INT. FERRY BRIDGE - NIGHT.",
+    "3 takes will move from scene 14, EXT. CAR DECK - DAWN, to scene 11, EXT. QUAY.",
+  ]
+}

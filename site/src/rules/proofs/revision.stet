@@ -1,7 +1,7 @@
 // The counting behind a revision's warning.
 part of revision
 
-spec fn are_distinct(origins: [Int?], size: Int) -> Bool {
+pub spec fn are_distinct(origins: [Int?], size: Int) -> Bool {
   every at, origin in origins {
     if origin is some(was) {
       0 <= was < size and every above in 0..at { origins[above] != origin }
@@ -66,7 +66,7 @@ proof fn count_losses(script: [Scene], origins: [Int?], revised: [Scene]) {
       + sum_dropped(script.map(lined_count), origins, revised.map(lined_count))
   claim takes_lost(script, revised) > 0
     or speeches_lost(script, revised) > 0
-    or are_within(script, revised)
+    or are_carried_whole(script, origins, revised)
 
   split_sum(script.map(take_count), origins, revised.map(take_count))
   split_sum(script.map(lined_count), origins, revised.map(lined_count))
