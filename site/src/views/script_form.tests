@@ -281,3 +281,23 @@ test "moves are listed in the old script's order, beside what's lost" {
     "3 takes will move from scene 14, EXT. CAR DECK - DAWN, to scene 11, EXT. QUAY.",
   ]
 }
+
+const whisper = "\n\nANN\n(whispering)\nNo."
+const scream = "\n\nANN\n(screaming)\nNo."
+
+test "a revision warns once of a marked speech that's said a different number of times" {
+  tab = start_film("INT. HALL - DAY{whisper}{scream}")
+  tab.click("New take in scene 1")
+  tab.type("To", "1. ANN: No.")
+  tab.click("Log take")
+  expect lane_drawing(tab, 0, 0) == "|."
+  warning: List<Text> = [
+    "Check the marks of ANN's “No.” in scene 1, since it's said a different number of times.",
+  ]
+  expect revise_to(tab, "INT. HALL - DAY{scream}") == warning
+  expect lane_drawing(tab, 0, 0) == "|"
+  tab.click("Undo")
+  expect revise_to(tab, "INT. HALL - DAY{whisper}{scream}\n\nANN\nNo.") == warning
+  tab.click("Undo")
+  expect revise_to(tab, "INT. HALL - DAY{whisper}{scream}\n\nBOB\nNo.") == []
+}
