@@ -152,3 +152,34 @@ test "rewording a line first, and adding the scene that has it second, moves no 
 
   expect film.script.map(scene => scene.clips) == [[drawn(".")], []]
 }
+
+// `is_extra` says that only one of two drafts has the line.
+data Spoken { speaker: Word, words: Word, is_shot: Bool, is_extra: Bool }
+
+// Each line's direction tells it from its repeats.
+fn hall_with(lines: [Spoken], has_extras: Bool) -> Text {
+  var text = "INT. HALL"
+  for at, line in lines {
+    if line.is_extra and not has_extras { continue }
+    text.add("\n\n@{line.speaker.name}\n({at})\n{line.words.name}")
+  }
+
+  text
+}
+
+fn directions_shot(scene: Scene) -> List<Text> {
+  scene.line_positions().filter(at => scene.clips[0].shows(at)).map(at => scene.lines[at].aside)
+}
+
+test "cutting or adding lines passes no mark to another line without a warning" (
+  lines: List<Spoken>,
+  is_cut: Bool,
+) {
+  var film = Production(hall_with(lines, is_cut))
+  shot = lines.filter(line => is_cut or not line.is_extra)
+  film.add_take(0, drawn(shot.map(line => if line.is_shot { "|" } else { "." }).join("")))
+  before = directions_shot(film.script[0])
+  no_warning = film.revise(hall_with(lines, is_cut))
+  warnings = film.revise(hall_with(lines, not is_cut))
+  expect warnings != no_warning or directions_shot(film.script[0]) == before
+}
