@@ -10,7 +10,7 @@ import ./scenes { Scene }
 import ./screenplay
 import ./stretches { Stretch }
 import ./takes { Slate, Take }
-import ./warnings { Warnings, are_the_moves, is_silent, warnings_about }
+import ./warnings { Warnings, are_the_moves, are_the_recounts, is_silent, warnings_about }
 
 // Where a take is drawn: its scene's position in the script, and its own among that scene's takes.
 pub data Lane { scene: Int, index: Int }
@@ -236,6 +236,7 @@ pub fn Production.revise(edit self, source: Str) -> Warnings {
   claim result.lost.clips == takes_lost(before, @script)
   claim result.lost.lined_speeches == speeches_lost(before, @script)
   claim are_the_moves(result.moves, before, pairs, @script)
+  claim are_the_recounts(result.recounts, before, pairs, @script)
 
   // No take or mark is made up, and none goes, or moves to another heading, without a warning.
   claim are_within(@script, before)

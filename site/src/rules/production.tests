@@ -92,6 +92,7 @@ test "saved stars cost no take or mark in a revision, though new words still cos
   cleared = film.source.lines().map(row => row.trim_suffix("*")).join("\n")
   (words, drawing) = each(("2 * 3", "X"), ("2 3", "."), ("four", "."))
   draft = each(copy film.source, cleared).replace("2 * 3", words)
-  expect film.revise(draft).moves.is_empty()
+  warnings = film.revise(draft)
+  expect warnings.moves.is_empty() and warnings.recounts.is_empty()
   expect film.script == [Scene { ..Production(draft).script[0], clips: [drawn(drawing)] }]
 }

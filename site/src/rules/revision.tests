@@ -80,7 +80,8 @@ test "a draft that only adds or clears stars changes no scene or take" (sketches
 
   lined = copy film.script
   for draft in [source.replace("\n", " *\n"), source] {
-    expect film.revise(draft).moves.is_empty()
+    warnings = film.revise(draft)
+    expect warnings.moves.is_empty() and warnings.recounts.is_empty()
     expect film.script == lined
   }
 }

@@ -3,12 +3,12 @@
 import ./revision {
   Losses, are_carried_whole, are_distinct, losses, speeches_lost, stay_in_place, takes_lost,
 }
-import ./scenes { Scene }
+import ./scenes { Line, Scene, is_same_speech, speech }
 
-pub data Warnings { lost: Losses, moves: List<Move> }
+pub data Warnings { lost: Losses, moves: List<Move>, recounts: Set<Recount> }
 
 pub spec fn is_silent(warnings: Warnings) -> Bool {
-  not warnings.lost.is_any() and warnings.moves.is_empty()
+  not warnings.lost.is_any() and warnings.moves.is_empty() and warnings.recounts.is_empty()
 }
 
 pub fn warnings_about(script: [Scene], origins: [Int?], revised: [Scene]) -> Warnings {
@@ -16,13 +16,18 @@ pub fn warnings_about(script: [Scene], origins: [Int?], revised: [Scene]) -> War
   claim result.lost.clips == takes_lost(script, revised)
   claim result.lost.lined_speeches == speeches_lost(script, revised)
   claim are_the_moves(result.moves, script, origins, revised)
+  claim are_the_recounts(result.recounts, script, origins, revised)
 
   // The harm would be a take that covers a line in another place, with nobody told.
   claim if is_silent(result) and are_carried_whole(script, origins, revised) {
     stay_in_place(script, revised)
   }
 
-  Warnings { lost: losses(script, revised), moves: moves(script, origins, revised) }
+  Warnings {
+    lost: losses(script, revised),
+    moves: moves(script, origins, revised),
+    recounts: recounts(script, origins, revised),
+  }
 }
 
 // The takes of the scene at position `was` go to a scene with another heading.
@@ -74,4 +79,87 @@ spec fn describes(move: Move, before: Scene, after: Scene) -> Bool {
     and move.from == Place { number: before.number, heading: before.heading }
     and move.to == Place { number: after.number, heading: after.heading }
     and before.heading != after.heading
+}
+
+// A speech that has a mark in the revised scene at position `at`, and is said there a different
+// number of times than before. The script can't tell which of its repeats were shot.
+pub data Recount { at: Int, scene_number: Text, speaker: Text, words: Text }
+
+fn recounts(script: [Scene], origins: [Int?], revised: [Scene]) -> Set<Recount> {
+  proved require origins.size == revised.size and are_distinct(origins, script.size)
+  claim are_the_recounts(result, script, origins, revised)
+
+  var found = List<Recount>()
+  for at, after in revised {
+    invariant every recount: Recount {
+      found.has(recount) == (recount.at < at and is_due(recount, script, origins, revised))
+    }
+
+    if origins[at] is some(was) { found.append(recounts_in(script[was], after, at)) }
+  }
+
+  Set.of(found)
+}
+
+fn recounts_in(before: Scene, after: Scene, at: Int) -> List<Recount> {
+  claim every recount: Recount {
+    result.has(recount) == (recount.at == at and is_recounted(recount, before, after))
+  }
+
+  (counts_before, counts_after) = (speech_counts(before.lines), speech_counts(after.lines))
+  var found = List<Recount>()
+  for index, line in after.lines {
+    said = speech(line)
+    if (counts_before.get(said) else 0) == (counts_after.get(said) else 0) { continue }
+    if after.clips.any(clip => clip.mark_at(index) is not none) {
+      found.push(Recount {
+        at,
+        scene_number: after.number,
+        speaker: line.speaker,
+        words: line.words,
+      })
+    }
+  }
+
+  found
+}
+
+fn speech_counts(lines: [Line]) -> Map<(Text, Text), Int> {
+  claim every line: Line { (result.get(speech(line)) else 0) == times_said(line, lines) }
+
+  var counts = Map<(Text, Text), Int>()
+  for line in lines { counts.get_or_insert(speech(line), 0) += 1 }
+  counts
+}
+
+// Each such speech is named, and no other.
+pub spec fn are_the_recounts(
+  named: Set<Recount>,
+  script: [Scene],
+  origins: [Int?],
+  revised: [Scene],
+) -> Bool {
+  every recount: Recount {
+    named.has(recount) == is_due(recount, script, origins, revised)
+  }
+}
+
+spec fn is_due(recount: Recount, script: [Scene], origins: [Int?], revised: [Scene]) -> Bool {
+  origins.get(recount.at) is some(some(was))
+    and script.get(was) is some(before)
+    and revised.get(recount.at) is some(after)
+    and is_recounted(recount, before, after)
+}
+
+spec fn is_recounted(recount: Recount, before: Scene, after: Scene) -> Bool {
+  recount.scene_number == after.number and any index, line in after.lines {
+    line.speaker == recount.speaker
+      and line.words == recount.words
+      and times_said(line, before.lines) != times_said(line, after.lines)
+      and any clip in after.clips { clip.mark_at(index) is not none }
+  }
+}
+
+spec fn times_said(line: Line, lines: [Line]) -> Int {
+  lines.count(other => is_same_speech(line, other))
 }

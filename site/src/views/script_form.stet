@@ -130,4 +130,10 @@ view Consequences(warnings: Warnings) {
       "{move.from.heading}, to scene {move.to.number}, {move.to.heading}."
     </p>
   }
+  for recount in warnings.recounts key recount {
+    <p class="alert warning">
+      "Check the marks of {recount.speaker}'s “{recount.words}” in scene {recount.scene_number}, "
+      "since it's said a different number of times."
+    </p>
+  }
 }

@@ -301,3 +301,20 @@ test "a revision warns once of a marked speech that's said a different number of
   tab.click("Undo")
   expect revise_to(tab, "INT. HALL - DAY{whisper}{scream}\n\nBOB\nNo.") == []
 }
+
+test "a repeat is named in each scene where it still has a mark, by that scene's new number" {
+  yes = "\n\nANN\nYes."
+  tab = start_film("INT. A{yes}{yes}\n\nINT. B{whisper}{scream}\n\nINT. C{whisper}")
+  tab.click("New take in scene 1")
+  tab.type("From", "2. ANN: Yes.")
+  for step in ["Log take", "New take in scene 2", "Log take", "New take in scene 3", "Log take"] {
+    tab.click(step)
+  }
+
+  three = whisper.repeat(3)
+  expect revise_to(tab, "INT. A{yes}\n\nINT. NEW\n\nINT. B{three}\n\nINT. C{three}") == [
+    "This removes the marks from 1 line that's cut, moved or reworded.",
+    "Check the marks of ANN's “No.” in scene 3, since it's said a different number of times.",
+    "Check the marks of ANN's “No.” in scene 4, since it's said a different number of times.",
+  ]
+}
