@@ -318,3 +318,27 @@ test "a repeat is named in each scene where it still has a mark, by that scene's
     "Check the marks of ANN's “No.” in scene 4, since it's said a different number of times.",
   ]
 }
+
+test "a heading right under a transition or a speech opens a scene" {
+  source = """
+    INT. HALL - DAY
+
+    ANN
+    Out.
+
+    CUT TO:
+    EXT. YARD - DAY
+
+    BOB
+    Wait.
+    7 INT. CAR - DAY 7
+    ANN
+    Drive.
+    """
+  tab = open_form("New film from a script…")
+  tab.paste("Screenplay", source)
+  expect tab.texts(css(".reading")) == ["3 scenes and 3 lines, spoken by ANN, BOB."]
+  tab.click("Start lining")
+  expect tab.texts(css(".speech p")) == ["ANN Out.", "BOB Wait.", "ANN Drive."]
+  expect reshoot_titles(tab) == ["Scene 1, line 1", "Scene 2, line 1", "Scene 7, line 1"]
+}
