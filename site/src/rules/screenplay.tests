@@ -263,3 +263,36 @@ test "stars on any rows change nothing that's read" (drawn: List<DrawnRow>, is_w
   opening = each("", "INT. HALL\n\nANN\n")
   expect parse(opening + revised.join(row_end)) == parse(opening + plain.join(row_end))
 }
+
+// % stands for the place.
+const heading_layouts: List<Text> = [
+  "%", "   %", "7 %", "7. %", "A13\t%\tA13", "% #7#", "7 % #7#", "14   %   14   *",
+]
+
+test "INT. or EXT. opens a scene with or without a blank row, whatever is around it" (
+  above: List<u8>,
+  below: List<u8>,
+  layout: u8,
+) {
+  // A passage that's left open could hide the heading.
+  kinds = row_kinds.filter(kind => kind is not "/*" | "Yes. [[Or")
+  (before, after) = (above.map(pick => picked(kinds, pick)), below.map(pick => picked(kinds, pick)))
+  place = each("INT. ATTIC", "EXT.roof", "INT./EXT. VAN")
+  heading = picked(heading_layouts, layout).replace("%", place)
+  read = parse("{before.join("\n")}\n{heading}\n{after.join("\n")}")
+  expect read.scenes.count(scene => scene.heading == place.upper_ascii()) == 1
+  expect read == parse("{before.join("\n")}\n\n{heading}\n{after.join("\n")}")
+}
+
+test "any other heading needs a blank row above it" {
+  place =
+    each("int. attic", "Ext. ROOF", "INT ATTIC", "EST. TOWN", "INT/EXT. VAN", "I/E VAN", ".VOID")
+  row = each("", "7 ") + place
+  expect speeches("ANN\nSay\n{row}") == ["ANN||Say {row}"]
+  expect headings("ANN\nSay\n\n{row}").size == 2
+}
+
+test "INT. later in a row doesn't make it a heading" {
+  row = each("THE INT. HALL", "7 8 INT. HALL", "!INT. HALL", "MINT. NOW", "INTO IT.")
+  expect speeches("ANN\nSay\n{row}") == ["ANN||Say {row}"]
+}
