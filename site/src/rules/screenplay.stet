@@ -46,12 +46,14 @@ fn add_paragraph(edit found: List<Scene>, paragraph: [Text]) {
   }
 }
 
-// Splits the text at its blank lines. No paragraph is empty, and every row is trimmed.
+// Splits the text at its blank rows, and above each heading that needs none. No paragraph is empty,
+// and every row is trimmed.
 fn paragraphs(source: Str) -> List<List<Text>> {
   var found: List<List<Text>> = [[]]
   for raw in source.replace("\u{feff}", "").lines() {
     row = unicode.trim(raw)
     is_outline = row.starts_with("# ") or row.starts_with("##") or row.starts_with("=")
+    if is_unmistakable_heading(row) { found.push([]) }
     if row.is_empty() or is_outline { found.push([]) } else { found[found.size - 1].push(row) }
   }
 
@@ -106,19 +108,10 @@ fn title_in(rows: [Text]) -> Text? {
   if title.is_blank() { none } else { title.trim() }
 }
 
-// A heading may be numbered as "INT. HALL #12#" or "12 INT. HALL 12". Otherwise it gets `position`.
+// A heading that has no number of its own gets `position`.
 fn scene_headed(row: Str, position: Int) -> Scene? {
-  var number = "{position}", heading = row
-  if row.strip_suffix("#") is some(open) and open.cut_last('#') is (before, some(tag)) {
-    (number, heading) = (tag, before.trim())
-  } else if starts_with_scene_number(row) and row.words().list() is [first, _, ..] {
-    number = first.strip_suffix(".") else first
-    heading = row[first.size..].trim()
-    if heading.words().list().last() == first {
-      heading = heading[..heading.size - first.size].trim()
-    }
-  }
-
+  (written_number, heading) = split_number(row)
+  number: Text = written_number else "{position}"
   if heading.strip_prefix(".") is some(forced)
       and not forced.is_empty()
       and not forced.trim().starts_with(".") {
@@ -131,6 +124,30 @@ fn scene_headed(row: Str, position: Int) -> Scene? {
   } else {
     none
   }
+}
+
+// Other headings could be a row of dialogue or action that happens to begin like one.
+fn is_unmistakable_heading(row: Str) -> Bool {
+  (_, heading) = split_number(row)
+  heading.starts_with("INT.") or heading.starts_with("EXT.")
+}
+
+// A heading may be numbered as "INT. HALL #12#" or "12 INT. HALL 12". If it's both, the tag counts.
+fn split_number(row: Str) -> (Str?, Str) {
+  var number: Str? = none, heading = row
+  if row.strip_suffix("#") is some(open) and open.cut_last('#') is (before, some(tag)) {
+    (number, heading) = (tag, before.trim())
+  }
+
+  if starts_with_scene_number(heading) and heading.words().list() is [first, _, ..] {
+    if number is none { number = first.strip_suffix(".") else first }
+    heading = heading[first.size..].trim()
+    if heading.words().list().last() == first {
+      heading = heading[..heading.size - first.size].trim()
+    }
+  }
+
+  (number, heading)
 }
 
 // An inserted scene has capitals before its first digit, as in A13.

@@ -19,6 +19,7 @@ test "a scene has speeches, with the action around them" {
 test "scenes keep the numbers that the script gives them" {
   expect headings("INT. A #12B#\n\n14   EXT. B   14\n\n15. I/E CAR")
     == ["12B|INT. A", "14|EXT. B", "15|I/E CAR"]
+  expect headings("3 INT. A #12B#") == ["12B|INT. A"]
   expect headings("FADE IN:\n\nint. a\n\n.the void\n\n...and then\n\n3 men wait.")
     == ["1|INT. A", "2|THE VOID"]
 }
