@@ -297,3 +297,25 @@ test "INT. later in a row doesn't make it a heading" {
   row = each("THE INT. HALL", "7 8 INT. HALL", "!INT. HALL", "MINT. NOW", "INTO IT.")
   expect speeches("ANN\nSay\n{row}") == ["ANN||Say {row}"]
 }
+
+test "dialogue doesn't vanish where its row starts like an outline's" {
+  source = """
+    INT. HALL - DAY
+    = Ann boasts.
+
+    ANN
+    Tell them we're
+    # 1 in the state.
+    ===
+
+    # Act two
+
+    BOB
+    = means equals.
+    """
+  lines: List<Line> = [
+    Line { speaker: "ANN", words: "Tell them we're # 1 in the state." },
+    Line { speaker: "BOB", words: "= means equals." },
+  ]
+  expect parse(source).scenes == [Scene { number: "1", heading: "INT. HALL - DAY", lines }]
+}
