@@ -319,3 +319,37 @@ test "dialogue doesn't vanish where its row starts like an outline's" {
   ]
   expect parse(source).scenes == [Scene { number: "1", heading: "INT. HALL - DAY", lines }]
 }
+
+const outline_rows: List<Text> = ["# 1 in all", "# ACT TWO", "##", "## Two", "= so", "=X", "==>"]
+const plain_rows: List<Text> = ["Well,", "NO!", "#1", "2 = 2", "int. hall"]
+const cues: List<Text> = ["ANN", "  McKAY (O.S.) ^", "@Bob", "ANN (into phone)", "ANN\n(low)"]
+
+test "a speech has every row down to a blank one or a page break, however it starts" (
+  cue: u8,
+  first: u8,
+  others: List<u8>,
+) {
+  rows = ([first] + others).map(pick => picked(outline_rows + plain_rows, pick))
+  opening = each("", "INT. HALL\n", "Rain.\n\n", "Rain.\n# Act one\n", "INT. HALL\n= Ann.\n")
+  ending = each("", "\n\n# Act two", "\n=\n= Later.", "\n  ===  \nRain.")
+  read = parse("{opening}{picked(cues, cue)}\n{rows.join("\n  ")}{ending}")
+  expect read.scenes.flat_map(scene => scene.lines.map(line => line.words)) == [rows.join(" ")]
+}
+
+// None of these ends in a speaker's name or a speech.
+const unspoken_rows: List<Text> = [
+  "", "Title: Fog", "TITLE: FOG", "INT. HALL", "7 ext. yard", ".VOID", "Rain.", "Rain.\nANN",
+  "CUT TO:", "!BANG", "MARA (30s) steers", "INT. HALL\nRain.", "ANN\nHi.\n", "ANN\nHi.\n===",
+  "# ACT ONE",
+]
+
+test "anywhere else, an outline's row is read as a blank one" (outline: u8, below: List<u8>) {
+  above = unspoken_rows[each(0..unspoken_rows.size)]
+  rest = below.map(pick => picked(row_kinds + ["ANN", "int. attic"], pick)).join("\n")
+  expect parse("{above}\n{picked(outline_rows, outline)}\n{rest}") == parse("{above}\n\n{rest}")
+}
+
+test "so is one inside the brackets of action that introduces somebody" {
+  expect parse("INT. HALL\n\nMARA (thirties, in a\n# Act one\nwet coat) steers").scenes[0].ending
+    == ["MARA (thirties, in a", "wet coat) steers"]
+}
