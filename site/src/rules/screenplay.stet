@@ -14,9 +14,7 @@ pub fn parse(source: Str) -> Screenplay {
   unstarred = source.split_text("\n").map(row => without_star(row)).join("\n")
   var blocks = paragraphs(without(without(unstarred, :cut), :note))
   var title = "Untitled"
-  if blocks.first() is some(first)
-      and scene_headed(first[0], 1) is none
-      and title_in(first) is some(found) {
+  if blocks.first() is some(first) and title_in(first) is some(found) {
     title = found
     _ = blocks.remove(0)
   }
@@ -46,18 +44,48 @@ fn add_paragraph(edit found: List<Scene>, paragraph: [Text]) {
   }
 }
 
-// Splits the text at its blank rows, and above each heading that needs none. No paragraph is empty,
-// and every row is trimmed.
+// An outline's row is left out, and parts two paragraphs, unless it's in a speech. No paragraph is
+// empty.
 fn paragraphs(source: Str) -> List<List<Text>> {
+  var found = List<List<Text>>()
+  for run in runs_of_rows(source) {
+    var rest = run[..]
+    while rest.find_where(row => is_outline(row)) is some(at) {
+      // A title page in capitals could pass for a speech.
+      is_title_page = found.is_empty() and title_in(rest[..at]) is not none
+      if has_speech(rest) and not is_title_page { break }
+      if at > 0 { found.push(rest[..at]) }
+      rest = rest[at + 1..]
+    }
+
+    if not rest.is_empty() { found.push(rest) }
+  }
+
+  found
+}
+
+// Splits the text at its blank rows and page breaks, and above each heading that needs neither.
+// Every row is trimmed.
+fn runs_of_rows(source: Str) -> List<List<Text>> {
   var found: List<List<Text>> = [[]]
   for raw in source.replace("\u{feff}", "").lines() {
     row = unicode.trim(raw)
-    is_outline = row.starts_with("# ") or row.starts_with("##") or row.starts_with("=")
-    if is_unmistakable_heading(row) { found.push([]) }
-    if row.is_empty() or is_outline { found.push([]) } else { found[found.size - 1].push(row) }
+    is_gap = row.bytes.all(byte => byte == '=')
+    if is_gap or is_unmistakable_heading(row) { found.push([]) }
+    if not is_gap { found[found.size - 1].push(row) }
   }
 
-  found.filter(rows => not rows.is_empty())
+  found
+}
+
+fn is_outline(row: Str) -> Bool {
+  row.starts_with("# ") or row.starts_with("##") or row.starts_with("=")
+}
+
+// Whether the rows are a speech, after any heading. An outline's row in capitals isn't a name.
+fn has_speech(rows: [Text]) -> Bool {
+  body = if scene_headed(rows[0], 1) is none { rows } else { rows[1..] }
+  body.first() is some(name) and not is_outline(name) and speech_in(body) is not none
 }
 
 // Drops the star that marks a revised row, with the margin that leads to it.
@@ -99,8 +127,9 @@ fn without(source: Str, kind: Passage) -> Text {
 
 fn is_blank(text: Str) -> Bool { unicode.trim(text).is_empty() }
 
-// The title follows "Title:", on the same row or the next.
+// The title follows "Title:", on the same row or the next. A scene is never the title page.
 fn title_in(rows: [Text]) -> Text? {
+  if scene_headed(try rows.first(), 1) is not none { return none }
   at = try rows.find_where(row => row.lower_ascii().starts_with("title:"))
   beside = rows[at].cut(':').1 else ""
   written = if beside.is_blank() { try rows.get(at + 1) } else { beside }
