@@ -30,7 +30,7 @@ view Forms() {
   match shown {
     :new_take(scene, draft) => <NewTakeForm scene={scene} draft={draft}/>
     :help => <Help/>
-    :card(id) => <CardForm card={id}/>
+    :card(kind, id) => <CardForm kind={kind} card={id}/>
     :logged_take(lane) => <LoggedTakeForm lane={lane}/>
   }
 }

@@ -49,3 +49,9 @@ pub fn begin_stroke(tab: BrowserTab, lane: Int, from: Int, to: Int) {
   tab.pointer_down()
   point_to(tab, 0, lane, to)
 }
+
+pub fn add_drive(tab: BrowserTab, label: Str) {
+  tab.click("Add a drive")
+  tab.type("Label", label)
+  tab.click("Save")
+}

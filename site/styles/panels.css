@@ -31,6 +31,8 @@
   clip-path: polygon(0 0, calc(100% - 14px) 0, 100% 14px, 100% 100%, 0 100%);
 }
 
+.memory-card.drive { clip-path: none }
+.memory-card.drive:not(.lost) { --ink: var(--paper) }
 .memory-card > * { padding-inline: 0.7rem }
 .memory-card header { display: flex; align-items: center; gap: 0.5rem; min-height: 2.1rem; background: var(--ink); color: #16161a; transition: background-color 0.25s }
 .memory-card h3 { flex: 1; margin: 0; color: inherit; font: bold 1.1rem var(--font-script) }

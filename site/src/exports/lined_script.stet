@@ -1,7 +1,7 @@
 // The lined script as one HTML file, to print or to send to the editor. It begins with the state of
-// the cards and the reshoot list.
+// the cards and the drives, and the reshoot list.
 import markup
-import ../rules/cards { Cards, ink, is_readable }
+import ../rules/cards { CardId, Cards, ids_of, ink, is_readable }
 import ../rules/coverage { coverage_of }
 import ../rules/production { Production }
 import ../rules/reshoots { Reshoot, reshoot_list }
@@ -25,20 +25,9 @@ pub fn lined_script_html(film: Production) -> Html {
 
 fn front_page(film: Production) -> Html {
   totals = Tally(film.script, film.cards)
-  var card_items = List<Html>()
-  for id, card in film.cards {
-    stake = "the only picture of {totals.only_on(id).with_noun("line", "lines")}"
-    state = if card.is_lost {
-      "LOST"
-    } else if totals.only_on(id) == 0 {
-      "no line depends on it alone"
-    } else {
-      stake
-    }
-
-    holds = film.takes_on(id).with_noun("take", "takes")
-    card_items.push("<li><b class='ink-{ink(id)}'>{card.label}</b> {holds}, {state}</li>")
-  }
+  card_items = ids_of(film.cards, :card).map(id => card_item(film, id, totals))
+  drive_items = ids_of(film.cards, :drive).map(id => card_item(film, id, totals))
+  drives: Html = if drive_items.is_empty() { "" } else { "<h2>Drives</h2><ul>{drive_items}</ul>" }
 
   entries = reshoot_list(film.script, film.cards).map(reshoot_item)
   """
@@ -46,9 +35,24 @@ fn front_page(film: Production) -> Html {
     <p>Lines with no picture: {totals.unseen()}. On one card: {totals.on_one_card()}. Safe: {totals.safe()}.</p>
     <p>A take is straight where the speaker is on camera, wavy where they're only heard,
     hatched where it's spoiled, and gray if its card is lost.</p>
-    <h2>Cards</h2><ul>{card_items}</ul>
+    <h2>Cards</h2><ul>{card_items}</ul>{drives}
     <h2>Reshoots: {entries.size}</h2><ol>{entries}</ol></header>
     """
+}
+
+fn card_item(film: Production, id: CardId, totals: Tally) -> Html {
+  card = film.cards[id]
+  state = if card.is_lost {
+    "LOST"
+  } else if totals.only_on(id) == 0 {
+    "no line depends on it alone"
+  } else {
+    "the only picture of {totals.only_on(id).with_noun("line", "lines")}"
+  }
+
+  holds = film.takes_on(id).with_noun("take", "takes")
+  color = if card.kind == :card { "ink-{ink(id)}" } else { "drive" }
+  "<li><b class='{color}'>{card.label}</b> {holds}, {state}</li>"
 }
 
 fn reshoot_item(entry: Reshoot) -> Html {

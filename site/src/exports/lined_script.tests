@@ -36,3 +36,18 @@ test "a scene with many takes is printed twice, with the same verdicts" {
   expect pieces(film, "<th>INT. HALL ", "<") == ["(8 of 9 takes)", "(1 of 9 takes)"]
   expect pieces(film, `<tr class="`, `"`) == List.filled(6, "one-card")
 }
+
+test "the front page lists the drives after the cards, if there are any" {
+  var film = Production(source)
+  expect pieces(film, "<h2>", "<") == ["Cards", "Reshoots: 1"]
+  for label in ["RAID", "SHUTTLE"] { film.add_card(label, kind: :drive) }
+  film.add_card("B001")
+  film.set_lost(CardId(-2), true)
+  expect pieces(film, "<h2>", "<") == ["Cards", "Drives", "Reshoots: 1"]
+  expect pieces(film, "<li><b class=", "</li>") == [
+    "'ink-0'>A001</b> 0 takes, no line depends on it alone",
+    "'ink-1'>B001</b> 0 takes, no line depends on it alone",
+    "'drive'>RAID</b> 0 takes, no line depends on it alone",
+    "'drive'>SHUTTLE</b> 0 takes, LOST",
+  ]
+}

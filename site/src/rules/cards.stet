@@ -1,12 +1,31 @@
-// The memory cards that takes are recorded on.
+// The memory cards that takes are recorded on, and the drives that they're backed up to. A drive is
+// labeled, lost and counted as one more card, so a Card stands for either, and one list has both.
 import json { Json }
 import unicode
 
 pub type CardId = distinct Int
-pub data Card is Json { label: Text, is_lost: Bool = false }
+
+pub table Kind | title: Str {
+  card         | "Card"
+  drive        | "Drive"
+}
+
+pub data Card is Json { label: Text, is_lost: Bool = false, kind: Kind = :card }
 pub type Cards = Map<CardId, Card>
 
 pub CardId is Json
+pub Kind is Json
+
+pub fn is_listed_as(cards: Cards, id: CardId, kind: Kind) -> Bool {
+  claim result == (cards.has(id) and cards[id].kind == kind)
+
+  cards.get(id) is some(card) and card.kind == kind
+}
+
+// Just the cards, or just the drives, in the order that they were added.
+pub fn ids_of(cards: Cards, kind: Kind) -> List<CardId> {
+  cards.keys().filter(id => is_listed_as(cards, id, kind))
+}
 
 pub fn is_readable(cards: Cards, id: CardId) -> Bool {
   claim result == (cards.has(id) and not cards[id].is_lost)
@@ -39,7 +58,7 @@ pub fn ink(id: CardId) -> Int { Int(id).floor_mod(6) }
 
 // Cameras number their cards, so the next is likely to count on from the last.
 pub fn next_label(cards: Cards) -> Text {
-  last = cards.values().last()?.label else return "A001"
+  last = cards.values().last_where(card => card.kind == :card)?.label else return "A001"
   digits_from = (last.bytes.find_last_where(byte => not byte.is_digit()) else -1) + 1
   number = last[digits_from..].to_int()?.checked_add(1) else return ""
   last[..digits_from] + number.zero_pad(last.size - digits_from)

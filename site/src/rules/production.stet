@@ -1,7 +1,7 @@
 // Everything that's recorded about one film, and each way to change it.
 import json { Json }
 import unicode
-import ./cards { Card, CardId, Cards, has_distinct_labels, marked }
+import ./cards { Card, CardId, Cards, Kind, has_distinct_labels, is_listed_as, marked }
 import ./pens { Pen, with_stroke }
 import ./revision { are_within, speeches_lost, stay_in_place, takes_lost, with_takes_carried }
 import ./saved_stars { with_stars_cleared }
@@ -17,24 +17,27 @@ pub data Lane { scene: Int, index: Int }
 
 pub table Refusal | message: Str {
   blank_label     | "Give the card a label."
+  unlabeled_drive | "Give the drive a label."
   label_in_use    | "Another card has that label."
+  label_on_card   | "A card already has that label."
+  label_on_drive  | "A drive already has that label."
   card_in_use     | "Move this card's takes to another card first."
   unknown_card    | "Choose the card that holds this take."
   blank_setup     | "Enter the setup, such as 12A."
   slate_in_use    | "That take is already logged on this card."
 }
 
-// `source` is the screenplay as it was typed.
+// `source` is the screenplay as it was typed, and `cards` has the drives too.
 pub type Production {
   pub readonly title: Text,
   pub readonly source: Text,
   pub readonly script: List<Scene>,
   pub readonly cards: Cards,
 }
-  // Every take is on a card that's listed, and lines up with its scene.
+  // Every take is on a card that's listed, never on a drive, and lines up with its scene.
   claim every scene in @script {
     every clip in scene.clips {
-      @cards.has(clip.slate.card) and clip.marks.size == scene.lines.size
+      is_listed_as(@cards, clip.slate.card, :card) and clip.marks.size == scene.lines.size
     }
   }
   claim has_distinct_labels(@cards)
@@ -77,19 +80,22 @@ pub fn Production.set_lost(edit self, id: CardId, is_lost: Bool) {
   @cards = marked(@cards, id, is_lost)
 }
 
-pub fn Production.add_card(edit self, label: Str) {
+pub fn Production.add_card(edit self, label: Str, kind: Kind = :card) {
   claim succeeds == is_free_label(old @cards, label, none)
   claim if fails { identical(self, old self) }
   claim identical(@script, old @script) and @title == old @title and @source == old @source
   claim every id, card in old @cards { @cards.get(id) == card }
   claim if succeeds {
-    @cards.values() == (old @cards).values() + [Card { label: unicode.trim(label) }]
+    @cards.values() == (old @cards).values() + [Card { label: unicode.trim(label), kind }]
   }
 
-  @check_label(label, none)
-  var id = 0
-  while @cards.has(CardId(id)) { id += 1 }
-  @cards[CardId(id)] = Card { label: unicode.trim(label) }
+  @check_label(label, kind, none)
+
+  // A card's ink goes by its id, so drives count downward, and use up none of the inks.
+  step = if kind == :card { 1 } else { -1 }
+  var id = min(step, 0)
+  while @cards.has(CardId(id)) { id += step }
+  @cards[CardId(id)] = Card { label: unicode.trim(label), kind }
 }
 
 pub fn Production.rename_card(edit self, id: CardId, label: Str) {
@@ -102,7 +108,7 @@ pub fn Production.rename_card(edit self, id: CardId, label: Str) {
       == if succeeds and other == id { Card { ..card, label: unicode.trim(label) } } else { card }
   }
 
-  @check_label(label, id)
+  @check_label(label, @cards[id].kind, id)
   @cards[id].label = unicode.trim(label)
 }
 
@@ -129,12 +135,21 @@ spec fn is_free_label(held: Cards, label: Str, own_id: CardId?) -> Bool {
 }
 
 // One card under two entries would pass for two cards, and make its lines look safe.
-fn Production.check_label(self, label: Str, own_id: CardId?) {
+fn Production.check_label(self, label: Str, kind: Kind, own_id: CardId?) {
   key = unicode.name_key(label)
-  if key.is_blank() { fail Refusal.blank_label }
-  if @cards.any((id, card) => id != own_id and unicode.name_key(card.label) == key) {
-    fail Refusal.label_in_use
+  if key.is_blank() {
+    fail if kind == :card { Refusal.blank_label } else { Refusal.unlabeled_drive }
   }
+
+  for id, card in @cards {
+    if id != own_id and unicode.name_key(card.label) == key { fail label_clash(kind, card.kind) }
+  }
+}
+
+table label_clash(labeling: Kind, holder: Kind) -> Refusal {
+  :card  | :card  => :label_in_use
+  :drive | :card  => :label_on_card
+  _      | :drive => :label_on_drive
 }
 
 // The take goes beside the others of its setup, or else at the end.
@@ -177,7 +192,7 @@ spec fn is_free_slate(film: Production, slate: Slate, scene: Int, own_index: Int
   require 0 <= scene < film.script.size
 
   not slate.setup.is_blank()
-    and film.cards.has(slate.card)
+    and is_listed_as(film.cards, slate.card, :card)
     and every index, clip in film.script[scene].clips {
       index == own_index or not is_same_take(clip.slate, slate)
     }
@@ -190,7 +205,7 @@ spec fn is_same_take(one: Slate, other: Slate) -> Bool {
 // Two cameras can share a slate, so it only has to be unique on its card.
 fn Production.check_slate(self, slate: Slate, scene: Int, own_index: Int?) {
   if slate.setup.is_blank() { fail Refusal.blank_setup }
-  if not @cards.has(slate.card) { fail Refusal.unknown_card }
+  if not is_listed_as(@cards, slate.card, :card) { fail Refusal.unknown_card }
   for index, clip in @script[scene].clips {
     is_same = clip.slate.name() == slate.name() and clip.slate.card == slate.card
     if is_same and index != own_index { fail Refusal.slate_in_use }

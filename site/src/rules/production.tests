@@ -96,3 +96,14 @@ test "saved stars cost no take or mark in a revision, though new words still cos
   expect warnings.moves.is_empty() and warnings.recounts.is_empty()
   expect film.script == [Scene { ..Production(draft).script[0], clips: [drawn(drawing)] }]
 }
+
+test "no take is logged on a drive, moved to one, or read from a file as being on one" {
+  var film = two_cards()
+  film.add_card("RAID", kind: :drive)
+  on_drive = drawn("||", card: -1)
+  expect film.cards[on_drive.slate.card].label == "RAID"
+  expect film.add_take(0, on_drive) fails Refusal.unknown_card
+  expect film.set_slate(Lane { scene: 0, index: 0 }, on_drive.slate) fails Refusal.unknown_card
+  expect json.try_decode<Production>(json.encode(film)) == film
+  expect json.try_decode<Production>(json.encode(film).replace(`"card":1`, `"card":-1`)) is none
+}

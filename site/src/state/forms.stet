@@ -1,5 +1,5 @@
 // Which form is open.
-import ../rules/cards { CardId, is_readable }
+import ../rules/cards { CardId, Kind, ids_of, is_readable }
 import ../rules/drafts { TakeDraft, going_again, new_setup }
 import ../rules/production { Lane }
 import ../rules/stretches { Stretch }
@@ -8,7 +8,7 @@ import ./session
 pub type OpenForm =
   | new_take(scene: Int, draft: TakeDraft)
   | logged_take(Lane)
-  | card(CardId?)
+  | card(Kind, CardId?)
   | help
 
 var opened: (OpenForm, Int)? = none
@@ -49,8 +49,9 @@ pub fn remember_card(id: CardId) { @card_last_used = id }
 
 // A guess at the card that a new take is on, which avoids those that are lost.
 fn card_in_camera(likely: CardId?) -> CardId {
-  if likely is some(id) and is_readable(session.film.cards, id) { return id }
-  session.film.cards.keys().last_where(id => is_readable(session.film.cards, id)) else CardId(0)
+  usable = ids_of(session.film.cards, :card).filter(id => is_readable(session.film.cards, id))
+  if likely is some(id) and usable.has(id) { return id }
+  usable.last() else CardId(0)
 }
 
 pub table ScriptJob | title: Str          | button: Str {

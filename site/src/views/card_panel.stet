@@ -1,5 +1,5 @@
 import icons { Icon }
-import ../rules/cards { Card, CardId, ink, is_readable }
+import ../rules/cards { Card, CardId, Kind, ink, is_readable }
 import ../state/forms
 import ../state/outlook
 import ../state/session
@@ -8,20 +8,39 @@ pub view CardPanel() {
   <aside class="panel cards" aria-label="Cards">
     <h2>"Cards"</h2>
     <p class="muted">"Ask “What if?” to see what the editor would lack without one."</p>
-    for id, card in session.film.cards key id { <CardTile id={id} card={card}/> }
-    <button on.click={forms.open(:card(none))}><Icon name={icons.plus}/>"Add a card"</button>
+    <Tiles kind={:card}/>
+    <h2>"Drives"</h2>
+    <Tiles kind={:drive}/>
   </aside>
+}
+
+view Tiles(kind: Kind) {
+  for id, card in session.film.cards key id {
+    if card.kind == kind { <CardTile id={id} card={card}/> }
+  }
+  <button on.click={forms.open(:card(kind, none))}>
+    <Icon name={icons.plus}/>"Add a {kind.name}"
+  </button>
 }
 
 view CardTile(id: CardId, card: Card) {
   live is_suspect = outlook.suspect == id
   live at_stake = outlook.lines_at_stake(id)
 
-  <article class="memory-card ink-{ink(id)}" class.lost={not is_readable(outlook.held, id)}>
+  <article
+    class="memory-card ink-{ink(id)}"
+    class.drive={card.kind == :drive}
+    class.lost={not is_readable(outlook.held, id)}
+  >
     <header>
+      if card.kind == :drive { <Icon name={icons.hard_drive}/> }
       <h3>{card.label}</h3>
       <span class="take-count">{session.film.takes_on(id).with_noun("take", "takes")}</span>
-      <button class="plain" aria-label="Edit card {card.label}" on.click={forms.open(:card(id))}>
+      <button
+        class="plain"
+        aria-label="Edit {card.kind.name} {card.label}"
+        on.click={forms.open(:card(card.kind, id))}
+      >
         <Icon name={icons.pencil}/>
       </button>
     </header>

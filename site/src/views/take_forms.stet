@@ -1,7 +1,7 @@
 // The forms that log a new take, and change one that's logged.
 import browser
 import widgets/dialog
-import ../rules/cards { ink }
+import ../rules/cards { ids_of, ink }
 import ../rules/drafts { TakeDraft }
 import ../rules/production { Lane }
 import ../rules/scenes { Line, speakers_of }
@@ -122,8 +122,10 @@ view SlateFields(edit slate: Slate, children: view()) {
   children()
   <fieldset class="choices">
     <legend>"Which card holds it?"</legend>
-    if session.film.cards.is_empty() { <p>"There are no cards. Add one first."</p> }
-    for id, card in session.film.cards key id {
+    offered = ids_of(session.film.cards, :card)
+    if offered.is_empty() { <p>"There are no cards. Add one first."</p> }
+    for id in offered {
+      card = session.film.cards[id]
       <label class="ink-{ink(id)}" class.lost={card.is_lost}>
         <input type="radio" name="card" checked={@slate.card == id} on.change={@slate.card = id}/>
         <span class="card-tag">{card.label}</span>
