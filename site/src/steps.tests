@@ -1,7 +1,7 @@
 // What the page tests share: ways to draw on the page, and to read back what it shows.
 import test_tabs { BrowserTab, css }
 
-// The lines with no picture, on one card, and safe.
+// The lines with no picture, in one place, and safe.
 pub fn totals(tab: BrowserTab) -> Text { tab.texts(css(".totals dd")).join(" ") }
 
 pub fn reshoot_titles(tab: BrowserTab) -> List<Text> { tab.texts(css(".reshoot h3")) }

@@ -1,8 +1,9 @@
 // The lined script as one HTML file, to print or to send to the editor. It begins with the state of
 // the cards and the drives, and the reshoot list.
 import markup
-import ../rules/cards { CardId, Cards, ids_of, ink, is_readable }
+import ../rules/cards { CardId, Cards, ids_of, ink }
 import ../rules/coverage { coverage_of }
+import ../rules/places { has_place }
 import ../rules/production { Production }
 import ../rules/reshoots { Reshoot, reshoot_list }
 import ../rules/scenes { Scene }
@@ -32,9 +33,9 @@ fn front_page(film: Production) -> Html {
   entries = reshoot_list(film.script, film.cards).map(reshoot_item)
   """
     <header><h1>{film.title}</h1>
-    <p>Lines with no picture: {totals.unseen()}. On one card: {totals.on_one_card()}. Safe: {totals.safe()}.</p>
+    <p>Lines with no picture: {totals.unseen()}. In one place: {totals.in_one_place()}. Safe: {totals.safe()}.</p>
     <p>A take is straight where the speaker is on camera, wavy where they're only heard,
-    hatched where it's spoiled, and gray if its card is lost.</p>
+    hatched where it's spoiled, and gray if it's on no readable card and checked on no readable drive.</p>
     <h2>Cards</h2><ul>{card_items}</ul>{drives}
     <h2>Reshoots: {entries.size}</h2><ol>{entries}</ol></header>
     """
@@ -141,5 +142,5 @@ fn bridge(clip: Take, before: Int, held: Cards) -> Html {
 fn footnote(clip: Take) -> Html { "<p class='note'>{clip.slate.name()}: {clip.slate.note}</p>" }
 
 fn ink_class(clip: Take, held: Cards) -> Text {
-  if is_readable(held, clip.slate.card) { "ink-{ink(clip.slate.card)}" } else { "lost" }
+  if has_place(clip, held) { "ink-{ink(clip.slate.card)}" } else { "lost" }
 }

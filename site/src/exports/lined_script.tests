@@ -23,7 +23,7 @@ test "the file draws each take, and judges each line" {
   ]
   expect pieces(film, `<td class="margin">`, "<")
     == ["1. A001 only", "2. No picture", "3. No picture"]
-  expect pieces(film, "Lines with ", "<") == ["no picture: 2. On one card: 1. Safe: 0."]
+  expect pieces(film, "Lines with ", "<") == ["no picture: 2. In one place: 1. Safe: 0."]
   expect pieces(film, "001</b> ", "<") == ["1 take, the only picture of 1 line", "1 take, LOST"]
   expect pieces(film, "<li><b>", "<") == ["Scene 1, lines 2–3"]
   expect pieces(film, "&lt;b&gt;", "&lt;") == ["One"]

@@ -1,15 +1,18 @@
-// Decides whether the editor has a picture of a line, and how many cards that rests on.
-import ./cards { CardId, Cards, is_readable, marked }
-import ./takes { Take }
+// Decides whether the editor has a picture of a line, and how many places that rests on.
+import ./cards { CardId, Cards, marked }
+import ./places { has_place, is_place, place_besides }
+import ./takes { Slate, Take }
 
-pub type Coverage = unseen | one_card(CardId) | safe
+pub type Coverage = unseen | one_place(CardId) | safe
 
-// The brief's rule, as it's worded there.
+// The brief's rule, with a take's places for its card.
 pub spec fn is_seen(clips: [Take], held: Cards, line: Int) -> Bool {
-  any clip in clips { clip.shows(line) and is_readable(held, clip.slate.card) }
+  any clip in clips {
+    clip.shows(line) and any id: CardId { is_place(clip, held, id) }
+  }
 }
 
-// The line has a picture, and would have none if this card were lost.
+// The line has a picture, and would have none if this card or drive were lost.
 pub spec fn depends_on(clips: [Take], held: Cards, line: Int, id: CardId) -> Bool {
   is_seen(clips, held, line) and not is_seen(clips, marked(held, id, true), line)
 }
@@ -17,40 +20,59 @@ pub spec fn depends_on(clips: [Take], held: Cards, line: Int, id: CardId) -> Boo
 pub fn coverage_of(clips: [Take], held: Cards, line: Int) -> Coverage {
   claim (result is :unseen) == not is_seen(clips, held, line)
   claim every id: CardId {
-    (result == :one_card(id)) == depends_on(clips, held, line, id)
+    (result == :one_place(id)) == depends_on(clips, held, line, id)
   }
 
-  claim if result is :one_card(only) {
+  claim if result is :one_place(only) {
     every clip in clips {
-      if clip.shows(line) and is_readable(held, clip.slate.card) { clip.slate.card == only }
+      every id: CardId {
+        if clip.shows(line) and is_place(clip, held, id) { id == only }
+      }
     }
   }
 
-  // The harm would be a false sense of safety: a line that one bad card could take away.
+  // The harm would be a false sense of safety: a line that one bad card or drive could take away.
   claim if result is :safe {
     every id: CardId { is_seen(clips, marked(held, id, true), line) }
   }
 
-  first = clips.first_where(clip => is_source(clip, held, line)) else return :unseen
-  card = first.slate.card
-  has_spare = clips.any(clip => is_source(clip, held, line) and clip.slate.card != card)
-  if has_spare { :safe } else { :one_card(card) }
+  only = source_besides(clips, held, line, none) else return :unseen
+  if source_besides(clips, held, line, only) is none { :one_place(only) } else { :safe }
+}
+
+// A place other than `known` that has a good picture of the line.
+fn source_besides(clips: [Take], held: Cards, line: Int, known: CardId?) -> CardId? {
+  for clip in clips {
+    if clip.shows(line) and place_besides(clip, held, known) is some(id) { return id }
+  }
+
+  none
 }
 
 // Whether the editor could cut to this take for the line.
 pub fn is_source(clip: Take, held: Cards, line: Int) -> Bool {
-  clip.shows(line) and is_readable(held, clip.slate.card)
+  clip.shows(line) and has_place(clip, held)
 }
 
-// Losing a card costs exactly the lines that were said to depend on it, and never gains one.
+// Losing a card or a drive costs exactly the lines that were said to depend on it, and never gains
+// one.
 pub proof fn cost_of_losing_a_card(clips: [Take], held: Cards, line: Int, id: CardId) {
   claim (coverage_of(clips, marked(held, id, true), line) == :unseen)
     == (coverage_of(clips, held, line) == :unseen
-      or coverage_of(clips, held, line) == :one_card(id))
+      or coverage_of(clips, held, line) == :one_place(id))
 }
 
-// Marking a card lost is the same as striking out its takes, and no others.
+// Marking a card or a drive lost is the same as striking out its takes, and no others.
 pub proof fn a_lost_card_removes_its_own_takes(clips: [Take], held: Cards, line: Int, id: CardId) {
   claim coverage_of(clips, marked(held, id, true), line)
-    == coverage_of(clips.filter(clip => clip.slate.card != id), held, line)
+    == coverage_of(clips.flat_map(on_each_holder).filter(clip => clip.slate.card != id), held, line)
+}
+
+// For the brief's rules a drive is one more card, as if its checked takes were logged on it too.
+spec fn on_each_holder(clip: Take) -> List<Take> {
+  drives = clip.backups.filter(backup => backup.is_checked).map(backup => backup.drive)
+  ([clip.slate.card] + drives).map(card => Take {
+    slate: Slate { ..clip.slate, card },
+    marks: clip.marks,
+  })
 }

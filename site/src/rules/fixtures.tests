@@ -1,7 +1,7 @@
 // Short ways to write takes and cards in tests.
 import ./cards { Card, CardId, Cards }
 import ./scenes { Line, Scene }
-import ./takes { Mark, Slate, Take }
+import ./takes { Backup, Mark, Slate, Take }
 
 // Each character of `drawing` is a line: | is straight, ~ is wavy, X is straight but spoiled, x is
 // wavy and spoiled, and a dot is blank.
@@ -20,6 +20,28 @@ table mark_for(symbol: u8) -> Mark? {
 // The cards A000, A001 and A002.
 pub fn three_cards(lost: [Int] = []) -> Cards {
   Map.of([0, 1, 2], id => (CardId(id), Card { label: "A00{id}", is_lost: lost.has(id) }))
+}
+
+// Those cards, and then the drives D3 and D4.
+pub fn with_two_drives(lost: [Int] = []) -> Cards {
+  var held = three_cards(lost: lost)
+  for id in [3, 4] {
+    held[CardId(id)] = Card { label: "D{id}", is_lost: lost.has(id), kind: :drive }
+  }
+
+  held
+}
+
+pub fn backed_up(take clip: Take, checked: [Int] = [], unchecked: [Int] = []) -> Take {
+  for id in checked {
+    clip.backups.push(Backup { drive: CardId(id), is_checked: true })
+  }
+
+  for id in unchecked {
+    clip.backups.push(Backup { drive: CardId(id), is_checked: false })
+  }
+
+  clip
 }
 
 // A scene that's as long as its takes, in which Ann and Bob speak in turn.

@@ -31,6 +31,7 @@ pub fn Pen.over(self, mark: Mark?) -> Mark? {
 
 pub fn with_stroke(clip: Take, pen: Pen, stretch: Stretch) -> Take {
   claim result.slate == clip.slate and result.marks.size == clip.marks.size
+  claim result.backups == clip.backups
   claim every line, mark in clip.marks {
     result.marks[line] == if stretch.has(line) { pen.over(mark) } else { mark }
   }
@@ -44,5 +45,5 @@ pub fn with_stroke(clip: Take, pen: Pen, stretch: Stretch) -> Take {
     if stretch.has(line) { pen.over(clip.marks[line]) } else { clip.marks[line] }
   })
 
-  Take { slate: clip.slate, marks }
+  Take { slate: clip.slate, marks, backups: clip.backups }
 }

@@ -22,6 +22,7 @@ pub table Refusal | message: Str {
   label_on_card   | "A card already has that label."
   label_on_drive  | "A drive already has that label."
   card_in_use     | "Move this card's takes to another card first."
+  drive_in_use    | "Remove the copies that this drive holds first."
   unknown_card    | "Choose the card that holds this take."
   blank_setup     | "Enter the setup, such as 12A."
   slate_in_use    | "That take is already logged on this card."
@@ -38,6 +39,12 @@ pub type Production {
   claim every scene in @script {
     every clip in scene.clips {
       is_listed_as(@cards, clip.slate.card, :card) and clip.marks.size == scene.lines.size
+    }
+  }
+  // Each of its backups is on a drive that's listed.
+  claim every scene in @script {
+    every clip in scene.clips {
+      every backup in clip.backups { is_listed_as(@cards, backup.drive, :drive) }
     }
   }
   claim has_distinct_labels(@cards)
@@ -66,8 +73,9 @@ pub fn Production.is_spare(self, lane: Lane) -> Bool {
   lane.index == @script[lane.scene].clips.size
 }
 
+// A drive holds the takes that are checked on it.
 pub fn Production.takes_on(self, id: CardId) -> Int {
-  @script.sum(scene => scene.clips.count(clip => clip.slate.card == id))
+  @script.sum(scene => scene.clips.count(clip => clip.slate.card == id or clip.is_checked_on(id)))
 }
 
 pub fn Production.set_lost(edit self, id: CardId, is_lost: Bool) {
@@ -114,7 +122,7 @@ pub fn Production.rename_card(edit self, id: CardId, label: Str) {
 
 pub fn Production.remove_card(edit self, id: CardId) {
   claim fails == any scene in old @script {
-    any clip in scene.clips { clip.slate.card == id }
+    any clip in scene.clips { clip.slate.card == id or clip.is_copied_to(id) }
   }
 
   claim if fails { identical(self, old self) } else { not @cards.has(id) }
@@ -123,6 +131,10 @@ pub fn Production.remove_card(edit self, id: CardId) {
 
   if @script.any(scene => scene.clips.any(clip => clip.slate.card == id)) {
     fail Refusal.card_in_use
+  }
+
+  if @script.any(scene => scene.clips.any(clip => clip.is_copied_to(id))) {
+    fail Refusal.drive_in_use
   }
 
   @cards.retain((other, _) => other != id)
@@ -152,9 +164,9 @@ table label_clash(labeling: Kind, holder: Kind) -> Refusal {
   _      | :drive => :label_on_drive
 }
 
-// The take goes beside the others of its setup, or else at the end.
+// The take goes beside the others of its setup, or else at the end. No drive has it yet.
 pub fn Production.add_take(edit self, scene: Int, take clip: Take) {
-  require clip.marks.size == @script[scene].lines.size
+  require clip.marks.size == @script[scene].lines.size and clip.backups.is_empty()
   spec before = (old @script)[scene].clips
   claim succeeds == is_free_slate(old self, clip.slate, scene, none)
   claim if fails { identical(self, old self) }
@@ -172,20 +184,25 @@ pub fn Production.add_take(edit self, scene: Int, take clip: Take) {
   clips.insert((neighbor else (clips.size - 1)) + 1, clip)
 }
 
+// A take that moves to another card drops out of every copy.
 pub fn Production.set_slate(edit self, lane: Lane, take slate: Slate) {
   require 0 <= lane.index < @script[lane.scene].clips.size
   spec before = (old @script)[lane.scene].clips
+  spec was = before[lane.index]
+  spec backups = if (old slate).card == was.slate.card { was.backups } else { [] }
   claim succeeds == is_free_slate(old self, old slate, lane.scene, lane.index)
   claim if fails { identical(self, old self) }
   claim if succeeds {
     @script[lane.scene].clips
-      == before.with_item_at(lane.index, Take { ..before[lane.index], slate: old slate })
+      == before.with_item_at(lane.index, Take { ..was, slate: old slate, backups })
   }
 
   claim differs_only_in_takes_of(lane.scene, old self, self)
 
   @check_slate(slate, lane.scene, lane.index)
-  @script[lane.scene].clips[lane.index].slate = slate
+  edit clip = @script[lane.scene].clips[lane.index]
+  if slate.card != clip.slate.card { clip.backups.clear() }
+  clip.slate = slate
 }
 
 spec fn is_free_slate(film: Production, slate: Slate, scene: Int, own_index: Int?) -> Bool {

@@ -87,8 +87,19 @@ fn causes(clips: [Take], held: Cards, line: Int) -> List<Text> {
     return [if is_heard { "Never on camera" } else { "Never shot" }]
   }
 
-  attempts.map(clip => {
-    if clip.mark_at(line)?.flaw is some(flaw) { return "{flaw.label} in {clip.slate.name()}" }
-    "Card {held[clip.slate.card].label} lost"
-  })
+  attempts.flat_map(clip => why_unusable(clip, held, line))
+}
+
+// Either the take is spoiled on this line, or it has no place.
+fn why_unusable(clip: Take, held: Cards, line: Int) -> List<Text> {
+  if clip.mark_at(line)?.flaw is some(flaw) { return ["{flaw.label} in {clip.slate.name()}"] }
+  var reasons: List<Text> = ["Card {held[clip.slate.card].label} lost"]
+  for id, drive in held {
+    if not clip.is_copied_to(id) { continue }
+    reasons.push(
+      if drive.is_lost { "Drive {drive.label} lost" } else { "Unchecked copy on {drive.label}" }
+    )
+  }
+
+  reasons
 }

@@ -1,4 +1,4 @@
-import ./fixtures { drawn, scene_with, three_cards }
+import ./fixtures { backed_up, drawn, scene_with, three_cards, with_two_drives }
 
 fn labels(entries: [Reshoot]) -> List<Text> {
   entries.map(entry => "{entry.scene}: {entry.stretch.label()}")
@@ -34,4 +34,13 @@ test "losing a card can join two entries into one" {
   script = [scene_with([drawn("~|~")])]
   expect labels(reshoot_list(script, three_cards())) == ["0: line 1", "0: line 3"]
   expect labels(reshoot_list(script, three_cards(lost: [0]))) == ["0: lines 1–3"]
+}
+
+test "a take with no place names its card, and then each drive that has it, in the drives' order" {
+  script = [scene_with([backed_up(drawn("|X"), checked: [4], unchecked: [3])])]
+  expect reshoot_list(script, with_two_drives(lost: [0, 4]))[0].causes
+    == ["Card A000 lost", "Unchecked copy on D3", "Drive D4 lost", "Soft focus in 1A-1"]
+  expect reshoot_list(script, with_two_drives(lost: [0, 3, 4]))[0].causes
+    == ["Card A000 lost", "Drive D3 lost", "Drive D4 lost", "Soft focus in 1A-1"]
+  expect reshoot_list(script, with_two_drives(lost: [0]))[0].causes == ["Soft focus in 1A-1"]
 }

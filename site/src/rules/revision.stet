@@ -48,7 +48,7 @@ pub fn with_takes_carried(script: [Scene], draft: [Scene], origins: [Int?]) -> L
 pub fn carried(before: Scene, lines: [Line]) -> List<Take> {
   claim result.size == before.clips.size
   claim every index, clip in result {
-    clip.slate == before.clips[index].slate and clip.marks.size == lines.size
+    is_same_but_for_marks(clip, before.clips[index]) and clip.marks.size == lines.size
   }
 
   // A line has every mark of the old line that it's paired with, and no others.
@@ -84,6 +84,7 @@ pub fn carried(before: Scene, lines: [Line]) -> List<Take> {
   clips = before.clips.map(clip => Take {
     slate: clip.slate,
     marks: origins.map(origin => clip.mark_at(try origin)),
+    backups: clip.backups,
   })
 
   proof split_sum(lined(before.lines, before.clips), origins, lined(lines, clips))
@@ -146,12 +147,16 @@ pub spec fn are_carried_whole(script: [Scene], origins: [Int?], revised: [Scene]
 
 spec fn is_within(lines: [Line], clips: [Take], other_lines: [Line], other_clips: [Take]) -> Bool {
   clips.size == other_clips.size and every index, clip in clips {
-    clip.slate == other_clips[index].slate and every at, line in lines {
+    is_same_but_for_marks(clip, other_clips[index]) and every at, line in lines {
       clip.mark_at(at) is none or any other_at, other in other_lines {
         is_same_speech(line, other) and other_clips[index].mark_at(other_at) == clip.mark_at(at)
       }
     }
   }
+}
+
+spec fn is_same_but_for_marks(one: Take, other: Take) -> Bool {
+  one.slate == other.slate and one.backups == other.backups
 }
 
 pub spec fn takes_lost(before: [Scene], after: [Scene]) -> Int {

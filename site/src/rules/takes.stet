@@ -36,8 +36,23 @@ pub fn tidied_setup(typed: Str) -> Text { unicode.upper(unicode.trim(typed)) }
 
 pub fn Slate.name(self) -> Text { "{@setup}-{@number}" }
 
+// A take has been copied to this drive. That only counts once it's checked.
+pub data Backup is Json { drive: CardId, is_checked: Bool }
+
 // `marks` has an item for each line of the scene, which is none where the take doesn't run.
-pub data Take is Json { slate: Slate, marks: List<Mark?> }
+pub data Take is Json { slate: Slate, marks: List<Mark?>, backups: List<Backup> = [] }
+
+pub fn Take.is_copied_to(self, drive: CardId) -> Bool {
+  claim result == any backup in @backups { backup.drive == drive }
+
+  @backups.any(backup => backup.drive == drive)
+}
+
+pub fn Take.is_checked_on(self, drive: CardId) -> Bool {
+  claim result == @backups.has(Backup { drive, is_checked: true })
+
+  @backups.any(backup => backup.drive == drive and backup.is_checked)
+}
 
 pub fn Take.mark_at(self, line: Int) -> Mark? {
   claim if 0 <= line < @marks.size { result == @marks[line] } else { result is none }

@@ -43,11 +43,11 @@ pub fn Tally.unseen(self) -> Int {
   @verdicts.count(verdict => verdict is :unseen)
 }
 
-pub fn Tally.on_one_card(self) -> Int {
+pub fn Tally.in_one_place(self) -> Int {
   claim result
-    == lines_of(@script).count(spot => coverage_of(spot.clips, @held, spot.line) is :one_card(_))
+    == lines_of(@script).count(spot => coverage_of(spot.clips, @held, spot.line) is :one_place(_))
 
-  @verdicts.count(verdict => verdict is :one_card(_))
+  @verdicts.count(verdict => verdict is :one_place(_))
 }
 
 pub fn Tally.safe(self) -> Int {
@@ -57,14 +57,14 @@ pub fn Tally.safe(self) -> Int {
   @verdicts.count(verdict => verdict is :safe)
 }
 
-// How many lines have their only picture on this card.
+// How many lines have their only picture on this card or drive.
 pub fn Tally.only_on(self, id: CardId) -> Int {
   claim result == lines_of(@script).count(spot => depends_on(spot.clips, @held, spot.line, id))
 
-  @verdicts.count(verdict => verdict == :one_card(id))
+  @verdicts.count(verdict => verdict == :one_place(id))
 }
 
-// Whether this is a card to back up first. Several can tie.
+// Whether this is a card or a drive to back up first. Several can tie.
 pub fn Tally.is_riskiest(self, id: CardId, held: Cards) -> Bool {
   claim if identical(held, @held) {
     result == (@only_on(id) > 0 and every other: CardId { @only_on(other) <= @only_on(id) })
@@ -90,7 +90,7 @@ pub fn Tally.lines_at_stake(self, id: CardId, script: [Scene], held: Cards) -> I
 
 // No line is left out of the totals, or counted in two of them.
 pub proof fn totals_add_up(totals: Tally) {
-  claim totals.unseen() + totals.on_one_card() + totals.safe()
+  claim totals.unseen() + totals.in_one_place() + totals.safe()
     == totals.script.sum(scene => scene.lines.size)
 
   lists_each_line(totals.script)

@@ -13,7 +13,7 @@ fn figures(lost: [Int]) -> (List<Int>, List<Int>, List<Int>) {
   held = three_cards(lost: lost)
   totals = Tally(two_scenes(), held)
   (
-    [totals.unseen(), totals.on_one_card(), totals.safe()],
+    [totals.unseen(), totals.in_one_place(), totals.safe()],
     [0, 1, 2].map(id => totals.lines_at_stake(CardId(id), two_scenes(), held)),
     [0, 1, 2].filter(id => totals.is_riskiest(CardId(id), held)),
   )

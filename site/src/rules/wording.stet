@@ -12,14 +12,14 @@ pub fn describe_mark(mark: Mark?) -> Text {
 pub fn describe_coverage(covered: Coverage, held: Cards) -> Text {
   match covered {
     :unseen => "No picture"
-    :one_card(id) => "{held[id].label} only"
+    :one_place(id) => "{held[id].label} only"
     :safe => "Safe"
   }
 }
 
 // The class that colors a line by its coverage.
 pub table tone(covered: Coverage) -> Literal {
-  :unseen      => "unseen"
-  :one_card(_) => "one-card"
-  :safe        => "safe"
+  :unseen       => "unseen"
+  :one_place(_) => "one-card"
+  :safe         => "safe"
 }

@@ -1,17 +1,20 @@
 // The pieces of a take's lane. Each row of the sheet draws its own piece, so the line fits the
 // text however that wraps.
 import page
-import ../rules/cards { ink, is_readable }
+import ../rules/cards { ink }
+import ../rules/places { has_place }
 import ../rules/production { Lane }
-import ../rules/takes { Slate, Take }
+import ../rules/takes { Take }
 import ../rules/wording { describe_mark }
 import ../state/drawing
 import ../state/outlook
 
-pub view LaneHead(slate: Slate, ...button) {
+pub view LaneHead(clip: Take, ...button) {
+  slate = clip.slate
+
   <button
     class="plain lane lane-head ink-{ink(slate.card)}"
-    class.lost={not is_readable(outlook.held, slate.card)}
+    class.lost={not has_place(clip, outlook.held)}
     aria-label="Edit take {slate.name()}"
     data-tip={[slate.name(), slate.shot, slate.note]
       .filter(part => not part.is_empty())
@@ -30,7 +33,7 @@ pub view Segment(clip: Take, lane: Lane, line: Int) {
 
   <button
     class="plain lane segment ink-{ink(clip.slate.card)}"
-    class.lost={not is_readable(outlook.held, clip.slate.card)}
+    class.lost={not has_place(clip, outlook.held)}
     class.spoiled={mark?.flaw is not none}
     class.starts={mark is not none and not clip.runs_into(line)}
     class.stops={mark is not none and not clip.runs_into(line + 1)}
@@ -87,10 +90,7 @@ fn move_focus(event: KeyEvent, lane: Lane, line: Int) {
 
 // Carries a take's line past the action between two speeches.
 pub view Bridge(clip: Take, before: Int) {
-  <div
-    class="lane ink-{ink(clip.slate.card)}"
-    class.lost={not is_readable(outlook.held, clip.slate.card)}
-  >
+  <div class="lane ink-{ink(clip.slate.card)}" class.lost={not has_place(clip, outlook.held)}>
     if clip.runs_into(before) { <span class="stroke bridge"></span> }
   </div>
 }

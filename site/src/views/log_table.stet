@@ -1,5 +1,6 @@
 import extra/data_table { DataTable, column }
-import ../rules/cards { ink, is_readable }
+import ../rules/cards { ink }
+import ../rules/places { has_place }
 import ../rules/production { Lane }
 import ../rules/take_log { LogRow, log_rows }
 import ../state/forms
@@ -37,9 +38,9 @@ pub view LogTable() {
 fn lane_of(row: LogRow) -> Lane { Lane { scene: row.position, index: row.index } }
 
 view CardTag(row: LogRow) {
-  id = session.film.take_in(lane_of(row)).slate.card
+  clip = session.film.take_in(lane_of(row))
 
-  <span class="ink-{ink(id)}" class.lost={not is_readable(outlook.held, id)}>
+  <span class="ink-{ink(clip.slate.card)}" class.lost={not has_place(clip, outlook.held)}>
     <span class="card-tag">{row.card}</span>
   </span>
 }

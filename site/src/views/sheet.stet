@@ -29,10 +29,7 @@ pub view Sheet(position: Int, scene: Scene) {
         <span class="scene-number">{scene.number}</span>" {scene.heading}"
       </h2>
       for index, clip in scene.clips key index {
-        <LaneHead
-          slate={clip.slate}
-          on.click={forms.open(:logged_take(Lane { scene: position, index }))}
-        />
+        <LaneHead clip={clip} on.click={forms.open(:logged_take(Lane { scene: position, index }))}/>
       }
       if not scene.lines.is_empty() {
         <button

@@ -1,0 +1,37 @@
+// Where the editor could get a take from: its card, and the drives that it's backed up to.
+import ./cards { CardId, Cards, is_readable }
+import ./takes { Backup, Take }
+
+// The ticket's rule, as it's worded there.
+pub spec fn is_place(clip: Take, held: Cards, id: CardId) -> Bool {
+  is_readable(held, id)
+    and (id == clip.slate.card or clip.backups.has(Backup { drive: id, is_checked: true }))
+}
+
+pub fn has_place(clip: Take, held: Cards) -> Bool {
+  claim result == any id: CardId { is_place(clip, held, id) }
+
+  place_besides(clip, held, none) is not none
+}
+
+// One of the take's places, other than `known`.
+pub fn place_besides(clip: Take, held: Cards, known: CardId?) -> CardId? {
+  claim if result is some(id) { id != known and is_place(clip, held, id) }
+  claim if result is none {
+    every id: CardId { id == known or not is_place(clip, held, id) }
+  }
+
+  card = clip.slate.card
+  if card != known and is_readable(held, card) { card } else { drive_besides(clip, held, known) }
+}
+
+// A drive other than `known` that isn't lost, and has the take checked.
+fn drive_besides(clip: Take, held: Cards, known: CardId?) -> CardId? {
+  for backup in clip.backups {
+    if backup.is_checked and backup.drive != known and is_readable(held, backup.drive) {
+      return backup.drive
+    }
+  }
+
+  none
+}
