@@ -2,6 +2,7 @@
 import json { Json }
 import unicode
 import ./cards { Card, CardId, Cards, Kind, has_distinct_labels, is_listed_as, marked }
+import ./copies { each_take, is_to_copy, with_backups }
 import ./pens { Pen, with_stroke }
 import ./revision { are_within, speeches_lost, stay_in_place, takes_lost, with_takes_carried }
 import ./saved_stars { with_stars_cleared }
@@ -9,7 +10,7 @@ import ./scene_pairs { pair_scenes }
 import ./scenes { Scene }
 import ./screenplay
 import ./stretches { Stretch }
-import ./takes { Slate, Take }
+import ./takes { Backup, Slate, Take }
 import ./warnings { Warnings, are_the_moves, are_the_recounts, is_silent, warnings_about }
 
 // Where a take is drawn: its scene's position in the script, and its own among that scene's takes.
@@ -25,6 +26,9 @@ pub table Refusal | message: Str {
   drive_in_use    | "Remove the copies that this drive holds first."
   unknown_card    | "Choose the card that holds this take."
   blank_setup     | "Enter the setup, such as 12A."
+  unknown_drive   | "Choose the drive that the card was copied to."
+  drive_lost      | "That drive is lost."
+  nothing_to_copy | "There's nothing to add. This card has no readable take that isn't already there."
   slate_in_use    | "That take is already logged on this card."
 }
 
@@ -255,6 +259,80 @@ spec fn differs_only_in_takes_of(scene: Int, before: Production, after: Producti
       after.script[at]
         == if at == scene { Scene { ..was, clips: after.script[at].clips } } else { was }
     }
+}
+
+pub fn Production.back_up(edit self, card: CardId, drive: CardId) {
+  spec has_any = any scene in old @script {
+    any clip in scene.clips { is_to_copy(clip, old @cards, card, drive) }
+  }
+
+  claim succeeds == (is_usable_drive(old @cards, drive) and has_any)
+  claim if fails { identical(self, old self) }
+  claim identical(@cards, old @cards) and @title == old @title and @source == old @source
+  claim if succeeds {
+    each_take(old @script, @script, (was, now) => {
+      is_added = is_to_copy(was, @cards, card, drive)
+      now.backups == was.backups + if is_added { [Backup { drive, is_checked: false }] } else { [] }
+    })
+  }
+
+  // The harm would be a copy that counts before anyone has checked it.
+  claim each_take(old @script, @script, (was, now) => {
+    every id: CardId { now.is_checked_on(id) == was.is_checked_on(id) }
+  })
+
+  @check_drive(drive)
+  if not @script.any(scene => scene.clips.any(clip => is_to_copy(clip, @cards, card, drive))) {
+    fail Refusal.nothing_to_copy
+  }
+
+  @script = with_backups(@script, clip => {
+    var backups = copy clip.backups
+    if is_to_copy(clip, @cards, card, drive) { backups.push(Backup { drive, is_checked: false }) }
+    backups
+  })
+}
+
+pub fn Production.mark_checked(edit self, card: CardId, drive: CardId) {
+  claim succeeds == is_usable_drive(old @cards, drive)
+  claim if fails { identical(self, old self) }
+  claim identical(@cards, old @cards) and @title == old @title and @source == old @source
+
+  // It checks all that the copy holds. The harm would be to check a take that it doesn't hold.
+  claim if succeeds {
+    each_take(old @script, @script, (was, now) => every id: CardId {
+      is_in_copy = was.slate.card == card and id == drive and was.is_copied_to(drive)
+      now.is_copied_to(id) == was.is_copied_to(id)
+        and now.is_checked_on(id) == (is_in_copy or was.is_checked_on(id))
+    })
+  }
+
+  @check_drive(drive)
+  @script = with_backups(@script, clip => clip.backups.map(backup => {
+    is_in_copy = clip.slate.card == card and backup.drive == drive
+    Backup { ..backup, is_checked: backup.is_checked or is_in_copy }
+  }))
+}
+
+pub fn Production.remove_copy(edit self, card: CardId, drive: CardId) {
+  claim identical(@cards, old @cards) and @title == old @title and @source == old @source
+  claim each_take(old @script, @script, (was, now) => every backup: Backup {
+    is_in_copy = was.slate.card == card and backup.drive == drive
+    now.backups.has(backup) == (was.backups.has(backup) and not is_in_copy)
+  })
+
+  @script = with_backups(@script, clip => {
+    clip.backups.filter(backup => clip.slate.card != card or backup.drive != drive)
+  })
+}
+
+spec fn is_usable_drive(held: Cards, id: CardId) -> Bool {
+  held.get(id) is some(drive) and drive.kind == :drive and not drive.is_lost
+}
+
+fn Production.check_drive(self, id: CardId) {
+  if not is_listed_as(@cards, id, :drive) { fail Refusal.unknown_drive }
+  if @cards[id].is_lost { fail Refusal.drive_lost }
 }
 
 // A scene that's cut from the script goes with its takes. The form tries this on a copy of the

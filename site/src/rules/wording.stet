@@ -1,5 +1,6 @@
-// The words for marks and coverage, which are the same on the screen and in the exports.
+// The words for marks, coverage and copies, which are the same on the screen and in the exports.
 import ./cards { Cards }
+import ./copies { CopyCount }
 import ./coverage { Coverage }
 import ./takes { Mark }
 
@@ -15,6 +16,12 @@ pub fn describe_coverage(covered: Coverage, held: Cards) -> Text {
     :one_place(id) => "{held[id].label} only"
     :safe => "Safe"
   }
+}
+
+pub fn describe_copy(counted: CopyCount, held: Cards) -> Text {
+  checked = "{counted.checked} of {counted.on_card.with_noun("take", "takes")} checked"
+  unchecked = if counted.unchecked > 0 { ", {counted.unchecked} unchecked" } else { "" }
+  "{held[counted.drive].label}: {checked}{unchecked}"
 }
 
 // The class that colors a line by its coverage.
