@@ -4,6 +4,7 @@ import widgets/tooltips
 import ./state/commands
 import ./state/forms
 import ./views/card_form { CardForm }
+import ./views/copy_list { BackupForm }
 import ./views/help { Help }
 import ./views/overview { Overview }
 import ./views/script_form { ScriptForm }
@@ -31,6 +32,7 @@ view Forms() {
     :new_take(scene, draft) => <NewTakeForm scene={scene} draft={draft}/>
     :help => <Help/>
     :card(kind, id) => <CardForm kind={kind} card={id}/>
+    :backup(card) => <BackupForm card={card}/>
     :logged_take(lane) => <LoggedTakeForm lane={lane}/>
   }
 }

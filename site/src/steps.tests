@@ -1,5 +1,5 @@
 // What the page tests share: ways to draw on the page, and to read back what it shows.
-import test_tabs { BrowserTab, css }
+import test_tabs { BrowserTab, css, open_tab, role }
 
 // The lines with no picture, in one place, and safe.
 pub fn totals(tab: BrowserTab) -> Text { tab.texts(css(".totals dd")).join(" ") }
@@ -54,4 +54,31 @@ pub fn add_drive(tab: BrowserTab, label: Str) {
   tab.click("Add a drive")
   tab.type("Label", label)
   tab.click("Save")
+}
+
+pub fn back_up(tab: BrowserTab, card: Str, drive: Str) {
+  tab.click("Back up {card}")
+  tab.click(role(:radio, drive))
+  tab.click(css("dialog .primary"))
+}
+
+// The sample, with the drives RAID and SHUTTLE, and with A002 checked on RAID.
+pub fn open_with_a002_on_raid() -> BrowserTab {
+  tab = open_tab("/")
+  for label in ["RAID", "SHUTTLE"] { add_drive(tab, label) }
+  back_up(tab, "A002", "RAID")
+  tab.click("Mark checked: A002 on RAID")
+  tab
+}
+
+pub fn copies_listed(tab: BrowserTab) -> List<Text> { tab.texts(css(".copy-count")) }
+
+pub fn to_back_up_first(tab: BrowserTab) -> List<Text> {
+  tab.texts(css(".memory-card:has(.first-backup) h3"))
+}
+
+// Lines count from 1 here, as they do on the page.
+pub fn verdicts(tab: BrowserTab, scene: Int, lines: [Int]) -> List<Text> {
+  shown = tab.texts(css("#scene-{scene} .verdict"))
+  lines.map(line => shown[line - 1])
 }

@@ -9,6 +9,7 @@ pub type OpenForm =
   | new_take(scene: Int, draft: TakeDraft)
   | logged_take(Lane)
   | card(Kind, CardId?)
+  | backup(CardId)
   | help
 
 var opened: (OpenForm, Int)? = none

@@ -3,6 +3,7 @@ import ../rules/cards { Card, CardId, Kind, ink, is_readable }
 import ../state/forms
 import ../state/outlook
 import ../state/session
+import ./copy_list { CopyList }
 
 pub view CardPanel() {
   <aside class="panel cards" aria-label="Cards">
@@ -69,7 +70,19 @@ view CardTile(id: CardId, card: Card) {
         "Lost"
       </label>
     </footer>
+    if card.kind == :card { <Backups id={id} card={card}/> }
   </article>
+}
+
+view Backups(id: CardId, card: Card) {
+  <div class="backups">
+    <CopyList card={id}/>
+    <footer>
+      <button class="small" aria-label="Back up {card.label}" on.click={forms.open(:backup(id))}>
+        "Back up"
+      </button>
+    </footer>
+  </div>
 }
 
 table describe_stake(is_lost: Bool, lines: Int) -> Text {
