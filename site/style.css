@@ -25,4 +25,4 @@
 .ink-3 { --ink: light-dark(#b82a7c, #f794c8) }
 .ink-4 { --ink: light-dark(#364152, #c0cad9) }
 .ink-5 { --ink: light-dark(#74502f, #d2b08c) }
-.lost { --ink: light-dark(#736f67, #98958f) }
+.lost, .wiped { --ink: light-dark(#736f67, #98958f) }

@@ -43,11 +43,13 @@
 .memory-card [aria-pressed="true"] { background: var(--paper); color: #16161a }
 .take-count { font-size: 0.75rem; white-space: nowrap }
 .stake { color: var(--tone, var(--muted-foreground)) }
-.first-backup { display: flex; align-items: center; gap: 0.3rem; color: var(--tone); font-weight: bold }
+.first-backup, .ready { display: flex; align-items: center; gap: 0.3rem; color: var(--tone); font-weight: bold }
 
 .backups { display: grid; gap: 0.4rem; margin-top: -0.4rem; padding-top: 0.45rem; border-top: 1px solid var(--border) }
 .copies { display: grid; gap: 0.3rem; margin: 0; padding: 0; list-style: none; font-size: 0.8rem }
 .copies li { display: grid; grid-template-columns: minmax(0, 1fr) auto; align-items: center; justify-items: start; gap: 0.15rem 0.25rem; margin: 0 }
+.backups footer { flex-wrap: wrap; row-gap: 0.4rem }
+.backups footer p { flex-basis: 100%; color: var(--tone) }
 
 .what-if { display: flex; flex-wrap: wrap; align-items: center; gap: 0.5rem; padding: 0.55rem 1.25rem; background: #6e211b }
 .what-if p { flex: 1 1 16rem; display: grid; margin: 0 }

@@ -10,7 +10,13 @@ pub table Kind | title: Str {
   drive        | "Drive"
 }
 
-pub data Card is Json { label: Text, is_lost: Bool = false, kind: Kind = :card }
+pub data Card is Json {
+  label: Text,
+  is_lost: Bool = false,
+  is_wiped: Bool = false,
+  kind: Kind = :card,
+}
+
 pub type Cards = Map<CardId, Card>
 
 pub CardId is Json
@@ -28,9 +34,9 @@ pub fn ids_of(cards: Cards, kind: Kind) -> List<CardId> {
 }
 
 pub fn is_readable(cards: Cards, id: CardId) -> Bool {
-  claim result == (cards.has(id) and not cards[id].is_lost)
+  claim result == (cards.has(id) and not cards[id].is_lost and not cards[id].is_wiped)
 
-  cards.get(id) is some(card) and not card.is_lost
+  cards.get(id) is some(card) and not card.is_lost and not card.is_wiped
 }
 
 // Labels are the same if they differ only in case, in the spaces around them, or in how an accent

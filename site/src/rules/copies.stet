@@ -59,6 +59,7 @@ fn count_copy(script: [Scene], card: CardId, drive: CardId) -> CopyCount {
   }
 }
 
-fn count_on(script: [Scene], card: CardId, is_counted: fn(Take) -> Bool) -> Int {
+// How many of the card's takes pass this test.
+pub fn count_on(script: [Scene], card: CardId, is_counted: fn(Take) -> Bool) -> Int {
   script.sum(scene => scene.clips.count(clip => clip.slate.card == card and is_counted(clip)))
 }

@@ -92,6 +92,28 @@ test "a drive can be removed once the last take has dropped out of its copy" {
   film.remove_card(raid)
 }
 
+test "a wiped card can't be lost or given a take, though its own can be changed or moved off it" {
+  var film = checked_on([raid, shuttle])
+  film.set_wiped(a001, true)
+  expect film.set_lost(a001, true) fails Refusal.card_wiped
+  late = drawn("||", setup: "1Z")
+  expect film.add_take(0, late) fails Refusal.card_wiped
+  expect film.set_slate(Lane { scene: 0, index: 2 }, late.slate) fails Refusal.card_wiped
+  film.set_slate(first_lane, late.slate)
+  film.set_slate(first_lane, drawn("", card: 1).slate)
+  expect film.takes_on(a001) == 1 and listed(film, b001).is_empty()
+}
+
+test "saved text is refused if a drive is wiped, or a card is both wiped and lost" {
+  (label, is_lost, is_read) =
+    each(("A001", false, true), ("A001", true, false), ("RAID", false, false))
+  saved = json.encode(unbacked_film()).replace(
+    label + `","is_lost":false,"is_wiped":false`,
+    "{label}\",\"is_lost\":{is_lost},\"is_wiped\":true",
+  )
+  expect (json.try_decode<Production>(saved) is not none) == is_read
+}
+
 test "saved text is refused if a backup is on a card, or on a drive that isn't listed" {
   saved = json.encode(checked_on([raid]))
   expect json.try_decode<Production>(saved) == checked_on([raid])

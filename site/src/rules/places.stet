@@ -25,6 +25,21 @@ pub fn place_besides(clip: Take, held: Cards, known: CardId?) -> CardId? {
   if card != known and is_readable(held, card) { card } else { drive_besides(clip, held, known) }
 }
 
+pub fn is_on_two_drives(clip: Take, held: Cards) -> Bool {
+  claim result == any one: CardId {
+    any other: CardId {
+      one != other
+        and clip.is_checked_on(one)
+        and is_readable(held, one)
+        and clip.is_checked_on(other)
+        and is_readable(held, other)
+    }
+  }
+
+  first = drive_besides(clip, held, none) else return false
+  drive_besides(clip, held, first) is not none
+}
+
 // A drive other than `known` that isn't lost, and has the take checked.
 fn drive_besides(clip: Take, held: Cards, known: CardId?) -> CardId? {
   for backup in clip.backups {

@@ -3,7 +3,9 @@ import json { Json }
 import unicode
 import ./cards { Card, CardId, Cards, Kind, has_distinct_labels, is_listed_as, marked }
 import ./copies { each_take, is_to_copy, with_backups }
+import ./coverage { coverage_of }
 import ./pens { Pen, with_stroke }
+import ./places { is_place }
 import ./revision { are_within, speeches_lost, stay_in_place, takes_lost, with_takes_carried }
 import ./saved_stars { with_stars_cleared }
 import ./scene_pairs { pair_scenes }
@@ -12,6 +14,7 @@ import ./screenplay
 import ./stretches { Stretch }
 import ./takes { Backup, Slate, Take }
 import ./warnings { Warnings, are_the_moves, are_the_recounts, is_silent, warnings_about }
+import ./wiping { is_ready_to_wipe, why_not_wipe }
 
 // Where a take is drawn: its scene's position in the script, and its own among that scene's takes.
 pub data Lane { scene: Int, index: Int }
@@ -25,6 +28,7 @@ pub table Refusal | message: Str {
   card_in_use     | "Move this card's takes to another card first."
   drive_in_use    | "Remove the copies that this drive holds first."
   unknown_card    | "Choose the card that holds this take."
+  card_wiped      | "That card is wiped. Choose another, or add one first."
   blank_setup     | "Enter the setup, such as 12A."
   unknown_drive   | "Choose the drive that the card was copied to."
   drive_lost      | "That drive is lost."
@@ -52,6 +56,10 @@ pub type Production {
     }
   }
   claim has_distinct_labels(@cards)
+  // Only a card is ever wiped, and then it isn't lost.
+  claim every _, card in @cards {
+    not card.is_wiped or (card.kind == :card and not card.is_lost)
+  }
   // No scene has the same take twice on one card.
   // allow(slow-guard): it only compares the takes of one scene, and those are few.
   claim every scene in @script {
@@ -83,13 +91,50 @@ pub fn Production.takes_on(self, id: CardId) -> Int {
 }
 
 pub fn Production.set_lost(edit self, id: CardId, is_lost: Bool) {
+  claim fails == (is_lost and (old @cards).get(id)?.is_wiped == true)
   claim identical(@script, old @script) and @title == old @title and @source == old @source
   claim @cards.keys() == (old @cards).keys()
   claim every other, card in old @cards {
-    @cards.get(other) == if other == id { Card { ..card, is_lost } } else { card }
+    @cards.get(other) == if succeeds and other == id { Card { ..card, is_lost } } else { card }
   }
 
+  if is_lost and @cards.get(id)?.is_wiped == true { fail Refusal.card_wiped }
   @cards = marked(@cards, id, is_lost)
+}
+
+pub fn Production.set_wiped(edit self, id: CardId, is_wiped: Bool) {
+  claim succeeds == (not is_wiped or is_ready_to_wipe(old @script, old @cards, id))
+  claim identical(@script, old @script) and @title == old @title and @source == old @source
+  claim @cards.keys() == (old @cards).keys()
+  claim every other, card in old @cards {
+    @cards.get(other) == if succeeds and other == id { Card { ..card, is_wiped } } else { card }
+  }
+
+  // The harms would be a line that's worse off, and a take that one more loss could take away.
+  claim if is_wiped {
+    every scene in @script {
+      every line: Int {
+        coverage_of(scene.clips, @cards, line) == coverage_of(scene.clips, old @cards, line)
+      }
+    }
+  }
+
+  claim if is_wiped and succeeds {
+    every scene in @script {
+      every clip in scene.clips { clip.slate.card != id or is_in_two_places(clip, @cards) }
+    }
+  }
+
+  if is_wiped and why_not_wipe(@script, @cards, id) is some(reason) { fail reason }
+  if edit @cards.get(id) is some(card) { card.is_wiped = is_wiped }
+}
+
+spec fn is_in_two_places(clip: Take, held: Cards) -> Bool {
+  any one: CardId {
+    any other: CardId {
+      one != other and is_place(clip, held, one) and is_place(clip, held, other)
+    }
+  }
 }
 
 pub fn Production.add_card(edit self, label: Str, kind: Kind = :card) {
@@ -214,6 +259,9 @@ spec fn is_free_slate(film: Production, slate: Slate, scene: Int, own_index: Int
 
   not slate.setup.is_blank()
     and is_listed_as(film.cards, slate.card, :card)
+    and (not film.cards[slate.card].is_wiped or any index, clip in film.script[scene].clips {
+      index == own_index and clip.slate.card == slate.card
+    })
     and every index, clip in film.script[scene].clips {
       index == own_index or not is_same_take(clip.slate, slate)
     }
@@ -227,6 +275,8 @@ spec fn is_same_take(one: Slate, other: Slate) -> Bool {
 fn Production.check_slate(self, slate: Slate, scene: Int, own_index: Int?) {
   if slate.setup.is_blank() { fail Refusal.blank_setup }
   if not is_listed_as(@cards, slate.card, :card) { fail Refusal.unknown_card }
+  is_staying = own_index is some(own) and @script[scene].clips[own].slate.card == slate.card
+  if @cards[slate.card].is_wiped and not is_staying { fail Refusal.card_wiped }
   for index, clip in @script[scene].clips {
     is_same = clip.slate.name() == slate.name() and clip.slate.card == slate.card
     if is_same and index != own_index { fail Refusal.slate_in_use }

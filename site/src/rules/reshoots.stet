@@ -93,7 +93,8 @@ fn causes(clips: [Take], held: Cards, line: Int) -> List<Text> {
 // Either the take is spoiled on this line, or it has no place.
 fn why_unusable(clip: Take, held: Cards, line: Int) -> List<Text> {
   if clip.mark_at(line)?.flaw is some(flaw) { return ["{flaw.label} in {clip.slate.name()}"] }
-  var reasons: List<Text> = ["Card {held[clip.slate.card].label} lost"]
+  card = held[clip.slate.card]
+  var reasons: List<Text> = ["Card {card.label} {if card.is_wiped { "wiped" } else { "lost" }}"]
   for id, drive in held {
     if not clip.is_copied_to(id) { continue }
     reasons.push(

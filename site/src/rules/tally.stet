@@ -1,5 +1,5 @@
 // Counts a script's lines by their coverage.
-import ./cards { CardId, Cards, is_readable, marked }
+import ./cards { CardId, Cards, marked }
 import ./coverage { Coverage, coverage_of, depends_on, is_seen }
 import ./scenes { Scene }
 import ./takes { Take }
@@ -84,7 +84,7 @@ pub fn Tally.lines_at_stake(self, id: CardId, script: [Scene], held: Cards) -> I
     })
   }
 
-  if is_readable(held, id) { return @only_on(id) }
+  if held.get(id)?.is_lost != true { return @only_on(id) }
   Tally(script, marked(held, id, false)).only_on(id)
 }
 

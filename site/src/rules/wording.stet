@@ -1,8 +1,9 @@
-// The words for marks, coverage and copies, which are the same on the screen and in the exports.
-import ./cards { Cards }
+// The words for marks, coverage and backups, which are the same on the screen and in the exports.
+import ./cards { Card, Cards }
 import ./copies { CopyCount }
 import ./coverage { Coverage }
 import ./takes { Mark }
+import ./wiping { NotReady }
 
 pub fn describe_mark(mark: Mark?) -> Text {
   drawn = mark else return "not in the take"
@@ -22,6 +23,16 @@ pub fn describe_copy(counted: CopyCount, held: Cards) -> Text {
   checked = "{counted.checked} of {counted.on_card.with_noun("take", "takes")} checked"
   unchecked = if counted.unchecked > 0 { ", {counted.unchecked} unchecked" } else { "" }
   "{held[counted.drive].label}: {checked}{unchecked}"
+}
+
+pub fn describe_not_ready(reason: NotReady, card: Card) -> Text {
+  match reason {
+    :unreadable if card.is_wiped => "{card.label} is already wiped."
+    :unreadable => "{card.label} is lost, so it can't be wiped."
+    :empty => "{card.label} holds no takes, so there's nothing to wipe."
+    :unchecked(1) => "1 take on {card.label} isn't checked on two drives yet."
+    :unchecked(takes) => "{takes} takes on {card.label} aren't checked on two drives yet."
+  }
 }
 
 // The class that colors a line by its coverage.

@@ -48,7 +48,7 @@ pub fn log_another(lane: Lane) {
 
 pub fn remember_card(id: CardId) { @card_last_used = id }
 
-// A guess at the card that a new take is on, which avoids those that are lost.
+// A guess at the card that a new take is on, which avoids those that are lost or wiped.
 fn card_in_camera(likely: CardId?) -> CardId {
   usable = ids_of(session.film.cards, :card).filter(id => is_readable(session.film.cards, id))
   if likely is some(id) and usable.has(id) { return id }

@@ -1,9 +1,10 @@
 import icons { Icon }
-import ../rules/cards { Card, CardId, Kind, ink, is_readable }
+import ../rules/cards { Card, CardId, Kind, ink }
 import ../state/forms
 import ../state/outlook
 import ../state/session
 import ./copy_list { CopyList }
+import ./wipe_switch { WipeSwitch }
 
 pub view CardPanel() {
   <aside class="panel cards" aria-label="Cards">
@@ -31,7 +32,8 @@ view CardTile(id: CardId, card: Card) {
   <article
     class="memory-card ink-{ink(id)}"
     class.drive={card.kind == :drive}
-    class.lost={not is_readable(outlook.held, id)}
+    class.lost={card.is_lost or @is_suspect}
+    class.wiped={card.is_wiped}
   >
     <header>
       if card.kind == :drive { <Icon name={icons.hard_drive}/> }
@@ -54,7 +56,7 @@ view CardTile(id: CardId, card: Card) {
         class="small"
         aria-label="What if {card.label} is unreadable?"
         aria-pressed={@is_suspect}
-        disabled={card.is_lost}
+        disabled={card.is_lost or card.is_wiped}
         on.click={outlook.imagine_losing(if @is_suspect { none } else { id })}
       >
         "What if?"
@@ -65,6 +67,7 @@ view CardTile(id: CardId, card: Card) {
           role="switch"
           aria-label="{card.label} is lost"
           checked={card.is_lost}
+          disabled={card.is_wiped}
           on.change={session.change(film => film.set_lost(id, checked))}
         />
         "Lost"
@@ -81,6 +84,7 @@ view Backups(id: CardId, card: Card) {
       <button class="small" aria-label="Back up {card.label}" on.click={forms.open(:backup(id))}>
         "Back up"
       </button>
+      <WipeSwitch id={id} card={card}/>
     </footer>
   </div>
 }

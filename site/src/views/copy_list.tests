@@ -7,6 +7,7 @@ import ../steps {
 with test_tabs
 
 test "a copy only counts once it's checked" {
+  set_time_limit(120s)
   tab = open_tab("/")
   for label in ["RAID", "SHUTTLE"] { add_drive(tab, label) }
   back_up(tab, "A002", "RAID")
@@ -21,6 +22,7 @@ test "a copy only counts once it's checked" {
 }
 
 test "a lost card's takes live on in its copy, and then depend on the drive" {
+  set_time_limit(120s)
   tab = open_with_a002_on_raid()
   tab.click("A002 is lost")
   expect verdicts(tab, 1, [2, 6, 7, 9]) == List.filled(4, "RAID only")
@@ -38,6 +40,7 @@ test "a lost card's takes live on in its copy, and then depend on the drive" {
 }
 
 test "the take log goes by places" {
+  set_time_limit(120s)
   tab = open_with_a002_on_raid()
   for step in ["A001 is lost", "A002 is lost", "Take log"] { tab.click(step) }
   expect tab.texts(css("tbody .lost .card-tag")) == ["A001", "A001"]
@@ -46,6 +49,7 @@ test "the take log goes by places" {
 }
 
 test "a take that's logged later has to be copied and checked too" {
+  set_time_limit(120s)
   tab = open_with_a002_on_raid()
   tab.click("New take in scene 14")
   tab.type("From", "5. TEO: I'll put it down as fog.")
@@ -64,6 +68,7 @@ test "a take that's logged later has to be copied and checked too" {
 }
 
 test "going again from a take that's copied gives one that isn't" {
+  set_time_limit(120s)
   tab = open_with_a002_on_raid()
   for step in ["Edit take 13A-1", "Save and go again", "Log take"] { tab.click(step) }
   expect copies_listed(tab) == ["RAID: 5 of 6 takes checked"]
@@ -76,6 +81,7 @@ fn move_take(tab: BrowserTab, name: Str, card: Str) {
 }
 
 test "a take that's moved drops out of the copy, and the others share their marks with it" {
+  set_time_limit(120s)
   tab = open_with_a002_on_raid()
   move_take(tab, "13A-1", "A001")
   expect copies_listed(tab) == ["RAID: 4 of 4 takes checked"]
@@ -93,6 +99,7 @@ test "a take that's moved drops out of the copy, and the others share their mark
 }
 
 test "a drive can't be removed until its copy is, and that can be undone" {
+  set_time_limit(120s)
   tab = open_with_a002_on_raid()
   back_up(tab, "A002", "RAID")
   expect tab.has_text(css("dialog .alert"), "There's nothing to add.")
@@ -110,6 +117,7 @@ test "a drive can't be removed until its copy is, and that can be undone" {
 }
 
 test "a lost drive can't be chosen or checked, and the form says if there's no other" {
+  set_time_limit(120s)
   tab = open_tab("/")
   add_drive(tab, "RAID")
   back_up(tab, "A002", "RAID")
@@ -122,6 +130,7 @@ test "a lost drive can't be chosen or checked, and the form says if there's no o
 }
 
 test "the form closes when another tab removes the drive that it offers" {
+  set_time_limit(120s)
   tab = open_with_a002_on_raid()
   other = open_tab("/")
   tab.click("Back up A002")

@@ -1,7 +1,7 @@
 // The forms that log a new take, and change one that's logged.
 import browser
 import widgets/dialog
-import ../rules/cards { ids_of, ink }
+import ../rules/cards { CardId, ids_of, ink }
 import ../rules/drafts { TakeDraft }
 import ../rules/production { Lane }
 import ../rules/scenes { Line, speakers_of }
@@ -32,7 +32,7 @@ pub view NewTakeForm(scene: Int, draft: TakeDraft) {
   <dialog.AlertDialog class="take-form" aria-label="New take" on.close={forms.close()}>
     <form on.submit={log()}>
       <h2>"New take in scene {session.film.script[scene].number}"</h2>
-      <SlateFields slate={edit @slate}>
+      <SlateFields slate={edit @slate} logged_on={none}>
         <div class="field-row">
           <LineChoice label="From" lines={@lines} chosen={edit @from}/>
           <LineChoice label="To" lines={@lines} chosen={edit @to}/>
@@ -84,7 +84,10 @@ pub view LoggedTakeForm(lane: Lane) {
   <dialog.AlertDialog class="take-form" aria-label="Logged take" on.close={forms.close()}>
     <form id="logged-take" on.submit={_ = save()}>
       <h2>"Take {session.film.take_in(lane).slate.name()}"</h2>
-      <SlateFields slate={edit @slate}></SlateFields>
+      <SlateFields
+        slate={edit @slate}
+        logged_on={session.film.take_in(lane).slate.card}
+      ></SlateFields>
       if not @problem.is_empty() { <p class="alert danger" role="alert">{@problem}</p> }
       <footer>
         <button
@@ -113,7 +116,8 @@ fn tidied(slate: Slate) -> Slate {
   }
 }
 
-view SlateFields(edit slate: Slate, children: view()) {
+// A take can stay on the card that it's `logged_on`, even if that's wiped.
+view SlateFields(edit slate: Slate, logged_on: CardId?, children: view()) {
   <div class="field-row slate-row">
     <label>"Setup" <input autofocus value={edit @slate.setup}/></label>
     <label>"Take" <input required inputmode="numeric" value={edit @slate.number}/></label>
@@ -126,10 +130,17 @@ view SlateFields(edit slate: Slate, children: view()) {
     if offered.is_empty() { <p>"There are no cards. Add one first."</p> }
     for id in offered {
       card = session.film.cards[id]
-      <label class="ink-{ink(id)}" class.lost={card.is_lost}>
-        <input type="radio" name="card" checked={@slate.card == id} on.change={@slate.card = id}/>
+      is_barred = card.is_wiped and id != logged_on
+      <label class="ink-{ink(id)}" class.lost={card.is_lost} class.wiped={card.is_wiped}>
+        <input
+          type="radio"
+          name="card"
+          checked={@slate.card == id and not is_barred}
+          disabled={is_barred}
+          on.change={@slate.card = id}
+        />
         <span class="card-tag">{card.label}</span>
-        if card.is_lost { " lost" }
+        if card.is_lost { " lost" } else if card.is_wiped { " wiped" }
       </label>
     }
   </fieldset>
