@@ -21,6 +21,7 @@
 .setups b { color: var(--foreground) }
 
 .cards { width: 15.5rem; border-right: 1px solid var(--border) }
+.first-backups { padding: 0.5rem 0.7rem; border: 1px solid; border-radius: var(--radius); color: var(--tone, var(--muted-foreground)) }
 
 .memory-card {
   display: grid;

@@ -1,12 +1,13 @@
-// The coverage that the page shows: what's recorded, or what would be left if one more card failed.
-import ../rules/cards { CardId, is_readable, marked }
+// The coverage that the page shows: what's recorded, or what would be left if one more card or
+// drive failed.
+import ../rules/cards { CardId, ids_of, is_readable, marked }
 import ../rules/reshoots { reshoot_list }
 import ../rules/tally { Tally }
 import ./session
 
 var asked_about: CardId? = none
 
-// The card that's being imagined lost, for as long as it's really there to lose.
+// The card or drive that's being imagined lost, for as long as it's really there to lose.
 pub live suspect: CardId? = if @asked_about is some(id) and is_readable(session.film.cards, id) {
   id
 } else {
@@ -20,6 +21,8 @@ pub live held = if @suspect is some(id) {
 }
 
 pub live totals = Tally(session.film.script, @held)
+pub live to_back_up_first =
+  (ids_of(@held, :card) + ids_of(@held, :drive)).filter(id => @totals.is_riskiest(id, @held))
 pub live to_redo = reshoot_list(session.film.script, @held)
 
 task forget_stale_question {

@@ -8,12 +8,23 @@ import ./wipe_switch { WipeSwitch }
 
 pub view CardPanel() {
   <aside class="panel cards" aria-label="Cards">
+    <FirstBackups/>
     <h2>"Cards"</h2>
     <p class="muted">"Ask “What if?” to see what the editor would lack without one."</p>
     <Tiles kind={:card}/>
     <h2>"Drives"</h2>
     <Tiles kind={:drive}/>
   </aside>
+}
+
+view FirstBackups() {
+  labels = outlook.to_back_up_first.map(id => outlook.held[id].label)
+
+  if labels.is_empty() {
+    <p class="first-backups muted">"No line depends on one card or drive."</p>
+  } else {
+    <p class="first-backups one-card">"Back up first: " <b>{labels.join(", ")}</b></p>
+  }
 }
 
 view Tiles(kind: Kind) {
@@ -48,7 +59,7 @@ view CardTile(id: CardId, card: Card) {
       </button>
     </header>
     <p class="stake" class.one-card={@at_stake > 0}>{describe_stake(card.is_lost, @at_stake)}</p>
-    if outlook.totals.is_riskiest(id, outlook.held) {
+    if outlook.to_back_up_first.has(id) {
       <p class="first-backup one-card"><Icon name={icons.shield_alert}/>"Back up first"</p>
     }
     <footer>

@@ -1,5 +1,5 @@
 import test_tabs { BrowserTab, css, open_tab }
-import ../steps { reshoot_titles, totals }
+import ../steps { add_drive, back_up, reshoot_titles, totals }
 
 with test_tabs
 
@@ -13,6 +13,26 @@ test "each card says what depends on it" {
     "The only picture of 1 line",
   ]
   expect tab.texts(css(".memory-card:has(.first-backup) h3")) == ["A002"]
+}
+
+test "the panel starts by naming the cards or drives to back up first" {
+  set_time_limit(120s)
+  tab = open_tab("/")
+  opening = css(".cards > :first-child")
+  expect tab.texts(opening) == ["Back up first: A002"]
+  add_drive(tab, "RAID")
+  back_up(tab, "A002", "RAID")
+  tab.click("Mark checked: A002 on RAID")
+  expect tab.texts(opening) == ["Back up first: A001, B002"]
+  tab.click("What if A002 is unreadable?")
+  expect tab.texts(opening) == ["Back up first: RAID"]
+  tab.click("End preview")
+  for card in ["A001", "B002"] {
+    back_up(tab, card, "RAID")
+    tab.click("Mark checked: {card} on RAID")
+  }
+
+  expect tab.texts(opening) == ["No line depends on one card or drive."]
 }
 
 test "losing a card strikes out its own takes, and recovering it brings them back" {

@@ -36,8 +36,13 @@ pub view Help() {
         </li>
         <li>
           <b>"Read the margin."</b>
-          " A line has a picture only where a take is straight, unspoiled and on a readable card."
-          " It's safe once two cards have one."
+          " A line has a picture only where a take is straight, unspoiled and on a readable card"
+          " or a checked copy. It's safe once two cards or drives have one."
+        </li>
+        <li>
+          <b>"Back up, then wipe."</b>
+          " Add your drives, press Back up on a card, and mark the copy checked. The card is ready "
+          "to wipe once two drives have all its logged takes checked."
         </li>
         <li>
           <b>"Keep a copy."</b>
