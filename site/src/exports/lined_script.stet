@@ -2,6 +2,7 @@
 // the cards and the drives, and the reshoot list.
 import markup
 import ../rules/cards { CardId, Cards, ids_of, ink }
+import ../rules/copies { copies_of }
 import ../rules/coverage { coverage_of }
 import ../rules/places { has_place }
 import ../rules/production { Production }
@@ -9,7 +10,7 @@ import ../rules/reshoots { Reshoot, reshoot_list }
 import ../rules/scenes { Scene }
 import ../rules/takes { Take }
 import ../rules/tally { Tally }
-import ../rules/wording { describe_coverage, describe_mark, tone }
+import ../rules/wording { describe_copy, describe_coverage, describe_mark, tone }
 
 const style: Html = embed "lined_script_style.html"
 
@@ -45,6 +46,8 @@ fn card_item(film: Production, id: CardId, totals: Tally) -> Html {
   card = film.cards[id]
   state = if card.is_lost {
     "LOST"
+  } else if card.is_wiped {
+    "WIPED"
   } else if totals.only_on(id) == 0 {
     "no line depends on it alone"
   } else {
@@ -53,7 +56,17 @@ fn card_item(film: Production, id: CardId, totals: Tally) -> Html {
 
   holds = film.takes_on(id).with_noun("take", "takes")
   color = if card.kind == :card { "ink-{ink(id)}" } else { "drive" }
-  "<li><b class='{color}'>{card.label}</b> {holds}, {state}</li>"
+  "<li><b class='{color}'>{card.label}</b> {holds}, {state}{copy_notes(film, id)}</li>"
+}
+
+fn copy_notes(film: Production, card: CardId) -> List<Html> {
+  var notes = List<Html>()
+  for counted in copies_of(film.script, film.cards, card) {
+    loss = if film.cards[counted.drive].is_lost { " (drive lost)" } else { "" }
+    notes.push("<div class='copy'>{describe_copy(counted, film.cards)}{loss}</div>")
+  }
+
+  notes
 }
 
 fn reshoot_item(entry: Reshoot) -> Html {

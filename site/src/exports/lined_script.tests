@@ -51,3 +51,33 @@ test "the front page lists the drives after the cards, if there are any" {
     "'drive'>SHUTTLE</b> 0 takes, LOST",
   ]
 }
+
+test "the front page gives each card's copies and whether it's wiped, and all goes by places" {
+  var film = Production(source)
+  (a001, b001, raid, shuttle) = (CardId(0), CardId(1), CardId(-1), CardId(-2))
+  film.add_card("B001")
+  for label in ["<RAID>", "SHUTTLE"] { film.add_card(label, kind: :drive) }
+  film.add_take(0, drawn("||."))
+  film.add_take(0, drawn("..|", card: 1))
+  for drive in [raid, shuttle] {
+    film.back_up(a001, drive)
+    film.mark_checked(a001, drive)
+  }
+
+  film.set_wiped(a001, true)
+  film.back_up(b001, raid)
+  for id in [b001, shuttle] { film.set_lost(id, true) }
+  expect pieces(film, "<li><b class=", "</li>") == [
+    "'ink-0'>A001</b> 1 take, WIPED<div class='copy'>&lt;RAID&gt;: 1 of 1 take checked</div>"
+      + "<div class='copy'>SHUTTLE: 1 of 1 take checked (drive lost)</div>",
+    "'ink-1'>B001</b> 1 take, LOST"
+      + "<div class='copy'>&lt;RAID&gt;: 0 of 1 take checked, 1 unchecked</div>",
+    "'drive'>&lt;RAID&gt;</b> 1 take, the only picture of 2 lines",
+    "'drive'>SHUTTLE</b> 1 take, LOST",
+  ]
+  expect pieces(film, "Lines with ", "<") == ["no picture: 1. In one place: 2. Safe: 0."]
+  expect pieces(film, `<td class="margin">`, "<")
+    == ["1. &lt;RAID&gt; only", "2. &lt;RAID&gt; only", "3. No picture"]
+  expect pieces(film, `<th class="lane `, `"`) == ["ink-0", "lost"]
+  expect pieces(film, "</q>", "<")[0].starts_with("Card B001 lost; Unchecked copy on &lt;RAID&gt;.")
+}

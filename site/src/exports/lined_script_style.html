@@ -5,6 +5,7 @@
   h1, q, table { font-family: "Courier Prime", "Courier New", monospace }
   h1 { font-size: 24pt }
   li { margin-bottom: 0.5em }
+  .copy { margin-left: 1.5em }
   q { display: block; margin: 0.2em 0 0.2em 1.5em; quotes: none }
 
   table { width: 100%; margin-top: 2em; border-collapse: collapse; table-layout: fixed; font-size: 10pt; line-height: 1.25 }
