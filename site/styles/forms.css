@@ -4,7 +4,7 @@
 .field-row select { width: 100%; text-overflow: ellipsis }
 .choices { display: flex; flex-flow: row wrap; gap: 0.5rem 1.1rem }
 .take-form .hint { margin: -0.5rem 0 0; font-size: 0.82rem }
-.choices .card-tag { font-size: 0.85rem }
+.choices .card-tag { display: inline-block; font-size: 0.85rem }
 form footer .ghost:first-child { margin-right: auto }
 
 .script-form { width: 46rem }

@@ -50,7 +50,9 @@
 .copies { display: grid; gap: 0.3rem; margin: 0; padding: 0; list-style: none; font-size: 0.8rem }
 .copies li { display: grid; grid-template-columns: minmax(0, 1fr) auto; align-items: center; justify-items: start; gap: 0.15rem 0.25rem; margin: 0 }
 .backups footer { flex-wrap: wrap; row-gap: 0.4rem }
-.backups footer p { flex-basis: 100%; color: var(--tone) }
+
+/* These go above the switch, which may be the last thing in sight. */
+.backups footer p { order: -1; flex-basis: 100%; color: var(--tone) }
 
 .what-if { display: flex; flex-wrap: wrap; align-items: center; gap: 0.5rem; padding: 0.55rem 1.25rem; background: #6e211b }
 .what-if p { flex: 1 1 16rem; display: grid; margin: 0 }

@@ -139,8 +139,10 @@ view SlateFields(edit slate: Slate, logged_on: CardId?, children: view()) {
           disabled={is_barred}
           on.change={@slate.card = id}
         />
-        <span class="card-tag">{card.label}</span>
-        if card.is_lost { " lost" } else if card.is_wiped { " wiped" }
+        <span>
+          <span class="card-tag">{card.label}</span>
+          if card.is_lost { " lost" } else if card.is_wiped { " wiped" }
+        </span>
       </label>
     }
   </fieldset>

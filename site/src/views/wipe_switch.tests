@@ -1,4 +1,8 @@
+import json
 import test_tabs { BrowserTab, css, open_tab, role }
+import ../rules/cards { ids_of }
+import ../rules/fixtures { drawn }
+import ../rules/production { Production }
 import ../steps {
   add_drive, back_up, copies_listed, exported, open_with_a002_on_raid, reshoot_titles, totals,
   verdicts,
@@ -117,4 +121,41 @@ test "a card stops being ready when another tab loses one of its drives" {
   open_tab("/").click("RAID is lost")
   expect ready_to_wipe(tab).is_empty()
   expect refusal(tab, "A002") == ["5 takes on A002 aren't checked on two drives yet."]
+}
+
+test "a card can be backed up and wiped on a phone, under the longest label" {
+  set_time_limit(120s)
+  tab = open_tab("/")
+  tab.resize(390, 800)
+  tab.click("Cards")
+  for drive in ["W".repeat(24), "RAID"] {
+    add_drive(tab, drive)
+    back_up(tab, "A002", drive)
+    expect not tab.overflows_horizontally(css(".cards"))
+    tab.click("Mark checked: A002 on {drive}")
+  }
+
+  tab.click("A002 is wiped")
+  expect tab.is_checked("A002 is wiped") and totals(tab) == "4 2 17"
+  expect not tab.overflows_horizontally(css("html"))
+}
+
+test "if every card is wiped, a new take starts on none and isn't logged" {
+  set_time_limit(120s)
+  var film = Production("INT. HALL\n\nANN\nHi.")
+  film.add_take(0, drawn("|"))
+  for label in ["RAID", "SHUTTLE"] { film.add_card(label, kind: :drive) }
+  for drive in ids_of(film.cards, :drive) {
+    film.back_up(CardId(0), drive)
+    film.mark_checked(CardId(0), drive)
+  }
+
+  film.set_wiped(CardId(0), true)
+  tab = open_tab("/")
+  tab.store(:unsent, "film", json.encode(film))
+  tab.click("New take in scene 1")
+  expect not tab.is_checked(role(:radio, "A001 wiped"))
+  tab.click("Log take")
+  expect tab.is_visible("That card is wiped. Choose another, or add one first.")
+  expect tab.count(css(".lane-head b")) == 1
 }
