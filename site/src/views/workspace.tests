@@ -1,8 +1,9 @@
 import json
-import test_tabs { css, open_tab, wait }
+import test_tabs { BrowserTab, css, open_tab, wait }
+import ../rules/cards { CardId, ids_of }
 import ../rules/fixtures { drawn }
 import ../rules/production { Production }
-import ../steps { totals }
+import ../steps { back_up, totals }
 
 with test_tabs
 
@@ -23,13 +24,18 @@ fn feature_film() -> Production {
   film
 }
 
-test "a feature film can be worked on" {
-  set_time_limit(120s)
+fn open_film(film: Production) -> BrowserTab {
   tab = open_tab("/")
   tab.resize(1440, 900)
-  tab.add_file("film.json", "application/json", json.encode(feature_film()).bytes)
+  tab.add_file("film.json", "application/json", json.encode(film).bytes)
   tab.type(css("input[type=file]"), "film.json")
   tab.click("Open")
+  tab
+}
+
+test "a feature film can be worked on" {
+  set_time_limit(120s)
+  tab = open_film(feature_film())
   expect totals(tab) == "360 480 360"
   tab.click("Scene 100, lines 8–10")
   wait(100ms)
@@ -38,4 +44,30 @@ test "a feature film can be worked on" {
   expect totals(tab) == "359 481 360"
   tab.click("What if B039 is unreadable?")
   expect totals(tab) == "377 481 342"
+}
+
+test "a feature film can be backed up and wiped" {
+  set_time_limit(120s)
+  var film = feature_film()
+  for label in ["RAID", "SHUTTLE"] { film.add_card(label, kind: :drive) }
+  for card in 0..39 {
+    for drive in ids_of(film.cards, :drive) {
+      film.back_up(CardId(card), drive)
+      film.mark_checked(CardId(card), drive)
+    }
+
+    film.set_wiped(CardId(card), true)
+  }
+
+  tab = open_film(film)
+  expect totals(tab) == "360 18 822"
+  for drive in ["RAID", "SHUTTLE"] {
+    back_up(tab, "B039", drive)
+    tab.click("Mark checked: B039 on {drive}")
+  }
+
+  tab.click("B039 is wiped")
+  expect totals(tab) == "360 0 840"
+  tab.click("What if RAID is unreadable?")
+  expect totals(tab) == "360 840 0"
 }
