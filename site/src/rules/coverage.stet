@@ -1,6 +1,6 @@
 // Decides whether the editor has a picture of a line, and how many places that rests on.
-import ./cards { CardId, Cards, marked }
-import ./places { has_place, is_place, place_besides }
+import ./cards { CardId, Cards, is_readable, marked }
+import ./places { has_place, is_on_two_drives, is_place, place_besides }
 import ./takes { Slate, Take }
 
 pub type Coverage = unseen | one_place(CardId) | safe
@@ -10,6 +10,11 @@ pub spec fn is_seen(clips: [Take], held: Cards, line: Int) -> Bool {
   any clip in clips {
     clip.shows(line) and any id: CardId { is_place(clip, held, id) }
   }
+}
+
+// This card or drive is a place of some take that has a good picture of the line.
+spec fn has_picture(clips: [Take], held: Cards, line: Int, id: CardId) -> Bool {
+  any clip in clips { clip.shows(line) and is_place(clip, held, id) }
 }
 
 // The line has a picture, and would have none if this card or drive were lost.
@@ -36,12 +41,24 @@ pub fn coverage_of(clips: [Take], held: Cards, line: Int) -> Coverage {
     every id: CardId { is_seen(clips, marked(held, id, true), line) }
   }
 
+  prove every id: CardId {
+    is_seen(clips, marked(held, id, true), line)
+      == any other: CardId { other != id and has_picture(clips, held, line, other) }
+  } by {
+    seen_after_a_loss(clips, held, line, id)
+  }
+
   only = source_besides(clips, held, line, none) else return :unseen
   if source_besides(clips, held, line, only) is none { :one_place(only) } else { :safe }
 }
 
 // A place other than `known` that has a good picture of the line.
 fn source_besides(clips: [Take], held: Cards, line: Int, known: CardId?) -> CardId? {
+  claim if result is some(id) { id != known and has_picture(clips, held, line, id) }
+  claim if result is none {
+    every id: CardId { id == known or not has_picture(clips, held, line, id) }
+  }
+
   for clip in clips {
     if clip.shows(line) and place_besides(clip, held, known) is some(id) { return id }
   }
@@ -63,16 +80,92 @@ pub proof fn cost_of_losing_a_card(clips: [Take], held: Cards, line: Int, id: Ca
 }
 
 // Marking a card or a drive lost is the same as striking out its takes, and no others.
-pub proof fn a_lost_card_removes_its_own_takes(clips: [Take], held: Cards, line: Int, id: CardId) {
-  claim coverage_of(clips, marked(held, id, true), line)
-    == coverage_of(clips.flat_map(on_each_holder).filter(clip => clip.slate.card != id), held, line)
+pub proof fn a_lost_card_removes_its_own_takes(
+  clips: [Take],
+  held: Cards,
+  line: Int,
+  id: CardId,
+  left: [Take],
+) {
+  require left == clips.flat_map(on_each_holder).filter(clip => clip.slate.card != id)
+  claim coverage_of(clips, marked(held, id, true), line) == coverage_of(left, held, line)
+
+  prove every other: CardId {
+    has_picture(left, held, line, other) == (other != id and has_picture(clips, held, line, other))
+  }
+
+  prove every other: CardId {
+    has_picture(clips, marked(held, id, true), line, other)
+      == (other != id and has_picture(clips, held, line, other))
+  }
+
+  same_pictures_same_verdict(clips, marked(held, id, true), left, held, line)
 }
 
 // For the brief's rules a drive is one more card, as if its checked takes were logged on it too.
 spec fn on_each_holder(clip: Take) -> List<Take> {
+  opaque
+
+  claim every logged in result {
+    logged.marks == clip.marks
+      and logged.backups.is_empty()
+      and (logged.slate.card == clip.slate.card or clip.is_checked_on(logged.slate.card))
+  }
+
+  claim every id: CardId {
+    if id == clip.slate.card or clip.is_checked_on(id) {
+      any logged in result { logged.slate.card == id }
+    }
+  }
+
   drives = clip.backups.filter(backup => backup.is_checked).map(backup => backup.drive)
   ([clip.slate.card] + drives).map(card => Take {
     slate: Slate { ..clip.slate, card },
     marks: clip.marks,
   })
+}
+
+proof fn seen_after_a_loss(clips: [Take], held: Cards, line: Int, id: CardId) {
+  claim is_seen(clips, marked(held, id, true), line)
+    == any other: CardId { other != id and has_picture(clips, held, line, other) }
+}
+
+proof fn same_pictures_same_verdict(
+  clips: [Take],
+  held: Cards,
+  others: [Take],
+  other_held: Cards,
+  line: Int,
+) {
+  require every id: CardId {
+    has_picture(clips, held, line, id) == has_picture(others, other_held, line, id)
+  }
+
+  claim coverage_of(clips, held, line) == coverage_of(others, other_held, line)
+}
+
+// A card can go unnoticed once each of its takes is on two drives.
+pub proof fn a_spare_card_changes_no_verdict(
+  clips: [Take],
+  before: Cards,
+  after: Cards,
+  line: Int,
+  id: CardId,
+) {
+  require every other: CardId {
+    other == id or is_readable(after, other) == is_readable(before, other)
+  }
+
+  require every clip in clips {
+    not clip.is_checked_on(id) and (clip.slate.card != id or is_on_two_drives(clip, before))
+  }
+
+  claim coverage_of(clips, after, line) == coverage_of(clips, before, line)
+
+  if any clip in clips { clip.shows(line) and clip.slate.card == id } {
+    prove coverage_of(clips, before, line) is :safe
+    prove coverage_of(clips, after, line) is :safe
+  } else {
+    same_pictures_same_verdict(clips, after, clips, before, line)
+  }
 }

@@ -1,6 +1,6 @@
 // Counts a script's lines by their coverage.
 import ./cards { CardId, Cards, marked }
-import ./coverage { Coverage, coverage_of, depends_on, is_seen }
+import ./coverage { Coverage, cost_of_losing_a_card, coverage_of, depends_on, is_seen }
 import ./scenes { Scene }
 import ./takes { Take }
 
@@ -106,4 +106,12 @@ proof fn lists_each_line(script: [Scene]) {
 pub proof fn a_loss_costs_what_was_said(before: Tally, after: Tally, id: CardId) {
   require after.is_of(before.script, marked(before.held, id, true))
   claim after.unseen() == before.unseen() + before.only_on(id)
+
+  prove every spot in lines_of(before.script) {
+    (coverage_of(spot.clips, after.held, spot.line) == :unseen)
+      == (coverage_of(spot.clips, before.held, spot.line) == :unseen
+        or coverage_of(spot.clips, before.held, spot.line) == :one_place(id))
+  } by {
+    cost_of_losing_a_card(spot.clips, before.held, spot.line, id)
+  }
 }

@@ -21,8 +21,10 @@ pub live held = if @suspect is some(id) {
 }
 
 pub live totals = Tally(session.film.script, @held)
+
 pub live to_back_up_first =
   (ids_of(@held, :card) + ids_of(@held, :drive)).filter(id => @totals.is_riskiest(id, @held))
+
 pub live to_redo = reshoot_list(session.film.script, @held)
 
 task forget_stale_question {
