@@ -44,8 +44,6 @@ pub fn coverage_of(clips: [Take], held: Cards, line: Int) -> Coverage {
   prove every id: CardId {
     is_seen(clips, marked(held, id, true), line)
       == any other: CardId { other != id and has_picture(clips, held, line, other) }
-  } by {
-    seen_after_a_loss(clips, held, line, id)
   }
 
   only = source_besides(clips, held, line, none) else return :unseen
@@ -94,11 +92,6 @@ pub proof fn a_lost_card_removes_its_own_takes(
     has_picture(left, held, line, other) == (other != id and has_picture(clips, held, line, other))
   }
 
-  prove every other: CardId {
-    has_picture(clips, marked(held, id, true), line, other)
-      == (other != id and has_picture(clips, held, line, other))
-  }
-
   same_pictures_same_verdict(clips, marked(held, id, true), left, held, line)
 }
 
@@ -125,11 +118,6 @@ spec fn on_each_holder(clip: Take) -> List<Take> {
   })
 }
 
-proof fn seen_after_a_loss(clips: [Take], held: Cards, line: Int, id: CardId) {
-  claim is_seen(clips, marked(held, id, true), line)
-    == any other: CardId { other != id and has_picture(clips, held, line, other) }
-}
-
 proof fn same_pictures_same_verdict(
   clips: [Take],
   held: Cards,
@@ -144,7 +132,7 @@ proof fn same_pictures_same_verdict(
   claim coverage_of(clips, held, line) == coverage_of(others, other_held, line)
 }
 
-// A card can go unnoticed once each of its takes is on two drives.
+// Once each of a card's takes is on two drives, no verdict depends on whether it can be read.
 pub proof fn a_spare_card_changes_no_verdict(
   clips: [Take],
   before: Cards,
@@ -163,8 +151,8 @@ pub proof fn a_spare_card_changes_no_verdict(
   claim coverage_of(clips, after, line) == coverage_of(clips, before, line)
 
   if any clip in clips { clip.shows(line) and clip.slate.card == id } {
-    prove coverage_of(clips, before, line) is :safe
-    prove coverage_of(clips, after, line) is :safe
+    // That take's two drives make the line safe, with the card or without it.
+    prove coverage_of(clips, before, line) is :safe and coverage_of(clips, after, line) is :safe
   } else {
     same_pictures_same_verdict(clips, after, clips, before, line)
   }

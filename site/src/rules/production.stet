@@ -1,7 +1,7 @@
 // Everything that's recorded about one film, and each way to change it.
 import json { Json }
 import unicode
-import ./cards { Card, CardId, Cards, Kind, has_distinct_labels, is_listed_as, is_readable, marked }
+import ./cards { Card, CardId, Cards, Kind, has_distinct_labels, is_listed_as, marked }
 import ./copies { each_take, is_to_copy, with_backups }
 import ./coverage { a_spare_card_changes_no_verdict, coverage_of }
 import ./pens { Pen, with_stroke }
@@ -128,10 +128,6 @@ pub fn Production.set_wiped(edit self, id: CardId, is_wiped: Bool) {
   if is_wiped and why_not_wipe(@script, @cards, id) is some(reason) { fail reason }
   if edit @cards.get(id) is some(card) { card.is_wiped = is_wiped }
   if is_wiped {
-    prove every other: CardId {
-      other == id or is_readable(@cards, other) == is_readable(old @cards, other)
-    }
-
     prove is_listed_as(old @cards, id, :card)
     prove every scene in @script {
       every clip in scene.clips { not clip.is_checked_on(id) }
