@@ -107,3 +107,20 @@ test "Undo can't erase what another tab has done" {
   expect tab.is_checked("A001 is lost") and tab.is_checked("B001 is lost")
   expect tab.is_disabled("Undo")
 }
+
+// The page wrote this before it had drives. B001 is lost.
+const driveless_project: Str = embed "golden/driveless_project.json"
+
+test "a film from before there were drives opens as it was, and can be backed up" {
+  set_time_limit(120s)
+  tab = open_tab("/")
+  tab.store(:unsent, "film", driveless_project)
+  tab.reload()
+  expect tab.texts(css(".verdict")) == ["A001 only", "No picture"]
+  expect tab.texts(css(".causes li")) == ["Card B001 lost"]
+  expect tab.count(css(".drive, .wiped, .copies")) == 0
+  add_drive(tab, "RAID")
+  back_up(tab, "A001", "RAID")
+  tab.click("Mark checked: A001 on RAID")
+  expect tab.texts(css(".verdict")) == ["Safe", "No picture"]
+}
