@@ -18,6 +18,7 @@
 .unseen { --tone: light-dark(#b3261e, #ff7a6e); --wash: #fbe2da }
 .one-card { --tone: light-dark(#855400, #f2b94b); --wash: #fbf0cf }
 .safe { --tone: light-dark(#3d7045, #6fbf86); --wash: var(--paper) }
+.not-shot { --tone: light-dark(#6b675f, #a3a09a); --wash: var(--paper) }
 
 .ink-0 { --ink: light-dark(#1f56c4, #86aeff) }
 .ink-1 { --ink: light-dark(#8a35b8, #d29bf5) }

@@ -1,7 +1,7 @@
 // What the page tests share: ways to draw on the page, and to read back what it shows.
 import test_tabs { BrowserTab, css, open_tab, role }
 
-// The lines with no picture, in one place, and safe.
+// The lines with no picture, in one place, safe, and not shot if there are any.
 pub fn totals(tab: BrowserTab) -> Text { tab.texts(css(".totals dd")).join(" ") }
 
 pub fn reshoot_titles(tab: BrowserTab) -> List<Text> { tab.texts(css(".reshoot h3")) }
@@ -68,6 +68,20 @@ pub fn open_with_a002_on_raid() -> BrowserTab {
   for label in ["RAID", "SHUTTLE"] { add_drive(tab, label) }
   back_up(tab, "A002", "RAID")
   tab.click("Mark checked: A002 on RAID")
+  tab
+}
+
+pub const harbor_office = "INT. HARBOR OFFICE - DAY #11#\n\nMARA\nOne short.\n\nTEO\nOr one over."
+
+// The sample, revised to have scenes 11 and 16, which have no takes, and 15, which has no dialogue.
+pub fn open_with_unshot_scenes() -> BrowserTab {
+  tab = open_tab("/")
+  for step in ["Film", "Revise the script…"] { tab.click(step) }
+  opening = tab.value("Screenplay").replace("INT. FERRY", "{harbor_office}\n\nINT. FERRY")
+  ending = "EXT. QUAY - DAY #15#\n\nGulls.\n\nEXT. SLIPWAY - DUSK #16#\n\nTEO\nSame time tomorrow?"
+  tab.type("Screenplay", "")
+  tab.paste("Screenplay", "{opening}\n{ending}")
+  tab.click("Apply revision")
   tab
 }
 

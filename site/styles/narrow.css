@@ -34,6 +34,9 @@
   .overview { flex-direction: column; align-items: stretch; gap: 0.2rem; padding-block: 0.4rem }
   .totals { justify-content: space-between; gap: 0.5rem }
   .totals div { flex-direction: row-reverse; align-items: baseline; gap: 0.3rem }
+
+  /* Four totals only fit with their numbers above their names. */
+  .totals:has(.not-shot) div { flex-direction: column-reverse; gap: 0 }
   .totals dd { font-size: 1.15rem }
   .pen-bar { gap: 0.4rem; padding-inline: 0.5rem }
   .pen-bar .segmented, .pen-bar select { width: 100% }

@@ -25,8 +25,9 @@
 /* The dotted borders are a film's sprocket holes. */
 .frames { display: flex; gap: 3px; min-width: 2.4rem; padding: 3px 0; border-block: 3px dotted #55534f }
 
-/* A frame is empty, half full or full, so that it reads without its color too. */
+/* A frame is dashed, empty, half full or full, so that it reads without its color too. */
 .frame { flex: 1; min-width: 6px; height: 1.3rem; min-height: 0; border: 2px solid var(--tone); border-radius: 2px }
+.frame.not-shot { border: 1px dashed #77746e }
 .frame.unseen { background: #ff7a6e22 }
 .frame.one-card { background: linear-gradient(transparent 50%, var(--tone) 0) }
 .frame.safe { --tone: #47855a; background: var(--tone) }

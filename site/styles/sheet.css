@@ -44,7 +44,7 @@ h2.script-text { left: min(0px, (var(--least-text) + var(--lanes) * var(--lane) 
 
 .speech { transition: background-color 0.25s }
 .speech .script-text { display: grid; grid-template-columns: 6.6rem minmax(0, 38ch); align-items: center; gap: 0.5rem }
-.speech:not(.safe) .script-text { box-shadow: inset 4px 0 var(--tone) }
+.speech:not(.safe, .not-shot) .script-text { box-shadow: inset 4px 0 var(--tone) }
 .cue { display: block; padding-left: 6ch; font-weight: bold }
 .cue i { font-style: normal; font-weight: normal; color: #655f52 }
 

@@ -31,10 +31,11 @@ fn front_page(film: Production) -> Html {
   drive_items = ids_of(film.cards, :drive).map(id => card_item(film, id, totals))
   drives: Html = if drive_items.is_empty() { "" } else { "<h2>Drives</h2><ul>{drive_items}</ul>" }
 
+  not_shot = if totals.not_shot() > 0 { " Not shot: {totals.not_shot()}." } else { "" }
   entries = reshoot_list(film.script, film.cards).map(reshoot_item)
   """
     <header><h1>{film.title}</h1>
-    <p>Lines with no picture: {totals.unseen()}. In one place: {totals.in_one_place()}. Safe: {totals.safe()}.</p>
+    <p>Lines with no picture: {totals.unseen()}. In one place: {totals.in_one_place()}. Safe: {totals.safe()}.{not_shot}</p>
     <p>A take is straight where the speaker is on camera, wavy where they're only heard,
     hatched where it's spoiled, and gray if it's on no readable card and checked on no readable drive.</p>
     <h2>Cards</h2><ul>{card_items}</ul>{drives}

@@ -29,6 +29,16 @@ test "the file draws each take, and judges each line" {
   expect pieces(film, "&lt;b&gt;", "&lt;") == ["One"]
 }
 
+test "a scene that's not shot yet says so in its margin, and has a fourth total" {
+  var film = Production("{source}\n\nEXT. YARD\n\nBOB\nFour.")
+  film.add_take(1, drawn("~"))
+  expect pieces(film, `<td class="margin">`, "<")
+    == ["1. Not shot", "2. Not shot", "3. Not shot", "1. No picture"]
+  expect pieces(film, `<tr class="`, `"`) == ["not-shot", "not-shot", "not-shot", "unseen"]
+  expect pieces(film, "Lines with ", "<")
+    == ["no picture: 1. In one place: 0. Safe: 0. Not shot: 3."]
+}
+
 test "a scene with many takes is printed twice, with the same verdicts" {
   var film = Production(source)
   for setup in 0..8 { film.add_take(0, drawn("|..", setup: "{setup}")) }

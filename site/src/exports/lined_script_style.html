@@ -18,6 +18,7 @@
   .action, .note { color: #5c574c }
   .unseen { background: #fbe2da }
   .unseen .margin { color: #b3261e; font-weight: bold }
+  .not-shot .margin { color: #666 }
   .one-card { background: #fbf0cf }
 
   .ink-0 { color: #1f56c4 }

@@ -73,7 +73,14 @@ fn Model.is_ready(self, card: Holder) -> Bool {
     and @shots_on(card).all(shot => @good_drives(shot).size >= 2)
 }
 
+// No loss makes a scene not shot yet.
+fn Model.is_shot(self) -> Bool {
+  recovered = Model { ..self, lost: Set() }
+  @shots.any(shot => not recovered.places(shot).is_empty())
+}
+
 fn Model.verdict(self, line: Int) -> Text {
+  if not @is_shot() { return "Not shot" }
   good = @shots.filter(shot => shot.drawing[line] == '|')
   match Holder.all.filter(holder => good.any(shot => @places(shot).has(holder))) {
     [] => "No picture"
@@ -183,10 +190,12 @@ fn expect_agreement(film: Production, model: Model) {
   expect verdicts_in(scene, film.cards).map(covered => describe_coverage(covered, film.cards))
     == said
   expect reshoot_list(film.script, film.cards).sum(entry => entry.lines.size)
-    == said.count(verdict => verdict == "No picture")
+    == said.count(verdict => verdict is "No picture" | "Not shot")
   expect scene.clips.map(clip => has_place(clip, film.cards))
     == model.shots.map(shot => not model.places(shot).is_empty())
   totals = Tally(film.script, film.cards)
+  expect [totals.unseen(), totals.safe(), totals.not_shot()]
+    == ["No picture", "Safe", "Not shot"].map(word => said.count(verdict => verdict == word))
   for holder in Holder.all {
     id = CardId(holder.id)
     expect (why_not_wipe(film.script, film.cards, id) is none) == model.is_ready(holder)

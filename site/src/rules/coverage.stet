@@ -1,9 +1,20 @@
 // Decides whether the editor has a picture of a line, and how many places that rests on.
 import ./cards { CardId, Cards, is_readable, marked }
-import ./places { has_place, is_on_two_drives, is_place, place_besides }
+import ./places { has_place, has_place_unless_lost, is_on_two_drives, is_place, place_besides }
 import ./takes { Slate, Take }
 
-pub type Coverage = unseen | one_place(CardId) | safe
+// A line with no picture is `unseen` if its scene is shot, and otherwise `not_shot`.
+pub type Coverage = not_shot | unseen | one_place(CardId) | safe
+
+// Whether the scene with these takes is shot. A lost take counts, or losing a scene's only card
+// would hide its reshoots.
+pub fn is_shot(clips: [Take], held: Cards) -> Bool {
+  claim result == any clip in clips {
+    any id: CardId { is_place(clip, marked(held, id, false), id) }
+  }
+
+  clips.any(clip => has_place_unless_lost(clip, held))
+}
 
 // The brief's rule, with a take's places for its card.
 pub spec fn is_seen(clips: [Take], held: Cards, line: Int) -> Bool {
@@ -23,7 +34,8 @@ pub spec fn depends_on(clips: [Take], held: Cards, line: Int, id: CardId) -> Boo
 }
 
 pub fn coverage_of(clips: [Take], held: Cards, line: Int) -> Coverage {
-  claim (result is :unseen) == not is_seen(clips, held, line)
+  claim (result is :not_shot) == not is_shot(clips, held)
+  claim (result is :unseen) == (is_shot(clips, held) and not is_seen(clips, held, line))
   claim every id: CardId {
     (result == :one_place(id)) == depends_on(clips, held, line, id)
   }
@@ -46,7 +58,10 @@ pub fn coverage_of(clips: [Take], held: Cards, line: Int) -> Coverage {
       == any other: CardId { other != id and has_picture(clips, held, line, other) }
   }
 
-  only = source_besides(clips, held, line, none) else return :unseen
+  only = source_besides(clips, held, line, none) else {
+    return if is_shot(clips, held) { :unseen } else { :not_shot }
+  }
+
   if source_besides(clips, held, line, only) is none { :one_place(only) } else { :safe }
 }
 
@@ -86,13 +101,21 @@ pub proof fn a_lost_card_removes_its_own_takes(
   left: [Take],
 ) {
   require left == clips.flat_map(on_each_holder).filter(clip => clip.slate.card != id)
-  claim coverage_of(clips, marked(held, id, true), line) == coverage_of(left, held, line)
+  claim is_same_picture(
+    coverage_of(clips, marked(held, id, true), line),
+    coverage_of(left, held, line),
+  )
 
   prove every other: CardId {
     has_picture(left, held, line, other) == (other != id and has_picture(clips, held, line, other))
   }
 
   same_pictures_same_verdict(clips, marked(held, id, true), left, held, line)
+}
+
+// The same verdict, apart from whether the scene of a line with no picture is shot.
+spec fn is_same_picture(one: Coverage, other: Coverage) -> Bool {
+  one == other or (one is :unseen | :not_shot and other is :unseen | :not_shot)
 }
 
 // For the brief's rules a drive is one more card, as if its checked takes were logged on it too.
@@ -129,7 +152,7 @@ proof fn same_pictures_same_verdict(
     has_picture(clips, held, line, id) == has_picture(others, other_held, line, id)
   }
 
-  claim coverage_of(clips, held, line) == coverage_of(others, other_held, line)
+  claim is_same_picture(coverage_of(clips, held, line), coverage_of(others, other_held, line))
 }
 
 // Once each of a card's takes is on two drives, no verdict depends on whether it can be read.

@@ -34,4 +34,18 @@ test "takes from two cards that are left on one drive depend on that drive" {
   expect coverage_of(clips, with_two_drives(lost: [0, 1]), 0) == :one_place(CardId(3))
 }
 
-expect coverage_of([], three_cards(), 0) == :unseen
+test "one take makes a scene shot, even if it's wavy, spoiled or erased throughout" {
+  expect coverage_of([], three_cards(), 0) == :not_shot
+  expect coverage_of([drawn(each("~", "X", "."))], three_cards(), 0) == :unseen
+}
+
+test "a scene stays shot when its only card is lost" {
+  expect coverage_of([drawn(each("|", "~"))], three_cards(lost: [0]), 0) == :unseen
+}
+
+test "a wiped card's scene is shot while a drive has it checked, even a lost drive" {
+  var held = with_two_drives(lost: [3])
+  held[CardId(0)].is_wiped = true
+  expect coverage_of([backed_up(drawn("~"), checked: [each(3, 4)])], held, 0) == :unseen
+  expect coverage_of([backed_up(drawn("|"), unchecked: [4])], held, 0) == :not_shot
+}

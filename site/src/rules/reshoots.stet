@@ -26,7 +26,9 @@ pub fn gaps(scene: Scene, held: Cards) -> List<Stretch> {
 
   claim are_apart(result)
 
-  runs(List.filled_by(scene.lines.size, line => coverage_of(scene.clips, held, line) is :unseen))
+  runs(List.filled_by(scene.lines.size, line => {
+    coverage_of(scene.clips, held, line) is :unseen | :not_shot
+  }))
 }
 
 pub fn reshoot_list(script: [Scene], held: Cards) -> List<Reshoot> {

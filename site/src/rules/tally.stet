@@ -1,6 +1,6 @@
 // Counts a script's lines by their coverage.
 import ./cards { CardId, Cards, marked }
-import ./coverage { Coverage, cost_of_losing_a_card, coverage_of, depends_on, is_seen }
+import ./coverage { Coverage, cost_of_losing_a_card, coverage_of, depends_on, is_seen, is_shot }
 import ./scenes { Scene }
 import ./takes { Take }
 
@@ -37,8 +37,16 @@ pub fn verdicts_in(scene: Scene, held: Cards) -> List<Coverage> {
   List.filled_by(scene.lines.size, line => coverage_of(scene.clips, held, line))
 }
 
+pub fn Tally.not_shot(self) -> Int {
+  claim result == lines_of(@script).count(spot => not is_shot(spot.clips, @held))
+
+  @verdicts.count(verdict => verdict is :not_shot)
+}
+
 pub fn Tally.unseen(self) -> Int {
-  claim result == lines_of(@script).count(spot => not is_seen(spot.clips, @held, spot.line))
+  claim result == lines_of(@script).count(spot => {
+    is_shot(spot.clips, @held) and not is_seen(spot.clips, @held, spot.line)
+  })
 
   @verdicts.count(verdict => verdict is :unseen)
 }
@@ -90,7 +98,7 @@ pub fn Tally.lines_at_stake(self, id: CardId, script: [Scene], held: Cards) -> I
 
 // No line is left out of the totals, or counted in two of them.
 pub proof fn totals_add_up(totals: Tally) {
-  claim totals.unseen() + totals.in_one_place() + totals.safe()
+  claim totals.unseen() + totals.in_one_place() + totals.safe() + totals.not_shot()
     == totals.script.sum(scene => scene.lines.size)
 
   lists_each_line(totals.script)

@@ -28,6 +28,14 @@ test "a lost card's stake is what it would bring back, and it can't be backed up
   expect figures([0, 1]) == ([6, 0, 0], [3, 3, 0], [])
 }
 
+test "the lines of a scene with no takes have a total of their own, whatever is lost" {
+  script = two_scenes() + [Scene { ..two_scenes()[0], clips: [] }]
+  totals = Tally(script, three_cards())
+  expect [totals.unseen(), totals.in_one_place(), totals.safe(), totals.not_shot()] == [1, 4, 1, 5]
+  after_loss = Tally(script, three_cards(lost: [1]))
+  expect after_loss.unseen() == 3 and after_loss.not_shot() == 5
+}
+
 test "a script with no lines has nothing at stake" {
   totals = Tally([], three_cards())
   expect totals.unseen() == 0 and not totals.is_riskiest(CardId(0), three_cards())

@@ -13,6 +13,7 @@ pub fn describe_mark(mark: Mark?) -> Text {
 
 pub fn describe_coverage(covered: Coverage, held: Cards) -> Text {
   match covered {
+    :not_shot => "Not shot"
     :unseen => "No picture"
     :one_place(id) => "{held[id].label} only"
     :safe => "Safe"
@@ -37,6 +38,7 @@ pub fn describe_not_ready(reason: NotReady, card: Card) -> Text {
 
 // The class that colors a line by its coverage.
 pub table tone(covered: Coverage) -> Literal {
+  :not_shot     => "not-shot"
   :unseen       => "unseen"
   :one_place(_) => "one-card"
   :safe         => "safe"

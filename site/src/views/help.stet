@@ -37,7 +37,8 @@ pub view Help() {
         <li>
           <b>"Read the margin."</b>
           " A line has a picture only where a take is straight, unspoiled and on a readable card"
-          " or a checked copy. It's safe once two cards or drives have one."
+          " or a checked copy. It's safe once two cards or drives have one. A scene's lines say"
+          " “Not shot” until it has a take."
         </li>
         <li>
           <b>"Back up, then wipe."</b>

@@ -13,6 +13,9 @@ pub view Overview() {
       <div class="unseen"><dt>"No picture"</dt><dd>"{outlook.totals.unseen()}"</dd></div>
       <div class="one-card"><dt>"In one place"</dt><dd>"{outlook.totals.in_one_place()}"</dd></div>
       <div class="safe"><dt>"Safe on two or more"</dt><dd>"{outlook.totals.safe()}"</dd></div>
+      if outlook.totals.not_shot() > 0 {
+        <div class="not-shot"><dt>"Not shot"</dt><dd>"{outlook.totals.not_shot()}"</dd></div>
+      }
     </dl>
     <div class="strip">
       for position, scene in session.film.script key position {

@@ -195,7 +195,7 @@ test "takes of ANN in scenes 12 and 13 cover neither McKAY nor scene A13" {
   for step in ["Start lining", "New take in scene 12"] { tab.click(step) }
   tab.click(role(:checkbox, "McKAY"))
   for step in ["Log take", "New take in scene 13", "Log take"] { tab.click(step) }
-  expect totals(tab) == "2 2 0"
+  expect totals(tab) == "1 2 0 1"
   expect reshoot_titles(tab) == ["Scene 12, line 2", "Scene A13, line 1"]
   expect tab.texts(css(".causes li")) == ["Never on camera", "Never shot"]
 }
