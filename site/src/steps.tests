@@ -4,7 +4,13 @@ import test_tabs { BrowserTab, css, open_tab, role }
 // The lines with no picture, in one place, safe, and not shot if there are any.
 pub fn totals(tab: BrowserTab) -> Text { tab.texts(css(".totals dd")).join(" ") }
 
-pub fn reshoot_titles(tab: BrowserTab) -> List<Text> { tab.texts(css(".reshoot h3")) }
+pub fn reshoot_titles(tab: BrowserTab) -> List<Text> { tab.texts(css(".reshoots > .reshoot h3")) }
+
+// Opens the group of scenes that aren't shot yet, which has to be folded.
+pub fn not_shot_titles(tab: BrowserTab) -> List<Text> {
+  tab.click(css(".reshoots summary"))
+  tab.texts(css("details .reshoot h3"))
+}
 
 pub fn exported(tab: BrowserTab, item: Str) -> Text {
   tab.click("Export")

@@ -17,8 +17,12 @@
 
 .causes { display: flex; flex-wrap: wrap; gap: 0.25rem; margin: 0; padding: 0; list-style: none }
 .causes li { margin: 0; padding: 0.1rem 0.4rem; border-radius: 3px; background: #ff7a6e1c; color: var(--tone); font-size: 0.72rem }
+.not-shot .causes li { background: #ffffff12 }
 .setups { color: var(--muted-foreground) }
 .setups b { color: var(--foreground) }
+
+.reshoots summary { color: var(--tone); font-size: 0.85rem }
+.not-shot .reshoot + .reshoot { margin-top: 0.7rem }
 
 .cards { width: 15.5rem; border-right: 1px solid var(--border) }
 .first-backups { padding: 0.5rem 0.7rem; border: 1px solid; border-radius: var(--radius); color: var(--tone, var(--muted-foreground)) }

@@ -1,16 +1,16 @@
 // The lined script as one HTML file, to print or to send to the editor. It begins with the state of
-// the cards and the drives, and the reshoot list.
+// the cards and the drives, the reshoot list, and the scenes that aren't shot yet.
 import markup
 import ../rules/cards { CardId, Cards, ids_of, ink }
 import ../rules/copies { copies_of }
 import ../rules/coverage { coverage_of }
 import ../rules/places { has_place }
 import ../rules/production { Production }
-import ../rules/reshoots { Reshoot, reshoot_list }
+import ../rules/reshoots { Reshoot, not_shot_list, reshoot_list }
 import ../rules/scenes { Scene }
 import ../rules/takes { Take }
 import ../rules/tally { Tally }
-import ../rules/wording { describe_copy, describe_coverage, describe_mark, tone }
+import ../rules/wording { describe_copy, describe_coverage, describe_mark, not_shot_heading, tone }
 
 const style: Html = embed "lined_script_style.html"
 
@@ -39,8 +39,14 @@ fn front_page(film: Production) -> Html {
     <p>A take is straight where the speaker is on camera, wavy where they're only heard,
     hatched where it's spoiled, and gray if it's on no readable card and checked on no readable drive.</p>
     <h2>Cards</h2><ul>{card_items}</ul>{drives}
-    <h2>Reshoots: {entries.size}</h2><ol>{entries}</ol></header>
+    <h2>Reshoots: {entries.size}</h2><ol>{entries}</ol>{not_shot_group(film)}</header>
     """
+}
+
+fn not_shot_group(film: Production) -> Html {
+  entries = not_shot_list(film.script, film.cards).map(reshoot_item)
+  if entries.is_empty() { return "" }
+  "<h2>{not_shot_heading(entries.size)}</h2><ol>{entries}</ol>"
 }
 
 fn card_item(film: Production, id: CardId, totals: Tally) -> Html {

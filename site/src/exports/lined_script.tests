@@ -29,7 +29,7 @@ test "the file draws each take, and judges each line" {
   expect pieces(film, "&lt;b&gt;", "&lt;") == ["One"]
 }
 
-test "a scene that's not shot yet says so in its margin, and has a fourth total" {
+test "a scene that's not shot yet says so in its margin and the totals, and is listed last" {
   var film = Production("{source}\n\nEXT. YARD\n\nBOB\nFour.")
   film.add_take(1, drawn("~"))
   expect pieces(film, `<td class="margin">`, "<")
@@ -37,6 +37,7 @@ test "a scene that's not shot yet says so in its margin, and has a fourth total"
   expect pieces(film, `<tr class="`, `"`) == ["not-shot", "not-shot", "not-shot", "unseen"]
   expect pieces(film, "Lines with ", "<")
     == ["no picture: 1. In one place: 0. Safe: 0. Not shot: 3."]
+  expect pieces(film, "<li><b>", "<") == ["Scene 2, line 1", "Scene 1, lines 1–3"]
 }
 
 test "a scene with many takes is printed twice, with the same verdicts" {
@@ -49,11 +50,11 @@ test "a scene with many takes is printed twice, with the same verdicts" {
 
 test "the front page lists the drives after the cards, if there are any" {
   var film = Production(source)
-  expect pieces(film, "<h2>", "<") == ["Cards", "Reshoots: 1"]
+  expect pieces(film, "<h2>", "<") == ["Cards", "Reshoots: 0", "Not shot yet: 1 scene"]
   for label in ["RAID", "SHUTTLE"] { film.add_card(label, kind: :drive) }
   film.add_card("B001")
   film.set_lost(CardId(-2), true)
-  expect pieces(film, "<h2>", "<") == ["Cards", "Drives", "Reshoots: 1"]
+  expect pieces(film, "<h2>", "<") == ["Cards", "Drives", "Reshoots: 0", "Not shot yet: 1 scene"]
   expect pieces(film, "<li><b class=", "</li>") == [
     "'ink-0'>A001</b> 0 takes, no line depends on it alone",
     "'ink-1'>B001</b> 0 takes, no line depends on it alone",

@@ -1,7 +1,7 @@
-// The reshoot list, as a spreadsheet.
+// The reshoot list, as a spreadsheet. The scenes that aren't shot yet come last.
 import csv
 import ../rules/production { Production }
-import ../rules/reshoots { reshoot_list }
+import ../rules/reshoots { not_shot_list, reshoot_list }
 import ../rules/scenes { speakers_of }
 
 pub fn reshoot_csv(film: Production) -> Text {
@@ -9,7 +9,7 @@ pub fn reshoot_csv(film: Production) -> Text {
   sheet.write_row([
     "Scene", "Heading", "First line", "Last line", "Cast", "Setups to repeat", "Why", "Dialogue",
   ])
-  for entry in reshoot_list(film.script, film.cards) {
+  for entry in reshoot_list(film.script, film.cards) + not_shot_list(film.script, film.cards) {
     sheet.write_row([
       entry.scene_number,
       entry.heading,

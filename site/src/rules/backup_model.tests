@@ -6,7 +6,7 @@ import ./copies { copies_of }
 import ./fixtures { drawn }
 import ./places { has_place }
 import ./production { Lane, Production }
-import ./reshoots { reshoot_list }
+import ./reshoots { not_shot_list, reshoot_list }
 import ./stretches { Stretch }
 import ./tally { Tally, verdicts_in }
 import ./wiping { why_not_wipe }
@@ -190,7 +190,9 @@ fn expect_agreement(film: Production, model: Model) {
   expect verdicts_in(scene, film.cards).map(covered => describe_coverage(covered, film.cards))
     == said
   expect reshoot_list(film.script, film.cards).sum(entry => entry.lines.size)
-    == said.count(verdict => verdict is "No picture" | "Not shot")
+    == said.count(verdict => verdict == "No picture")
+  expect not_shot_list(film.script, film.cards).map(entry => entry.stretch.label())
+    == if model.is_shot() { [] } else { ["lines 1–2"] }
   expect scene.clips.map(clip => has_place(clip, film.cards))
     == model.shots.map(shot => not model.places(shot).is_empty())
   totals = Tally(film.script, film.cards)

@@ -1,6 +1,6 @@
-// The list of shots to redo.
+// The list of shots to redo, and that of the scenes that aren't shot yet.
 import ./cards { Cards }
-import ./coverage { coverage_of, is_seen }
+import ./coverage { coverage_of, is_seen, is_shot }
 import ./scenes { Line, Scene, without_repeats }
 import ./stretches { Stretch, are_apart, runs }
 import ./takes { Take }
@@ -17,18 +17,17 @@ pub data Reshoot {
   setups: List<Text>,
 }
 
-// The stretches of a scene that the editor has no picture of.
+// The stretches of a scene that the editor has no picture of, if it's shot.
 pub fn gaps(scene: Scene, held: Cards) -> List<Stretch> {
   claim every gap in result { 0 <= gap.first <= gap.last < scene.lines.size }
   claim every line in 0..scene.lines.size {
-    is_seen(scene.clips, held, line) != (any gap in result { gap.has(line) })
+    (any gap in result { gap.has(line) })
+      == (is_shot(scene.clips, held) and not is_seen(scene.clips, held, line))
   }
 
   claim are_apart(result)
 
-  runs(List.filled_by(scene.lines.size, line => {
-    coverage_of(scene.clips, held, line) is :unseen | :not_shot
-  }))
+  runs(List.filled_by(scene.lines.size, line => coverage_of(scene.clips, held, line) is :unseen))
 }
 
 pub fn reshoot_list(script: [Scene], held: Cards) -> List<Reshoot> {
@@ -42,6 +41,30 @@ pub fn reshoot_list(script: [Scene], held: Cards) -> List<Reshoot> {
   var entries = List<Reshoot>()
   for position, scene in script {
     entries.append(gaps(scene, held).map(gap => entry_for(position, scene, held, gap)))
+  }
+
+  entries
+}
+
+// One entry for each scene that has dialogue and isn't shot yet, in script order.
+pub fn not_shot_list(script: [Scene], held: Cards) -> List<Reshoot> {
+  claim every position, scene in script {
+    result.count(entry => entry.scene == position)
+      == if scene.lines.is_empty() or is_shot(scene.clips, held) { 0 } else { 1 }
+  }
+
+  claim every at in 1..result.size { result[at - 1].scene < result[at].scene }
+  claim every entry in result {
+    is_quoted_from(entry, script)
+      and entry.stretch == Stretch { first: 0, last: script[entry.scene].lines.size - 1 }
+      and entry.causes == ["Not shot yet"]
+  }
+
+  var entries = List<Reshoot>()
+  for position, scene in script {
+    if scene.lines.is_empty() or is_shot(scene.clips, held) { continue }
+    whole = Stretch { first: 0, last: scene.lines.size - 1 }
+    entries.push(Reshoot { ..entry_for(position, scene, held, whole), causes: ["Not shot yet"] })
   }
 
   entries

@@ -44,3 +44,13 @@ test "a take with no place names its card, and then each drive that has it, in t
     == ["Card A000 lost", "Drive D3 lost", "Drive D4 lost", "Soft focus in 1A-1"]
   expect reshoot_list(script, with_two_drives(lost: [0]))[0].causes == ["Soft focus in 1A-1"]
 }
+
+test "a scene with dialogue and no takes has one entry, apart from the reshoots" {
+  shot = scene_with([drawn("|~|")])
+  unshot = Scene { ..shot, clips: [] }
+  script = [unshot, shot, Scene { number: "2", heading: "EXT. SEA" }, unshot]
+  expect labels(reshoot_list(script, three_cards())) == ["1: line 2"]
+  entries = not_shot_list(script, three_cards(lost: [each(0, 1)]))
+  expect labels(entries) == ["0: lines 1–3", "3: lines 1–3"]
+  expect entries.all(entry => entry.causes == ["Not shot yet"] and entry.lines == shot.lines)
+}

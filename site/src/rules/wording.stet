@@ -20,6 +20,10 @@ pub fn describe_coverage(covered: Coverage, held: Cards) -> Text {
   }
 }
 
+pub fn not_shot_heading(scenes: Int) -> Text {
+  "Not shot yet: {scenes.with_noun("scene", "scenes")}"
+}
+
 pub fn describe_copy(counted: CopyCount, held: Cards) -> Text {
   checked = "{counted.checked} of {counted.on_card.with_noun("take", "takes")} checked"
   unchecked = if counted.unchecked > 0 { ", {counted.unchecked} unchecked" } else { "" }

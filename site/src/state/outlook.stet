@@ -1,7 +1,7 @@
 // The coverage that the page shows: what's recorded, or what would be left if one more card or
 // drive failed.
 import ../rules/cards { CardId, ids_of, is_readable, marked }
-import ../rules/reshoots { reshoot_list }
+import ../rules/reshoots { not_shot_list, reshoot_list }
 import ../rules/tally { Tally }
 import ./session
 
@@ -26,6 +26,7 @@ pub live to_back_up_first =
   (ids_of(@held, :card) + ids_of(@held, :drive)).filter(id => @totals.is_riskiest(id, @held))
 
 pub live to_redo = reshoot_list(session.film.script, @held)
+pub live not_shot = not_shot_list(session.film.script, @held)
 
 task forget_stale_question {
   run while @asked_about != @suspect

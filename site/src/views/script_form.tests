@@ -2,7 +2,7 @@ import csv
 import json
 import test_tabs { BrowserTab, css, open_tab, role }
 import ../sample/sample { sample_film }
-import ../steps { exported, lane_drawing, reshoot_titles, totals }
+import ../steps { exported, lane_drawing, not_shot_titles, reshoot_titles, totals }
 
 with test_tabs
 
@@ -13,13 +13,13 @@ fn open_form(item: Str) -> BrowserTab {
   tab
 }
 
-test "a pasted script starts out as one reshoot, until it's lined" {
+test "a pasted script starts out as one scene to shoot, until it's lined" {
   tab = open_form("New film from a script…")
   expect tab.is_disabled("Start lining")
   tab.type("Screenplay", "{example}\n\nBOB\nThe cat.\n\nEXT. YARD\n\nA cat.")
   expect tab.texts(css(".reading")) == ["2 scenes and 2 lines, spoken by ANN, BOB."]
   tab.click("Start lining")
-  expect tab.texts(css("h1")) == ["My Film"] and reshoot_titles(tab) == ["Scene 1, lines 1–2"]
+  expect tab.texts(css("h1")) == ["My Film"] and not_shot_titles(tab) == ["Scene 1, lines 1–2"]
   tab.click("New take in scene 1")
   tab.click("Log take")
   expect totals(tab) == "0 2 0"
@@ -169,7 +169,7 @@ const shooting_script = """
        Tea?
   """
 
-test "scene A13 and McKAY's line are among the reshoots, on the page and in both exports" {
+test "scene A13 and McKAY's line are listed as not shot, on the page and in both exports" {
   tab = open_form("New film from a script…")
   tab.paste("Screenplay", shooting_script)
   expect tab.texts(css(".reading")) == ["3 scenes and 4 lines, spoken by ANN, McKAY."]
@@ -178,7 +178,7 @@ test "scene A13 and McKAY's line are among the reshoots, on the page and in both
   expect tab.texts(css(".cue")) == ["ANN", "McKAY", "ANN", "ANN"]
 
   titles: List<Text> = ["Scene 12, lines 1–2", "Scene A13, line 1", "Scene 13, line 1"]
-  expect reshoot_titles(tab) == titles
+  expect not_shot_titles(tab) == titles
   printed = exported(tab, "Lined script, to print (HTML)")
   expect printed.split_text("<li><b>")[1..].map(item => "{item.cut('<').0}") == titles
   rows = csv.rows(exported(tab, "Reshoot list (CSV)"), ',')
@@ -196,8 +196,9 @@ test "takes of ANN in scenes 12 and 13 cover neither McKAY nor scene A13" {
   tab.click(role(:checkbox, "McKAY"))
   for step in ["Log take", "New take in scene 13", "Log take"] { tab.click(step) }
   expect totals(tab) == "1 2 0 1"
-  expect reshoot_titles(tab) == ["Scene 12, line 2", "Scene A13, line 1"]
-  expect tab.texts(css(".causes li")) == ["Never on camera", "Never shot"]
+  expect reshoot_titles(tab) == ["Scene 12, line 2"]
+  expect not_shot_titles(tab) == ["Scene A13, line 1"]
+  expect tab.texts(css(".causes li")) == ["Never on camera", "Not shot yet"]
 }
 
 // The page wrote this before it could read revision stars, scene A15 or McKAY.
@@ -228,7 +229,8 @@ test "a film that was saved with stars in its lines keeps its take when they're 
   expect revise_to(tab, source.replace("*", ""))
     == ["This removes the marks from 1 line that's cut, moved or reworded."]
   expect lane_drawing(tab, 0, 0) == "||."
-  expect reshoot_titles(tab) == ["Scene 14, line 3", "Scene A15, line 1"]
+  expect reshoot_titles(tab) == ["Scene 14, line 3"]
+  expect not_shot_titles(tab) == ["Scene A15, line 1"]
 }
 
 // The page wrote this when a new take was straight on an (O.S.) line, a heading always needed a
@@ -340,5 +342,5 @@ test "a heading right under a transition or a speech opens a scene" {
   expect tab.texts(css(".reading")) == ["3 scenes and 3 lines, spoken by ANN, BOB."]
   tab.click("Start lining")
   expect tab.texts(css(".speech p")) == ["ANN Out.", "BOB Wait.", "ANN Drive."]
-  expect reshoot_titles(tab) == ["Scene 1, line 1", "Scene 2, line 1", "Scene 7, line 1"]
+  expect not_shot_titles(tab) == ["Scene 1, line 1", "Scene 2, line 1", "Scene 7, line 1"]
 }
