@@ -1,7 +1,8 @@
 import csv
 import test_tabs { BrowserTab, css, open_tab, role }
 import ../steps {
-  exported, harbor_office, not_shot_titles, open_with_unshot_scenes, reshoot_titles, totals,
+  add_drive, back_up, exported, harbor_office, not_shot_titles, open_with_unshot_scenes,
+  reshoot_titles, totals, verdicts,
 }
 
 with test_tabs
@@ -63,4 +64,85 @@ test "a new film has nothing to redo so far, until it's shot, on a phone" {
   expect totals(tab) == "0 2 0" and group_heading(tab).is_empty()
   expect tab.texts(css(".reshoots .empty"))
     == ["Nothing to redo. The editor has a picture of every line."]
+}
+
+fn open_with_line_1_of_scene_11() -> BrowserTab {
+  tab = open_with_unshot_scenes()
+  tab.click("New take in scene 11")
+  tab.type("To", "1. MARA: One short.")
+  tab.click(role(:radio, "A001"))
+  tab.click("Log take")
+  tab
+}
+
+fn causes(tab: BrowserTab, entry: Int) -> List<Text> {
+  tab.texts(css(".reshoots > .reshoot:nth-of-type({entry}) .causes li"))
+}
+
+test "a scene is shot from its first take, until that's deleted" {
+  set_time_limit(120s)
+  tab = open_with_line_1_of_scene_11()
+  expect verdicts(tab, 0, [1, 2]) == ["A001 only", "No picture"] and totals(tab) == "5 7 13 1"
+  expect reshoot_titles(tab) == ["Scene 11, line 2"] + sample_reshoots
+  expect causes(tab, 1) == ["Never shot"] and group_heading(tab) == ["Not shot yet: 1 scene"]
+  for step in ["Edit take 11A-1", "Delete"] { tab.click(step) }
+  expect verdicts(tab, 0, [1, 2]) == ["Not shot", "Not shot"] and totals(tab) == "4 6 13 3"
+  expect reshoot_titles(tab) == sample_reshoots and group_heading(tab) == ["Not shot yet: 2 scenes"]
+  tab.click("Undo")
+  expect totals(tab) == "5 7 13 1"
+}
+
+test "a take that's wavy or erased throughout makes its scene shot" {
+  set_time_limit(120s)
+  tab = open_with_unshot_scenes()
+  tab.click("New take in scene 16")
+  tab.click(role(:checkbox, "TEO"))
+  tab.click(role(:radio, "B001"))
+  tab.click("Log take")
+  expect verdicts(tab, 5, [1]) == ["No picture"] and totals(tab) == "5 6 13 2"
+  expect reshoot_titles(tab) == sample_reshoots + ["Scene 16, line 1"]
+  expect causes(tab, 3) == ["Never on camera"]
+  for step in ["Erase", "16A-1, line 1: only heard"] { tab.click(step) }
+  expect totals(tab) == "5 6 13 2" and causes(tab, 3) == ["Never shot"]
+}
+
+test "a what-if leaves the scenes with no takes as they are" {
+  set_time_limit(120s)
+  tab = open_with_unshot_scenes()
+  tab.click("What if A002 is unreadable?")
+  expect tab.is_visible("If A002 were unreadable, the editor would lose 4 lines.")
+  expect totals(tab) == "8 9 6 3" and reshoot_titles(tab).size == 5
+  expect verdicts(tab, 0, [1, 2]) + verdicts(tab, 5, [1]) == List.filled(3, "Not shot")
+}
+
+test "a scene whose only card is lost, or imagined lost, is a reshoot and isn't folded away" {
+  set_time_limit(120s)
+  tab = open_with_line_1_of_scene_11()
+  tab.click("What if A001 is unreadable?")
+  expect tab.is_visible("If A001 were unreadable, the editor would lose 2 lines.")
+  expect verdicts(tab, 0, [1, 2]) == ["Would lose", "No picture"] and totals(tab) == "7 8 10 1"
+  tab.click("Mark it lost")
+  expect verdicts(tab, 0, [1, 2]) == ["No picture", "No picture"] and totals(tab) == "7 8 10 1"
+  expect reshoot_titles(tab)[0] == "Scene 11, lines 1–2"
+  expect causes(tab, 1) == ["Card A001 lost", "Never shot"]
+  expect group_heading(tab) == ["Not shot yet: 1 scene"]
+}
+
+test "a scene stays shot when its card is wiped, and when its drives are then lost" {
+  set_time_limit(120s)
+  tab = open_with_line_1_of_scene_11()
+  for drive in ["RAID", "SHUTTLE"] {
+    add_drive(tab, drive)
+    back_up(tab, "A001", drive)
+    tab.click("Mark checked: A001 on {drive}")
+  }
+
+  tab.click("A001 is wiped")
+  if each(false, true) { tab.reload() }
+  expect tab.is_checked("A001 is wiped") and totals(tab) == "5 5 15 1"
+  expect verdicts(tab, 0, [1]) == ["Safe"] and reshoot_titles(tab)[0] == "Scene 11, line 2"
+  for step in ["RAID is lost", "SHUTTLE is lost"] { tab.click(step) }
+  expect totals(tab) == "7 8 10 1"
+  expect causes(tab, 1)
+    == ["Card A001 wiped", "Drive RAID lost", "Drive SHUTTLE lost", "Never shot"]
 }
