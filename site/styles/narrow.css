@@ -1,5 +1,6 @@
 @media (max-width: 1240px) {
   .cards { width: 13.5rem }
+  .memory-card h3 { font-size: 1rem } /* So 12 characters fit, even beside a scroll bar. */
   .reshoots { width: 15rem }
   .pen-bar { flex-wrap: wrap }
   .pen-bar p { display: none }

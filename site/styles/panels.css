@@ -39,8 +39,13 @@
 .memory-card.drive { clip-path: none }
 .memory-card.drive:not(.lost) { --ink: var(--paper) }
 .memory-card > * { padding-inline: 0.7rem }
-.memory-card header { display: flex; align-items: center; gap: 0.5rem; min-height: 2.1rem; background: var(--ink); color: #16161a; transition: background-color 0.25s }
-.memory-card h3 { flex: 1; margin: 0; color: inherit; font: bold 1.1rem var(--font-script) }
+
+/* The count and the button go on a second row before the label would be broken. */
+.memory-card header { display: flex; flex-wrap: wrap; align-items: center; column-gap: 0.5rem; min-height: 2.1rem; padding-block: 0.2rem; background: var(--ink); color: #16161a; transition: background-color 0.25s }
+.memory-card header > * { display: flex; align-items: center; gap: 0.5rem }
+.memory-card header > div { margin-left: auto }
+.memory-card h3 svg { flex: none; font-size: 0.9em }
+.memory-card h3 { margin: 0; color: inherit; font: bold 1.1rem var(--font-script) }
 .memory-card header button { display: flex; margin-right: -0.2rem; padding: 0.3rem; color: inherit }
 .memory-card.lost h3 { text-decoration: line-through }
 .memory-card footer { display: flex; align-items: center; justify-content: space-between; padding-block: 0.15rem 0.65rem }

@@ -47,16 +47,20 @@ view CardTile(id: CardId, card: Card) {
     class.wiped={card.is_wiped}
   >
     <header>
-      if card.kind == :drive { <Icon name={icons.hard_drive}/> }
-      <h3>{card.label}</h3>
-      <span class="take-count">{session.film.takes_on(id).with_noun("take", "takes")}</span>
-      <button
-        class="plain"
-        aria-label="Edit {card.kind.name} {card.label}"
-        on.click={forms.open(:card(card.kind, id))}
-      >
-        <Icon name={icons.pencil}/>
-      </button>
+      <h3>
+        if card.kind == :drive { <Icon name={icons.hard_drive}/> }
+        {card.label}
+      </h3>
+      <div>
+        <span class="take-count">{session.film.takes_on(id).with_noun("take", "takes")}</span>
+        <button
+          class="plain"
+          aria-label="Edit {card.kind.name} {card.label}"
+          on.click={forms.open(:card(card.kind, id))}
+        >
+          <Icon name={icons.pencil}/>
+        </button>
+      </div>
     </header>
     <p class="stake" class.one-card={@at_stake > 0}>{describe_stake(card.is_lost, @at_stake)}</p>
     if outlook.to_back_up_first.has(id) {

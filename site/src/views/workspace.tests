@@ -71,3 +71,32 @@ test "a feature film can be backed up and wiped" {
   tab.click("What if RAID is unreadable?")
   expect totals(tab) == "360 840 0"
 }
+
+test "a label of 12 characters stays on one row, even with a count of over 1,000 takes" {
+  set_time_limit(120s)
+  var film = Production("INT. HALL\n\nANN\nHi.\n\n".repeat(86))
+  for scene in 0..86 {
+    for setup in 0..12 { film.add_take(scene, drawn("|", setup: "{setup}")) }
+  }
+
+  film.rename_card(CardId(0), "A001_0108_R2")
+  film.add_card("SHUTTLE WEST", kind: :drive)
+  film.back_up(CardId(0), CardId(-1))
+  film.mark_checked(CardId(0), CardId(-1))
+  tab = open_film(film)
+  for width in [1440, 1024, 390] {
+    tab.resize(width, 900)
+    if width == 390 { tab.click("Cards") }
+    expect tab.texts(css(".take-count")) == ["1,032 takes", "1,032 takes"]
+    for tile in [".drive", ".memory-card:not(.drive)"] {
+      expect tab.bounding_box(css("{tile} h3")).height < 30.0
+      for part in ["h3", ".take-count", "button"] { expect fits_in_tile(tab, tile, part) }
+    }
+  }
+}
+
+fn fits_in_tile(tab: BrowserTab, tile: Str, part: Str) -> Bool {
+  outer = tab.bounding_box(css(tile))
+  inner = tab.bounding_box(css("{tile} header {part}"))
+  outer.x <= inner.x and inner.x + inner.width <= outer.x + outer.width
+}
