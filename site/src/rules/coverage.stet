@@ -1,5 +1,5 @@
 // Decides whether the editor has a picture of a line, and how many places that rests on.
-import ./cards { CardId, Cards, is_readable, marked }
+import ./cards { CardId, Cards, marked }
 import ./places { has_place, has_place_unless_lost, is_on_two_drives, is_place, place_besides }
 import ./takes { Slate, Take }
 
@@ -12,6 +12,9 @@ pub fn is_shot(clips: [Take], held: Cards) -> Bool {
   claim result == any clip in clips {
     any id: CardId { is_place(clip, marked(held, id, false), id) }
   }
+
+  // The harm would be a scene that's set apart though the editor has some of it.
+  claim if any clip in clips { has_place(clip, held) } { result }
 
   clips.any(clip => has_place_unless_lost(clip, held))
 }
@@ -84,12 +87,19 @@ pub fn is_source(clip: Take, held: Cards, line: Int) -> Bool {
   clip.shows(line) and has_place(clip, held)
 }
 
+// The harm would be a loss that folds a scene's reshoots away.
+pub proof fn a_loss_sets_no_scene_apart(clips: [Take], held: Cards, id: CardId) {
+  claim is_shot(clips, marked(held, id, true)) == is_shot(clips, held)
+}
+
 // Losing a card or a drive costs exactly the lines that were said to depend on it, and never gains
 // one.
 pub proof fn cost_of_losing_a_card(clips: [Take], held: Cards, line: Int, id: CardId) {
   claim (coverage_of(clips, marked(held, id, true), line) == :unseen)
     == (coverage_of(clips, held, line) == :unseen
       or coverage_of(clips, held, line) == :one_place(id))
+
+  a_loss_sets_no_scene_apart(clips, held, id)
 }
 
 // Marking a card or a drive lost is the same as striking out its takes, and no others.
@@ -163,10 +173,7 @@ pub proof fn a_spare_card_changes_no_verdict(
   line: Int,
   id: CardId,
 ) {
-  require every other: CardId {
-    other == id or is_readable(after, other) == is_readable(before, other)
-  }
-
+  require every other: CardId { other == id or after.get(other) == before.get(other) }
   require every clip in clips {
     not clip.is_checked_on(id) and (clip.slate.card != id or is_on_two_drives(clip, before))
   }

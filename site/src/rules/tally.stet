@@ -1,6 +1,9 @@
 // Counts a script's lines by their coverage.
 import ./cards { CardId, Cards, marked }
-import ./coverage { Coverage, cost_of_losing_a_card, coverage_of, depends_on, is_seen, is_shot }
+import ./coverage {
+  Coverage, a_loss_sets_no_scene_apart, cost_of_losing_a_card, coverage_of, depends_on, is_seen,
+  is_shot,
+}
 import ./scenes { Scene }
 import ./takes { Take }
 
@@ -114,6 +117,7 @@ proof fn lists_each_line(script: [Scene]) {
 pub proof fn a_loss_costs_what_was_said(before: Tally, after: Tally, id: CardId) {
   require after.is_of(before.script, marked(before.held, id, true))
   claim after.unseen() == before.unseen() + before.only_on(id)
+  claim after.not_shot() == before.not_shot()
 
   prove every spot in lines_of(before.script) {
     (coverage_of(spot.clips, after.held, spot.line) == :unseen)
@@ -121,5 +125,11 @@ pub proof fn a_loss_costs_what_was_said(before: Tally, after: Tally, id: CardId)
         or coverage_of(spot.clips, before.held, spot.line) == :one_place(id))
   } by {
     cost_of_losing_a_card(spot.clips, before.held, spot.line, id)
+  }
+
+  prove every spot in lines_of(before.script) {
+    is_shot(spot.clips, after.held) == is_shot(spot.clips, before.held)
+  } by {
+    a_loss_sets_no_scene_apart(spot.clips, before.held, id)
   }
 }
