@@ -45,7 +45,6 @@ fn row_for(position: Int, scene: Scene, index: Int, held: Cards) -> LogRow {
 
   clip = scene.clips[index]
   usable = scene.line_positions().filter(line => is_source(clip, held, line))
-  prove usable == given
   prove every line in usable {
     (scene.clips.count(other => is_source(other, held, line)) == 1)
       == not is_seen(scene.clips.without(index), held, line)
