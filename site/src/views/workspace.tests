@@ -3,7 +3,7 @@ import test_tabs { BrowserTab, css, open_tab, wait }
 import ../rules/cards { CardId, ids_of }
 import ../rules/fixtures { drawn }
 import ../rules/production { Production }
-import ../steps { back_up, totals }
+import ../steps { back_up, exported, not_shot_titles, reshoot_titles, totals }
 
 with test_tabs
 
@@ -70,6 +70,21 @@ test "a feature film can be backed up and wiped" {
   expect totals(tab) == "360 0 840"
   tab.click("What if RAID is unreadable?")
   expect totals(tab) == "360 840 0"
+}
+
+test "with 12 of 90 scenes shot, only the four real reshoots are listed as such" {
+  set_time_limit(120s)
+  var film = Production("INT. HALL\n\n{"ANN\nHi.\n\n".repeat(13)}".repeat(90))
+  for scene in 9..21 {
+    film.add_take(scene, drawn(if scene % 3 == 0 { "||||||||||||~" } else { "|||||||||||||" }))
+  }
+
+  tab = open_film(film)
+  expect totals(tab) == "4 152 0 1014"
+  expect reshoot_titles(tab) == [10, 13, 16, 19].map(number => "Scene {number}, line 13")
+  expect not_shot_titles(tab).size == 78
+  expect exported(tab, "Lined script, to print (HTML)").contains("Not shot yet: 78 scenes")
+  expect exported(tab, "Reshoot list (CSV)").split_text("Not shot yet").list().size - 1 == 78
 }
 
 test "a label of 12 characters stays on one row, even with a count of over 1,000 takes" {
