@@ -353,3 +353,31 @@ test "so is one inside the brackets of action that introduces somebody" {
   expect parse("INT. HALL\n\nMARA (thirties, in a\n# Act one\nwet coat) steers").scenes[0].ending
     == ["MARA (thirties, in a", "wet coat) steers"]
 }
+
+test "a dot after a word like a scene's number doesn't make action a heading" {
+  source = """
+    INT. HALL - DAY
+
+    2 SHOTS RING OUT.
+
+    3 men count to 3
+
+    M1911 .45 on the table.
+
+    ANN
+    5 BY 5
+
+    A2 SERIES OF SHOTS A2
+    BOB
+    Hi.
+
+    7 .THE VOID
+
+    ANN
+    Bye.
+    """
+  expect headings(source) == ["1|INT. HALL - DAY", "A2|SERIES OF SHOTS", "7|THE VOID"]
+  expect parse(source).scenes.map(scene => scene.lines.size) == [1, 1, 1]
+  lead_in: List<Text> = ["2 SHOTS RING OUT.", "3 men count to 3", "M1911 .45 on the table."]
+  expect parse(source).scenes[0].lines == [Line { speaker: "ANN", words: "5 BY 5", lead_in }]
+}

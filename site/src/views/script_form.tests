@@ -344,3 +344,36 @@ test "a heading right under a transition or a speech opens a scene" {
   expect tab.texts(css(".speech p")) == ["ANN Out.", "BOB Wait.", "ANN Drive."]
   expect not_shot_titles(tab) == ["Scene 1, line 1", "Scene 2, line 1", "Scene 7, line 1"]
 }
+
+test "a take of one scene doesn't cover the montage or the I./E. scene after it" {
+  source = """
+    12 INT. HALL - DAY 12
+
+    ANN
+    One.
+
+    12 CONTINUED: 12
+
+    ANN
+    Two.
+
+    13 MONTAGE 13
+
+    ANN
+    Three.
+
+    14 OMITTED 14
+
+    15 I./E. CAR - DAY 15
+
+    BOB
+    Four.
+    """
+  tab = open_form("New film from a script…")
+  tab.paste("Screenplay", source)
+  expect tab.texts(css(".reading")) == ["4 scenes and 4 lines, spoken by ANN, BOB."]
+  for step in ["Start lining", "New take in scene 12", "Log take"] { tab.click(step) }
+  expect tab.texts(css("#scene-1 h2")) == ["13 MONTAGE"]
+  expect totals(tab) == "0 2 0 2"
+  expect not_shot_titles(tab) == ["Scene 13, line 1", "Scene 15, line 1"]
+}
