@@ -1,3 +1,5 @@
+import ./scenes { speakers_of }
+
 fn headings(source: Str) -> List<Text> {
   parse(source).scenes.map(scene => "{scene.number}|{scene.heading}")
 }
@@ -380,4 +382,69 @@ test "a dot after a word like a scene's number doesn't make action a heading" {
   expect parse(source).scenes.map(scene => scene.lines.size) == [1, 1, 1]
   lead_in: List<Text> = ["2 SHOTS RING OUT.", "3 men count to 3", "M1911 .45 on the table."]
   expect parse(source).scenes[0].lines == [Line { speaker: "ANN", words: "5 BY 5", lead_in }]
+}
+
+// What a row is, when it has a blank one above it.
+type Opens = always | if_number_is_new | no_scene
+
+// % stands for a scene's number, and & for another.
+table NumberedRow | text: Str             | opens: Opens      | heading: Str {
+  hall            | "% INT. HALL %"       | :always           | "INT. HALL"
+  car             | "% I/E CAR"           | :always           | "I/E CAR"
+  dotted_car      | "% i./e. car %"       | :always           | "I./E. CAR"
+  tagged_car      | "I./E. CAR #%#"       | :always           | "I./E. CAR"
+  forced          | "% .the void"         | :always           | "THE VOID"
+  forced_accent   | "%. .ÉTÉ"             | :always           | "ÉTÉ"
+  forced_digit    | ".45 RANGE #%#"       | :always           | "45 RANGE"
+  montage         | "% MONTAGE %"         | :if_number_is_new | "MONTAGE"
+  continued       | "%  CONTINUED: (2) %" | :if_number_is_new | "CONTINUED: (2)"
+  starred         | "%.\tOMITTED\t%. *"   | :if_number_is_new | "OMITTED"
+  one_dot         | "%. McKAY'S DREAM %"  | :if_number_is_new | "MCKAY'S DREAM"
+  tagged          | "% DAY 2 #%#"         | :if_number_is_new | "DAY 2"
+  shots           | "% SHOTS RING OUT."   | :no_scene         | ""
+  counting        | "% men count to %"    | :no_scene         | ""
+  score           | "% BEATS &"           | :no_scene         | ""
+  glued           | "% BEATS X%"          | :no_scene         | ""
+  sum             | "% + %"               | :no_scene         | ""
+  twice           | "% %"                 | :no_scene         | ""
+  pistol          | "% .45 on the table." | :no_scene         | ""
+  spaced          | "% . And then."       | :no_scene         | ""
+  not_a_number    | "ONE BY ONE"          | :no_scene         | ""
+}
+
+table SceneNumber | text: Str {
+  zero            | "0"
+  one             | "1"
+  inserted        | "A1"
+  appended        | "12B"
+}
+
+test "each speech is in the scene of the last heading above it, and no other row opens one" (
+  rows: List<(NumberedRow, SceneNumber, Bool)>,
+) {
+  var source = "", expected = List<(Text, Text, Int)>()
+  if each(false, true) {
+    source.add("ANN\nCold open.\n\n")
+    expected.push(("0", "OPENING", 1))
+  }
+
+  for (row, number, has_outline) in rows {
+    written = row.text.replace("%", number.text).replace("&", "99")
+    is_new = expected.all(scene => scene.0 != number.text)
+    if row.opens == :always or (row.opens == :if_number_is_new and is_new) {
+      expected.push((number.text, row.heading, 0))
+      source.add(if has_outline { "{written}\n= Later.\n" } else { "{written}\n" })
+    } else {
+      source.add("{written}\n\n")
+    }
+
+    // With no blank row above it, the same row is spoken, unless it has INT. or EXT.
+    if expected.is_empty() { continue }
+    source.add(if row == :hall { "ANN\nHi.\n\n" } else { "ANN\n{written}\n\n" })
+    expected[expected.size - 1].2 += 1
+  }
+
+  scenes = parse(source).scenes
+  expect scenes.map(scene => (scene.number, scene.heading, scene.lines.size)) == expected
+  expect scenes.all(scene => speakers_of(scene.lines) == ["ANN"])
 }
