@@ -5,31 +5,42 @@ import ./scenes { Line, Scene }
 pub data Screenplay { title: Text, scenes: List<Scene> }
 
 const heading_starts: List<Text> = [
-  "INT.", "EXT.", "EST.", "INT ", "EXT ", "INT/EXT", "EXT/INT", "I/E",
+  "INT.", "EXT.", "EST.", "INT ", "EXT ", "INT/EXT", "EXT/INT", "I/E", "I./E.",
 ]
 
 // Any text can be read, since whatever isn't a heading or a speech is action.
 pub fn parse(source: Str) -> Screenplay {
   // Stars go first, so that a note with a star beside it still has its row to itself.
   unstarred = source.split_text("\n").map(row => without_star(row)).join("\n")
-  var blocks = paragraphs(without(without(unstarred, :cut), :note))
-  var title = "Untitled"
-  if blocks.first() is some(first) and title_in(first) is some(found) {
-    title = found
-    _ = blocks.remove(0)
+  var found: List<Scene> = [Scene { number: "0", heading: "OPENING" }]
+  var title = "Untitled", is_first = true
+  for run in runs_of_rows(without(without(unstarred, :cut), :note)) {
+    var from = 0
+    while from < run.size {
+      paragraph = first_paragraph(run[from..], found, is_first)
+      from += paragraph.size + 1
+      if paragraph.is_empty() { continue }
+      if is_first and title_in(paragraph, found) is some(written) {
+        title = written
+      } else {
+        add_paragraph(edit found, paragraph)
+      }
+
+      is_first = false
+    }
   }
 
-  var found_scenes: List<Scene> = [Scene { number: "0", heading: "OPENING" }]
-  for block in blocks { add_paragraph(edit found_scenes, block) }
+  Screenplay { title, scenes: without_silent_opening(found) }
+}
 
-  // What stands before the first heading is only a scene if somebody speaks in it.
-  if found_scenes[0].lines.is_empty() { _ = found_scenes.remove(0) }
-  Screenplay { title, scenes: found_scenes }
+// What stands before the first heading is only a scene if somebody speaks in it.
+fn without_silent_opening(found: [Scene]) -> [Scene] {
+  if found[0].lines.is_empty() { found[1..] } else { found }
 }
 
 fn add_paragraph(edit found: List<Scene>, paragraph: [Text]) {
   var body = paragraph
-  if scene_headed(paragraph[0], found.size) is some(opened) {
+  if scene_headed(paragraph[0], found) is some(opened) {
     found.push(opened)
     body = paragraph[1..]
   }
@@ -44,24 +55,15 @@ fn add_paragraph(edit found: List<Scene>, paragraph: [Text]) {
   }
 }
 
-// An outline's row is left out, and parts two paragraphs, unless it's in a speech. No paragraph is
-// empty.
-fn paragraphs(source: Str) -> List<List<Text>> {
-  var found = List<List<Text>>()
-  for run in runs_of_rows(source) {
-    var rest = run[..]
-    while rest.find_where(row => is_outline(row)) is some(at) {
-      // A title page in capitals could pass for a speech.
-      is_title_page = found.is_empty() and title_in(rest[..at]) is not none
-      if has_speech(rest) and not is_title_page { break }
-      if at > 0 { found.push(rest[..at]) }
-      rest = rest[at + 1..]
-    }
+// An outline's row is left out, and ends a paragraph, unless it's in a speech.
+fn first_paragraph(rows: [Text], found: [Scene], is_first: Bool) -> [Text] {
+  from rows
 
-    if not rest.is_empty() { found.push(rest) }
-  }
+  at = rows.find_where(row => is_outline(row)) else return rows
 
-  found
+  // A title page in capitals could pass for a speech.
+  is_title_page = is_first and title_in(rows[..at], found) is not none
+  if has_speech(rows, found) and not is_title_page { rows } else { rows[..at] }
 }
 
 // Splits the text at its blank rows and page breaks, and above each heading that needs neither.
@@ -83,8 +85,8 @@ fn is_outline(row: Str) -> Bool {
 }
 
 // Whether the rows are a speech, after any heading. An outline's row in capitals isn't a name.
-fn has_speech(rows: [Text]) -> Bool {
-  body = if scene_headed(rows[0], 1) is none { rows } else { rows[1..] }
+fn has_speech(rows: [Text], found: [Scene]) -> Bool {
+  body = if scene_headed(rows[0], found) is none { rows } else { rows[1..] }
   body.first() is some(name) and not is_outline(name) and speech_in(body) is not none
 }
 
@@ -128,8 +130,8 @@ fn without(source: Str, kind: Passage) -> Text {
 fn is_blank(text: Str) -> Bool { unicode.trim(text).is_empty() }
 
 // The title follows "Title:", on the same row or the next. A scene is never the title page.
-fn title_in(rows: [Text]) -> Text? {
-  if scene_headed(try rows.first(), 1) is not none { return none }
+fn title_in(rows: [Text], found: [Scene]) -> Text? {
+  if scene_headed(try rows.first(), found) is not none { return none }
   at = try rows.find_where(row => row.lower_ascii().starts_with("title:"))
   beside = rows[at].cut(':').1 else ""
   written = if beside.is_blank() { try rows.get(at + 1) } else { beside }
@@ -137,22 +139,42 @@ fn title_in(rows: [Text]) -> Text? {
   if title.is_blank() { none } else { title.trim() }
 }
 
-// A heading that has no number of its own gets `position`.
-fn scene_headed(row: Str, position: Int) -> Scene? {
+// `found` has the scenes above the row, from the opening on. A heading that has no number of its
+// own gets its position there.
+fn scene_headed(row: Str, found: [Scene]) -> Scene? {
   (written_number, heading) = split_number(row)
-  number: Text = written_number else "{position}"
+  number: Text = written_number else "{found.size}"
   if heading.strip_prefix(".") is some(forced)
-      and not forced.is_empty()
-      and not forced.trim().starts_with(".") {
+      and can_be_forced(forced, starts_with_scene_number(row)) {
     return Scene { number, heading: unicode.upper(forced) }
   }
 
   capitals = unicode.upper(heading)
   if heading_starts.any(start => capitals.starts_with(start)) {
-    Scene { number, heading: capitals }
-  } else {
-    none
+    return Scene { number, heading: capitals }
   }
+
+  // A page break repeats a scene's number, as in "12 CONTINUED: 12".
+  scene = try scene_between_numbers(row)
+  is_repeat = without_silent_opening(found).any(earlier => earlier.number == scene.number)
+  if is_repeat { none } else { scene }
+}
+
+// Whether a dot before this text makes it a heading. It doesn't in "M1911 .45", or in an ellipsis.
+fn can_be_forced(text: Str, follows_number: Bool) -> Bool {
+  first = text.char_list().first() else return false
+  if follows_number { unicode.is_letter(first) } else { not text.trim().starts_with(".") }
+}
+
+// A row such as "13 MONTAGE 13" has only its numbers to show that it's a heading.
+fn scene_between_numbers(row: Str) -> Scene? {
+  if not starts_with_scene_number(row) { return none }
+  [first, _, .., last] = row.words().list() else return none
+  number = first.strip_suffix(".") else first
+  between = row[first.size..row.size - last.size].trim()
+  is_closed = last == number or last == "{number}." or last == "#{number}#"
+  if not is_closed or not is_in_capitals(between) { return none }
+  Scene { number, heading: unicode.upper(between) }
 }
 
 // Other headings could be a row of dialogue or action that happens to begin like one.

@@ -288,8 +288,16 @@ test "INT. or EXT. opens a scene with or without a blank row, whatever is around
 }
 
 test "any other heading needs a blank row above it" {
-  place =
-    each("int. attic", "Ext. ROOF", "INT ATTIC", "EST. TOWN", "INT/EXT. VAN", "I/E VAN", ".VOID")
+  place = each(
+    "int. attic",
+    "Ext. ROOF",
+    "INT ATTIC",
+    "EST. TOWN",
+    "INT/EXT. VAN",
+    "I/E VAN",
+    "I./E. VAN",
+    ".VOID",
+  )
   row = each("", "7 ") + place
   expect speeches("ANN\nSay\n{row}") == ["ANN||Say {row}"]
   expect headings("ANN\nSay\n\n{row}").size == 2
