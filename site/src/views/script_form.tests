@@ -377,3 +377,18 @@ test "a take of one scene doesn't cover the montage or the I./E. scene after it"
   expect totals(tab) == "0 2 0 2"
   expect not_shot_titles(tab) == ["Scene 13, line 1", "Scene 15, line 1"]
 }
+
+// The page wrote this when a montage was part of the scene before it, "MARTIN:" was a transition,
+// and any row from a bracket to a bracket was a direction.
+const montage_project: Str = embed "golden/montage_project.json"
+
+test "a saved take stays in its scene when a revision finds that most of its lines are a montage" {
+  tab = open_project(montage_project)
+  if each(false, true) { tab.reload() }
+  expect tab.texts(css(".script-sheet h2")) == ["12 INT. HALL - DAY"]
+  expect lane_drawing(tab, 0, 0) == "|||||" and totals(tab) == "0 5 0"
+  expect revise_to(tab, json.decode<Production>(montage_project).source)
+    == ["This removes the marks from 3 lines that are cut, moved or reworded."]
+  expect tab.texts(css("#scene-0 .lane-head b")) == ["12A-1"]
+  expect not_shot_titles(tab) == ["Scene 13, lines 1–3"]
+}
