@@ -1,3 +1,4 @@
+import json
 import ./fixtures { drawn }
 import ./production { Production }
 import ./takes { Mark }
@@ -183,4 +184,52 @@ test "cutting or adding lines passes no mark to another line without a warning" 
   no_warning = film.revise(hall_with(lines, is_cut))
   warnings = film.revise(hall_with(lines, not is_cut))
   expect warnings != no_warning or directions_shot(film.script[0]) == before
+}
+
+type Speeches = Int where 0 <= it <= 4
+
+// An earlier page took the `missed` rows for action, and the `imagined` one for a heading.
+table Slip       | saved: Str         | written: Str {
+  missed_montage | "!7 MONTAGE 7"     | "7 MONTAGE 7"
+  missed_car     | "!I./E. CAR"       | "I./E. CAR"
+  imagined       | "M1911 .FORTYFIVE" | "M1911 .45"
+}
+
+// A scene has `above` speeches before the row that was misread, and `below` after it.
+data Misread { is_indoors: Bool, above: Speeches, slip: Slip, below: Speeches }
+
+fn speeches(label: Str, count: Int) -> Text {
+  List.filled_by(count, at => "ANN\n{label} {at}.\n\n").join("")
+}
+
+test "whichever headings a saved film had wrong, each real scene keeps its take and its own marks" (
+  first: Misread,
+  second: Misread?,
+) {
+  parts = if second is some(other) { [first, other][..] } else { [first][..] }
+  var as_saved = "", source = ""
+  for at, part in parts {
+    top = "{if part.is_indoors { "INT." } else { "EXT." }} HALL\n\n{speeches("{at}a", part.above)}"
+    rest = "\n\n{speeches("{at}b", part.below)}"
+    as_saved.add(top + part.slip.saved.replace("7", "{70 + at}") + rest)
+    source.add(top + part.slip.written.replace("7", "{70 + at}") + rest)
+  }
+
+  var film = Production(as_saved)
+  for at, scene in copy film.script {
+    film.add_take(at, drawn("|".repeat(scene.lines.size), setup: "{scene.heading} {at}"))
+  }
+
+  shot = film.script.filter(scene => scene.heading.ends_with("HALL"))
+  film =
+    json.decode<Production>(json.encode(film).replace(json.encode(as_saved), json.encode(source)))
+  warnings = film.revise(source)
+  expect warnings.moves.is_empty()
+  expect warnings.lost.lined_speeches == parts.sum(part => part.below)
+  halls = film.script.filter(scene => scene.heading.ends_with("HALL"))
+  for at, part in parts {
+    joined = if part.slip == :imagined { part.below } else { 0 }
+    marks = "|".repeat(part.above) + ".".repeat(joined)
+    expect halls[at].clips == [drawn(marks, setup: shot[at].clips[0].slate.setup)]
+  }
 }
