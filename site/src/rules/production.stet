@@ -6,6 +6,7 @@ import ./copies { each_take, is_to_copy, with_backups }
 import ./coverage { a_spare_card_changes_no_verdict, coverage_of }
 import ./pens { Pen, with_stroke }
 import ./places { is_place }
+import ./rereading { as_read_today }
 import ./revision { are_within, speeches_lost, stay_in_place, takes_lost, with_takes_carried }
 import ./saved_stars { with_stars_cleared }
 import ./scene_pairs { pair_scenes }
@@ -403,7 +404,7 @@ fn Production.check_drive(self, id: CardId) {
 // film, to show the warnings first.
 pub fn Production.revise(edit self, source: Str) -> Warnings {
   spec before = with_stars_cleared(old @script, old @source)
-  spec pairs = pair_scenes(before, screenplay.parse(source).scenes)
+  spec pairs = pair_scenes(as_read_today(before, old @source), screenplay.parse(source).scenes)
   claim identical(@cards, old @cards)
   claim @source == source and @title == screenplay.parse(source).title
   claim @script == with_takes_carried(before, screenplay.parse(source).scenes, pairs)
@@ -418,7 +419,7 @@ pub fn Production.revise(edit self, source: Str) -> Warnings {
 
   draft = screenplay.parse(source)
   cleared = with_stars_cleared(@script, @source)
-  origins = pair_scenes(cleared, draft.scenes)
+  origins = pair_scenes(as_read_today(cleared, @source), draft.scenes)
   @script = with_takes_carried(cleared, draft.scenes, origins)
   @title = draft.title
   @source = source

@@ -233,3 +233,11 @@ test "whichever headings a saved film had wrong, each real scene keeps its take 
     expect halls[at].clips == [drawn(marks, setup: shot[at].clips[0].slate.setup)]
   }
 }
+
+test "an imagined scene's take isn't deleted if the real scene has none of its own" {
+  var film = Production("INT. HALL\n\nM1911 .FORTYFIVE\n\nANN\nHi.")
+  film.add_take(1, drawn("|"))
+  film = json.decode<Production>(json.encode(film).replace(".FORTYFIVE", ".45"))
+  expect film.revise(copy film.source).moves.map(move => move.to.heading) == ["INT. HALL"]
+  expect film.script.map(scene => scene.clips) == [[drawn("|")]]
+}
