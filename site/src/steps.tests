@@ -91,6 +91,14 @@ pub fn open_with_unshot_scenes() -> BrowserTab {
   tab
 }
 
+pub fn start_film(source: Str) -> BrowserTab {
+  tab = open_tab("/")
+  for step in ["Film", "New film from a script…"] { tab.click(step) }
+  tab.paste("Screenplay", source)
+  tab.click("Start lining")
+  tab
+}
+
 pub fn copies_listed(tab: BrowserTab) -> List<Text> { tab.texts(css(".copy-count")) }
 
 pub fn to_back_up_first(tab: BrowserTab) -> List<Text> {

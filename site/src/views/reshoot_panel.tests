@@ -2,7 +2,7 @@ import csv
 import test_tabs { BrowserTab, css, open_tab, role }
 import ../steps {
   add_drive, back_up, exported, harbor_office, not_shot_titles, open_with_unshot_scenes,
-  reshoot_titles, totals, verdicts,
+  reshoot_titles, start_film, totals, verdicts,
 }
 
 with test_tabs
@@ -145,4 +145,39 @@ test "a scene stays shot when its card is wiped, and when its drives are then lo
   expect totals(tab) == "7 8 10 1"
   expect causes(tab, 1)
     == ["Card A001 wiped", "Drive RAID lost", "Drive SHUTTLE lost", "Never shot"]
+}
+
+test "a scene stays a reshoot when its card is wiped, and its copies and drives are removed" {
+  set_time_limit(120s)
+  tab = start_film("INT. HALL - DAY\n\nANN\nOne.")
+  for step in ["New take in scene 1", "Log take"] { tab.click(step) }
+  for drive in ["RAID", "SHUTTLE"] {
+    add_drive(tab, drive)
+    back_up(tab, "A001", drive)
+    tab.click("Mark checked: A001 on {drive}")
+  }
+
+  for step in ["A001 is wiped", "RAID is lost", "SHUTTLE is lost"] { tab.click(step) }
+  expect totals(tab) == "1 0 0"
+  for drive in ["RAID", "SHUTTLE"] {
+    for step in ["Remove the copy of A001 on {drive}", "Edit drive {drive}", "Remove"] {
+      tab.click(step)
+    }
+  }
+
+  for _ in 0..2 {
+    expect tab.count(css(".drive")) == 0
+    expect totals(tab) == "1 0 0" and group_heading(tab).is_empty()
+    expect reshoot_titles(tab) == ["Scene 1, line 1"] and causes(tab, 1) == ["Card A001 wiped"]
+    tab.reload()
+  }
+
+  rows = csv.rows(exported(tab, "Reshoot list (CSV)"), ',')
+  expect rows[1..].map(row => row.join("|"))
+    == ["1|INT. HALL - DAY|1|1|ANN|1A|Card A001 wiped|ANN: One."]
+  printed = exported(tab, "Lined script, to print (HTML)")
+  expect printed.contains("Reshoots: 1") and printed.contains("Card A001 wiped")
+  expect not printed.contains("Not shot")
+  for step in ["Edit take 1A-1", "Delete"] { tab.click(step) }
+  expect totals(tab) == "0 0 0 1"
 }

@@ -2,7 +2,7 @@ import csv
 import json
 import test_tabs { BrowserTab, css, open_tab, role }
 import ../sample/sample { sample_film }
-import ../steps { exported, lane_drawing, not_shot_titles, reshoot_titles, totals }
+import ../steps { exported, lane_drawing, not_shot_titles, reshoot_titles, start_film, totals }
 
 with test_tabs
 
@@ -243,13 +243,6 @@ test "a saved take stays straight on off-screen lines, and its scene stays as it
   expect tab.texts(css(".script-sheet h2")) == ["1 INT. HALL - DAY"]
   expect tab.texts(css(".speech p")) == ["ANN (O.S.) Tell them we're", "BOB (V.O.) Wait."]
   expect lane_drawing(tab, 0, 0) == "||" and totals(tab) == "0 2 0"
-}
-
-fn start_film(source: Str) -> BrowserTab {
-  tab = open_form("New film from a script…")
-  tab.paste("Screenplay", source)
-  tab.click("Start lining")
-  tab
 }
 
 test "a revision warns that a scene's take will move to another heading, if it has one" {
