@@ -73,11 +73,7 @@ fn Model.is_ready(self, card: Holder) -> Bool {
     and @shots_on(card).all(shot => @good_drives(shot).size >= 2)
 }
 
-// No loss makes a scene not shot yet.
-fn Model.is_shot(self) -> Bool {
-  recovered = Model { ..self, lost: Set() }
-  @shots.any(shot => not recovered.places(shot).is_empty())
-}
+fn Model.is_shot(self) -> Bool { @shots.size > 0 }
 
 fn Model.verdict(self, line: Int) -> Text {
   if not @is_shot() { return "Not shot" }
@@ -210,10 +206,11 @@ fn expect_agreement(film: Production, model: Model) {
   }
 }
 
-// Random steps alone would seldom get as far as a wipe, so a run starts some way along these.
+// Random steps alone would seldom get as far as a wipe, or past it, so a run starts some way along
+// these.
 const way_to_a_wipe: List<Step> = [
   :log(:wide, 0), :log(:near, 0), :log(:soft, 1), :back_up(0, 2), :back_up(0, 3), :check(0, 2),
-  :check(0, 3), :wipe(0, true),
+  :check(0, 3), :wipe(0, true), :delete(:soft), :remove_copy(0, 2),
 ]
 
 test "a film agrees with the model after every step" (steps: List<Step>) {
@@ -221,7 +218,7 @@ test "a film agrees with the model after every step" (steps: List<Step>) {
   var film = Production("INT. HALL\n\nANN\nOne.\n\nBOB\nTwo."), model = Model {}
   film.add_card("B001")
   for drive in drives { film.add_card(drive.label, kind: :drive) }
-  for step in way_to_a_wipe[..each(0, 5, 7, 8)] + steps {
+  for step in way_to_a_wipe[..each(0, 5, 7, 8, 10)] + steps {
     // The model knows a take by its setup, so it has just one of each.
     if step is :log(setup, _) and model.index_of(setup) is not none { continue }
     expect is_allowed(edit film, step) == model.apply(step)

@@ -37,7 +37,7 @@ pub spec fn depends_on(clips: [Take], held: Cards, line: Int, id: CardId) -> Boo
 }
 
 pub fn coverage_of(clips: [Take], held: Cards, line: Int) -> Coverage {
-  claim (result is :not_shot) == not is_shot(clips, held)
+  claim (result is :not_shot) == clips.is_empty()
   claim (result is :unseen) == (is_shot(clips, held) and not is_seen(clips, held, line))
   claim every id: CardId {
     (result == :one_place(id)) == depends_on(clips, held, line, id)

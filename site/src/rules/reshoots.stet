@@ -53,6 +53,9 @@ pub fn not_shot_list(script: [Scene], held: Cards) -> List<Reshoot> {
       == if scene.lines.is_empty() or is_shot(scene.clips, held) { 0 } else { 1 }
   }
 
+  // The harm would be footage that's gone, folded away as if nobody had shot it.
+  claim every entry in result { script.get(entry.scene)?.clips.is_empty() == true }
+
   claim every at in 1..result.size { result[at - 1].scene < result[at].scene }
   claim every entry in result {
     is_quoted_from(entry, script)
