@@ -1,23 +1,11 @@
 // Decides whether the editor has a picture of a line, and how many places that rests on.
 import ./cards { CardId, Cards, marked }
-import ./places { has_place, has_place_unless_lost, is_on_two_drives, is_place, place_besides }
+import ./places { has_place, is_on_two_drives, is_place, place_besides }
 import ./takes { Slate, Take }
 
-// A line with no picture is `unseen` if its scene is shot, and otherwise `not_shot`.
+// A line with no picture is `unseen` if its scene has a take, whatever has become of that take, and
+// otherwise `not_shot`.
 pub type Coverage = not_shot | unseen | one_place(CardId) | safe
-
-// Whether the scene with these takes is shot. A lost take counts, or losing a scene's only card
-// would hide its reshoots.
-pub fn is_shot(clips: [Take], held: Cards) -> Bool {
-  claim result == any clip in clips {
-    any id: CardId { is_place(clip, marked(held, id, false), id) }
-  }
-
-  // The harm would be a scene that's set apart though the editor has some of it.
-  claim if any clip in clips { has_place(clip, held) } { result }
-
-  clips.any(clip => has_place_unless_lost(clip, held))
-}
 
 // The brief's rule, with a take's places for its card.
 pub spec fn is_seen(clips: [Take], held: Cards, line: Int) -> Bool {
@@ -38,7 +26,7 @@ pub spec fn depends_on(clips: [Take], held: Cards, line: Int, id: CardId) -> Boo
 
 pub fn coverage_of(clips: [Take], held: Cards, line: Int) -> Coverage {
   claim (result is :not_shot) == clips.is_empty()
-  claim (result is :unseen) == (is_shot(clips, held) and not is_seen(clips, held, line))
+  claim (result is :unseen) == (not clips.is_empty() and not is_seen(clips, held, line))
   claim every id: CardId {
     (result == :one_place(id)) == depends_on(clips, held, line, id)
   }
@@ -62,7 +50,7 @@ pub fn coverage_of(clips: [Take], held: Cards, line: Int) -> Coverage {
   }
 
   only = source_besides(clips, held, line, none) else {
-    return if is_shot(clips, held) { :unseen } else { :not_shot }
+    return if clips.is_empty() { :not_shot } else { :unseen }
   }
 
   if source_besides(clips, held, line, only) is none { :one_place(only) } else { :safe }
@@ -87,19 +75,12 @@ pub fn is_source(clip: Take, held: Cards, line: Int) -> Bool {
   clip.shows(line) and has_place(clip, held)
 }
 
-// The harm would be a loss that folds a scene's reshoots away.
-pub proof fn a_loss_sets_no_scene_apart(clips: [Take], held: Cards, id: CardId) {
-  claim is_shot(clips, marked(held, id, true)) == is_shot(clips, held)
-}
-
 // Losing a card or a drive costs exactly the lines that were said to depend on it, and never gains
 // one.
 pub proof fn cost_of_losing_a_card(clips: [Take], held: Cards, line: Int, id: CardId) {
   claim (coverage_of(clips, marked(held, id, true), line) == :unseen)
     == (coverage_of(clips, held, line) == :unseen
       or coverage_of(clips, held, line) == :one_place(id))
-
-  a_loss_sets_no_scene_apart(clips, held, id)
 }
 
 // Marking a card or a drive lost is the same as striking out its takes, and no others.

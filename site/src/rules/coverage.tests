@@ -43,9 +43,10 @@ test "a scene stays shot when its only card is lost" {
   expect coverage_of([drawn(each("|", "~"))], three_cards(lost: [0]), 0) == :unseen
 }
 
-test "a wiped card's scene is shot while a drive has it checked, even a lost drive" {
+test "a wiped card's scene is shot, whatever has become of its copies" {
   var held = with_two_drives(lost: [3])
   held[CardId(0)].is_wiped = true
   expect coverage_of([backed_up(drawn("~"), checked: [each(3, 4)])], held, 0) == :unseen
-  expect coverage_of([backed_up(drawn("|"), unchecked: [4])], held, 0) == :not_shot
+  expect coverage_of([backed_up(drawn("|"), unchecked: [4])], held, 0) == :unseen
+  expect coverage_of([drawn("|")], held, 0) == :unseen
 }

@@ -1,19 +1,11 @@
 // Where the editor could get a take from: its card, and the drives that it's backed up to.
-import ./cards { CardId, Cards, is_readable, marked }
+import ./cards { CardId, Cards, is_readable }
 import ./takes { Backup, Take }
 
 // The ticket's rule, as it's worded there.
 pub spec fn is_place(clip: Take, held: Cards, id: CardId) -> Bool {
   is_readable(held, id)
     and (id == clip.slate.card or clip.backups.has(Backup { drive: id, is_checked: true }))
-}
-
-// The take has a place, or would have one if some lost card or drive were recovered.
-pub fn has_place_unless_lost(clip: Take, held: Cards) -> Bool {
-  claim result == any id: CardId { is_place(clip, marked(held, id, false), id) }
-
-  held.get(clip.slate.card)?.is_wiped == false
-    or clip.backups.any(backup => backup.is_checked and held.get(backup.drive)?.is_wiped == false)
 }
 
 pub fn has_place(clip: Take, held: Cards) -> Bool {

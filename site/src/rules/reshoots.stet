@@ -1,6 +1,6 @@
 // The list of shots to redo, and that of the scenes that aren't shot yet.
 import ./cards { Cards }
-import ./coverage { coverage_of, is_seen, is_shot }
+import ./coverage { coverage_of, is_seen }
 import ./scenes { Line, Scene, without_repeats }
 import ./stretches { Stretch, are_apart, runs }
 import ./takes { Take }
@@ -22,7 +22,7 @@ pub fn gaps(scene: Scene, held: Cards) -> List<Stretch> {
   claim every gap in result { 0 <= gap.first <= gap.last < scene.lines.size }
   claim every line in 0..scene.lines.size {
     (any gap in result { gap.has(line) })
-      == (is_shot(scene.clips, held) and not is_seen(scene.clips, held, line))
+      == (not scene.clips.is_empty() and not is_seen(scene.clips, held, line))
   }
 
   claim are_apart(result)
@@ -50,7 +50,7 @@ pub fn reshoot_list(script: [Scene], held: Cards) -> List<Reshoot> {
 pub fn not_shot_list(script: [Scene], held: Cards) -> List<Reshoot> {
   claim every position, scene in script {
     result.count(entry => entry.scene == position)
-      == if scene.lines.is_empty() or is_shot(scene.clips, held) { 0 } else { 1 }
+      == if scene.lines.is_empty() or not scene.clips.is_empty() { 0 } else { 1 }
   }
 
   // The harm would be footage that's gone, folded away as if nobody had shot it.
@@ -65,7 +65,7 @@ pub fn not_shot_list(script: [Scene], held: Cards) -> List<Reshoot> {
 
   var entries = List<Reshoot>()
   for position, scene in script {
-    if scene.lines.is_empty() or is_shot(scene.clips, held) { continue }
+    if scene.lines.is_empty() or not scene.clips.is_empty() { continue }
     whole = Stretch { first: 0, last: scene.lines.size - 1 }
     entries.push(Reshoot { ..entry_for(position, scene, held, whole), causes: ["Not shot yet"] })
   }

@@ -1,9 +1,6 @@
 // Counts a script's lines by their coverage.
 import ./cards { CardId, Cards, marked }
-import ./coverage {
-  Coverage, a_loss_sets_no_scene_apart, cost_of_losing_a_card, coverage_of, depends_on, is_seen,
-  is_shot,
-}
+import ./coverage { Coverage, cost_of_losing_a_card, coverage_of, depends_on, is_seen }
 import ./scenes { Scene }
 import ./takes { Take }
 
@@ -41,14 +38,14 @@ pub fn verdicts_in(scene: Scene, held: Cards) -> List<Coverage> {
 }
 
 pub fn Tally.not_shot(self) -> Int {
-  claim result == lines_of(@script).count(spot => not is_shot(spot.clips, @held))
+  claim result == lines_of(@script).count(spot => spot.clips.is_empty())
 
   @verdicts.count(verdict => verdict is :not_shot)
 }
 
 pub fn Tally.unseen(self) -> Int {
   claim result == lines_of(@script).count(spot => {
-    is_shot(spot.clips, @held) and not is_seen(spot.clips, @held, spot.line)
+    not spot.clips.is_empty() and not is_seen(spot.clips, @held, spot.line)
   })
 
   @verdicts.count(verdict => verdict is :unseen)
@@ -125,11 +122,5 @@ pub proof fn a_loss_costs_what_was_said(before: Tally, after: Tally, id: CardId)
         or coverage_of(spot.clips, before.held, spot.line) == :one_place(id))
   } by {
     cost_of_losing_a_card(spot.clips, before.held, spot.line, id)
-  }
-
-  prove every spot in lines_of(before.script) {
-    is_shot(spot.clips, after.held) == is_shot(spot.clips, before.held)
-  } by {
-    a_loss_sets_no_scene_apart(spot.clips, before.held, id)
   }
 }
