@@ -385,3 +385,17 @@ test "a saved take stays in its scene when a revision finds that most of its lin
   expect tab.texts(css("#scene-0 .lane-head b")) == ["12A-1"]
   expect not_shot_titles(tab) == ["Scene 13, lines 1–3"]
 }
+
+test "MARTIN: and OTTO: speak, but a transition doesn't" {
+  paragraphs = [
+    "INT. HALL - DAY", "MARA:\nWho is it?", "MARTIN:\nIt's me.", "OTTO:\nAnd me.",
+    "CUT TO:\nThe door.", "FADE-IN:\nA lamp.", "DISSOLVE INTO:\nRain.",
+    "!SUPER:\nThree years later", "TEO:\nCome in.",
+  ]
+  tab = start_film(paragraphs.join("\n\n"))
+  expect tab.texts(css(".cue")) == ["MARA:", "MARTIN:", "OTTO:", "TEO:"]
+  tab.click("New take in scene 1")
+  tab.click(role(:checkbox, "MARTIN:"))
+  tab.click("Log take")
+  expect totals(tab) == "1 3 0" and reshoot_titles(tab) == ["Scene 1, line 2"]
+}
