@@ -456,3 +456,20 @@ test "each speech is in the scene of the last heading above it, and no other row
   expect scenes.map(scene => (scene.number, scene.heading, scene.lines.size)) == expected
   expect scenes.all(scene => speakers_of(scene.lines) == ["ANN"])
 }
+
+const transition_words: List<Text> = ["TO", "INTO", "IN"]
+const word_pieces: List<Text> = transition_words + ["MART", "OT", "É", "E\u{301}", "R2", "McK", "N"]
+const word_gaps: List<Text> = [" ", "-", ". ", "\t", "\u{a0}", "/"]
+
+test "a row in capitals with a colon is a name, unless its last whole word makes it a transition" (
+  others: List<(u8, u8)>,
+  stem: u8?,
+) {
+  start = others.map(((word, gap)) => "{picked(word_pieces, word)}IN{picked(word_gaps, gap)}")
+  ending = each("TO", "INTO", "IN", "ON", "TOM")
+  last = if stem is some(piece) { picked(word_pieces, piece) + ending } else { "{ending}" }
+  name = "CUT {start.join("")}{last}{each(":", " :")}"
+  aside = each("", "(low)")
+  spoken: List<Text> = ["{name}|{aside}|Hi."]
+  expect speeches("{name} {aside}\nHi.") == if transition_words.has(last) { [] } else { spoken }
+}
