@@ -241,9 +241,15 @@ fn introduces_somebody(rows: [Text]) -> Bool {
 
 fn speaker_named(name: Str) -> Text? {
   if name.strip_prefix("@") is some(forced) { return forced }
-  is_direction =
-    name.starts_with("!") or name.starts_with(">") or name.ends_with("TO:") or name.ends_with("IN:")
+  is_direction = name.starts_with("!") or name.starts_with(">") or is_transition(name)
   if is_in_capitals(name) and not is_direction { name } else { none }
+}
+
+// "CUT TO:" and "FADE-IN:" are transitions, but "OTTO:" and "MARTIN:" are names.
+fn is_transition(row: Str) -> Bool {
+  before = row.strip_suffix(":") else return false
+  words = unicode.split_where(before, c => not unicode.is_word_char(c))
+  words.last_where(word => not word.is_empty()) is some("TO" | "INTO" | "IN")
 }
 
 fn is_in_capitals(text: Str) -> Bool { not has_small_word(text) and text != unicode.lower(text) }
