@@ -380,9 +380,12 @@ test "a saved take stays in its scene when a revision finds that most of its lin
   if each(false, true) { tab.reload() }
   expect tab.texts(css(".script-sheet h2")) == ["12 INT. HALL - DAY"]
   expect lane_drawing(tab, 0, 0) == "|||||" and totals(tab) == "0 5 0"
+  expect tab.texts(css("#line-0-0 .cue")) == ["MARA (low) I *never* loved you. (beat)"]
+
+  // MARA's line is read differently too, and her stars aren't revision stars.
   expect revise_to(tab, json.decode<Production>(montage_project).source)
-    == ["This removes the marks from 3 lines that are cut, moved or reworded."]
-  expect tab.texts(css("#scene-0 .lane-head b")) == ["12A-1"]
+    == ["This removes the marks from 4 lines that are cut, moved or reworded."]
+  expect tab.texts(css("#scene-0 .lane-head b")) == ["12A-1"] and lane_drawing(tab, 0, 0) == "..|"
   expect not_shot_titles(tab) == ["Scene 13, lines 1–3"]
 }
 
@@ -398,4 +401,34 @@ test "MARTIN: and OTTO: speak, but a transition doesn't" {
   tab.click(role(:checkbox, "MARTIN:"))
   tab.click("Log take")
   expect totals(tab) == "1 3 0" and reshoot_titles(tab) == ["Scene 1, line 2"]
+}
+
+test "words between two brackets are quoted, and lose their picture if they're reworded" {
+  source = "INT. HALL - DAY\n\nMARA\n(low) I never loved you. (beat)\nGo."
+  tab = start_film(source)
+  for step in ["New take in scene 1", "Log take", "A001 is lost"] { tab.click(step) }
+  words = "(low) I never loved you. (beat) Go."
+  expect tab.texts(css(".reshoot blockquote p")) == ["MARA {words}"]
+  expect csv.rows(exported(tab, "Reshoot list (CSV)"), ',')[1].last() == "MARA: {words}"
+  expect exported(tab, "Lined script, to print (HTML)").cut_text("</header>").0.contains(words)
+  tab.click("A001 is lost")
+  expect revise_to(tab, source.replace("never", "always"))
+    == ["This removes the marks from 1 line that's cut, moved or reworded."]
+  expect tab.texts(css(".verdict")) == ["No picture"] and totals(tab) == "1 0 0"
+}
+
+test "a line starts wavy if its words open with O.S., and a row of brackets is a direction" {
+  said = [
+    "(low) (beat)\nOne.",
+    "(O.S.) Two. (beat)\nThree.",
+    "(vo) Four.",
+    "(low) Five. (O.S.) Six.",
+  ]
+  source = "INT. HALL - DAY\n\nANN\n{said.join("\n\nANN\n")}"
+  tab = start_film(source)
+  for step in ["New take in scene 1", "Log take"] { tab.click(step) }
+  expect lane_drawing(tab, 0, 0) == "|~~|"
+  expect totals(tab) == "2 2 0" and reshoot_titles(tab) == ["Scene 1, lines 2–3"]
+  expect revise_to(tab, source.replace("(low) (beat)", "(loud)")) == []
+  expect totals(tab) == "2 2 0"
 }
