@@ -241,3 +241,36 @@ test "an imagined scene's take isn't deleted if the real scene has none of its o
   expect film.revise(copy film.source).moves.map(move => move.to.heading) == ["INT. HALL"]
   expect film.script.map(scene => scene.clips) == [[drawn("|")]]
 }
+
+// % stands for a word that's spoken. A bracket that has no partner is spoken too.
+const row_pieces: List<Text> = ["(low)", "(on TV (muted))", " ", "\u{a0}", "%", "*%*", "(%", "%)"]
+
+test "a line loses its marks if any spoken word changes, but not if only its direction does" (
+  picks: List<u8>,
+  has_star: Bool,
+) {
+  pieces = picks.map(pick => row_pieces[Int(pick) % row_pieces.size])
+  stray = each("(%", "%)")
+  row = "(low){pieces.filter(piece => piece != stray).join("")}(beat)"
+  is_spoken = row.has('%')
+  draft = "INT. HALL\n\nANN{if has_star { " *" } else { "" }}\n{row}\nGo."
+  var film = Production(draft.replace("%", "never"))
+  expect film.script[0].lines[0].words
+    == if is_spoken { "{row.replace("%", "never")} Go." } else { "Go." }
+
+  // An earlier page saved any such row as a direction.
+  is_saved_before = each(false, true)
+  if is_saved_before {
+    line = Line { speaker: "ANN", aside: row.replace("%", "never"), words: "Go." }
+    saved = json.encode(film).replace(json.encode(film.script[0].lines[0]), json.encode(line))
+    film = json.decode<Production>(saved)
+  }
+
+  film.add_take(0, drawn("|"))
+  word = each("never", "always")
+  is_lost = is_spoken and (is_saved_before or word != "never")
+  revised = draft.replace("%", word)
+  warnings = film.revise(if is_spoken { revised } else { revised.replace("low", "loud") })
+  expect warnings.lost.is_any() == is_lost
+  expect film.script[0].clips == [drawn(if is_lost { "." } else { "|" })]
+}

@@ -43,13 +43,14 @@ pub spec fn is_same_but_for_stars(saved: Scene, cleared: Scene) -> Bool {
     and every at, line in saved.lines { reads_the_same(line, cleared.lines[at]) }
 }
 
-// Only a line that has a star may change, and only in its stars, carets and spaces, and in where
-// its direction ends.
+// Only a line that has a star may change, and only in its stars, carets and spaces, and in a
+// direction that a star hid. It never gains words, which nobody may have been filmed saying.
 spec fn reads_the_same(saved: Line, cleared: Line) -> Bool {
   cleared == saved
     or ((saved.speaker + saved.aside + saved.words).has('*')
       and letters(cleared.speaker) == letters(saved.speaker)
-      and letters(cleared.aside + cleared.words) == letters(saved.aside + saved.words))
+      and letters(cleared.aside + cleared.words) == letters(saved.aside + saved.words)
+      and letters(cleared.words).size <= letters(saved.words).size)
 }
 
 spec fn letters(text: [u8]) -> [u8] { text.filter(byte => byte is not '*' | '^' | ' ' | '\t') }

@@ -30,3 +30,17 @@ test "a new take is straight on a ticked speaker's line unless a word says that 
     == [some(Mark { is_on_camera: off_screen is none })]
   expect scene.marks_for(Stretch.between(0, 0), []) == [some(Mark { is_on_camera: false })]
 }
+
+test "brackets in a line's words count just as a direction's do, but only before it's begun" (
+  word: u8,
+  is_off_screen: Bool,
+) {
+  brackets = "({picked(if is_off_screen { off_screen_words } else { other_words }, word)})"
+  opening = ["%", "% Hi.", "%Hi. (beat)\nGo.", "(low) % Hi.", "(low)\n%\nHi.", "(a (b),\nc) %\nHi."]
+  later = ["Hi. %", "Hi.\n%\nGo.", "(low) Hi. %\nGo.", "(low)\nHi. % Go.", "(low), % Hi."]
+  for at, rows in opening[..] + later[..] {
+    scene = screenplay.parse("ANN\n{rows.replace("%", brackets)}").scenes[0]
+    expect scene.marks_for(Stretch.between(0, 0), ["ANN"])
+      == [some(Mark { is_on_camera: not is_off_screen or at >= opening.size })]
+  }
+}
