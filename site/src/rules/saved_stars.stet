@@ -62,10 +62,16 @@ fn cleared_lines(saved: [Line], reread: [Line]) -> List<Line> {
 
   var lines: List<Line> = saved
   for at, origin in pair_lines(saved.map(wording), reread.map(wording)) {
-    if origin is some(was) and has_star(saved[was]) { lines[was] = reread[at] }
+    was = origin else continue
+    gains_words = spoken_size(reread[at]) > spoken_size(saved[was])
+    if has_star(saved[was]) and not gains_words { lines[was] = reread[at] }
   }
 
   lines
+}
+
+fn spoken_size(line: Line) -> Int {
+  line.words.bytes.count(byte => byte is not '*' | '^' | ' ' | '\t')
 }
 
 fn has_star(line: Line) -> Bool {

@@ -10,10 +10,28 @@ pub data Line is Json { speaker: Text, words: Text, aside: Text = "", lead_in: L
 
 // One dot doesn't part two words, or S.O.S. would have O.S. in it. An ellipsis does.
 pub fn Line.is_off_screen(self) -> Bool {
-  direction = @aside.replace("..", " ").replace(".", "").upper_ascii()
+  brackets = "{@aside} {opening_brackets(@words)}"
+  direction = brackets.replace("..", " ").replace(".", "").upper_ascii()
   unicode
     .split_where(direction, c => not unicode.is_word_char(c))
     .any(word => word is "OS" | "OC" | "VO")
+}
+
+// The pairs of brackets that come before anything else, such as "(low) (beat)".
+pub fn opening_brackets(text: Str) -> Str {
+  var depth = 0, end = 0
+  for (at, letter) in unicode.char_indices(text) {
+    if letter == '(' {
+      depth += 1
+    } else if letter == ')' and depth > 0 {
+      depth -= 1
+      if depth == 0 { end = at + 1 }
+    } else if depth == 0 and not letter.is_space() {
+      break
+    }
+  }
+
+  text[..end]
 }
 
 // What has to stay the same for a line to count as the one that was shot.

@@ -1,6 +1,6 @@
 // Reads a screenplay that's written in Fountain, or laid out in the usual way as plain text.
 import unicode
-import ./scenes { Line, Scene }
+import ./scenes { Line, Scene, opening_brackets }
 
 pub data Screenplay { title: Text, scenes: List<Scene> }
 
@@ -214,7 +214,7 @@ fn speech_in(rows: [Text]) -> Line? {
   name = cue.cut('(').0
   speaker = try speaker_named(name.trim())
 
-  has_direction = rows.size > 2 and rows[1].starts_with("(") and rows[1].ends_with(")")
+  has_direction = rows.size > 2 and opening_brackets(rows[1]) == rows[1]
   words_from = if has_direction { 2 } else { 1 }
   aside = "{cue[name.size..]} {rows[1..words_from].join(" ")}"
   Line { speaker, aside: aside.trim(), words: rows[words_from..].join(" ") }
