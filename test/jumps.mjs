@@ -27,7 +27,7 @@ async function expectInView(page, scene, line) {
   assert(seen.isClear, `scene ${scene}, line ${line} is hidden, at ${Math.round(seen.top)} pixels`)
 }
 
-await withPage(async page => {
+async function testExamples(page) {
   // Short scenes.
   await page.resize(1440, 900)
   await startFilm(page, 30, 2)
@@ -55,4 +55,91 @@ await withPage(async page => {
   await startFilm(page, 90, 13)
   for (const name of ['Reshoots', 'Not shot yet: 90 scenes', 'Scene 45, lines 1–13']) await page.press(name)
   await expectInView(page, 45, 1)
+}
+
+// The draws are the same on every run.
+let seed = 1
+const below = limit => (seed = seed * 48271 % 2147483647) % limit
+const oneOf = choices => choices[below(choices.length)]
+
+// Scenes of every height and width, some with a heading that wraps. Each take is wavy on the last line.
+function drawnScene(number) {
+  const lines = listOf(oneOf([1, 2, 3, 8, 30]), line => ({
+    speaker: 'ANN',
+    words: `Line ${line}. `.repeat(oneOf([1, 1, 4])),
+    lead_in: listOf(oneOf([0, 0, 0, 1, 12]), () => 'They wait.'),
+  }))
+  const clips = listOf(oneOf([0, 0, 1, 14]), take => ({
+    slate: { setup: 'A', number: take, card: 0, shot: 'Wide two-shot' },
+    marks: listOf(lines.length, line => ({ is_on_camera: line < lines.length })),
+  }))
+  return { number: `${number}`, heading: `INT. ${'THE FAR ROOM, '.repeat(oneOf([1, 1, 7]))}DAY`, lines, clips }
+}
+
+async function openFilm(page, script) {
+  await page.load()
+  await page.run(text => {
+    const chosen = new DataTransfer()
+    chosen.items.add(new File([text], 'film.json'))
+    const input = document.querySelector('input[type=file]')
+    input.files = chosen.files
+    input.dispatchEvent(new Event('change', { bubbles: true }))
+  }, JSON.stringify({ title: 'Drawn', source: '', script, cards: [[0, { label: 'A001' }]] }))
+  await page.until(() => document.querySelector('dialog') !== null)
+  await page.press('Open')
+}
+
+// Presses the scene's heading or a frame in the strip, or its entry, and returns the line that's named.
+async function pressAny(page, script, scene, isPhone) {
+  const { number, lines: { length: last }, clips } = scene
+  const isShot = clips.length > 0
+  const kind = oneOf(['heading', 'frame', 'entry'])
+  if (kind === 'heading') {
+    await page.press(`Go to scene ${number}`)
+    return 1
+  }
+
+  if (kind === 'frame') {
+    const line = below(last) + 1
+    const verdict = !isShot ? 'Not shot' : line === last ? 'No picture' : 'A001 only'
+    await page.press(`Scene ${number}, line ${line}: ${verdict}`)
+    return line
+  }
+
+  if (isPhone) await page.press('Reshoots')
+  if (!await page.run(() => document.querySelector('details').open)) {
+    await page.press(`Not shot yet: ${script.filter(each => each.clips.length === 0).length} scenes`)
+  }
+
+  await page.press(`Scene ${number}, ${isShot || last === 1 ? `line ${last}` : `lines 1–${last}`}`)
+  return isShot ? last : 1
+}
+
+async function testDrawnPresses(page, width, height) {
+  const script = listOf(40, drawnScene)
+  await page.resize(width, height)
+  await openFilm(page, script)
+  let scene, line
+  for (let round = 0; round < 14; round++) {
+    if (round % 5 === 0) await page.load()
+    scene = round === 5 ? script.at(-1) : oneOf(script)
+    line = await pressAny(page, script, scene, width <= 1000)
+    await expectInView(page, scene.number, line)
+  }
+
+  // The line stays while the text wraps anew, but doesn't hold on to someone who scrolls away.
+  await page.resize(width + 150, height)
+  await expectInView(page, scene.number, line)
+  for (const deltaY of [-2000, 2000]) {
+    await page.press('Go to scene 20')
+    await page.send('Input.dispatchMouseEvent', { type: 'mouseWheel', x: width / 2, y: height - 100, deltaX: 0, deltaY })
+    await page.frames(30)
+    await page.resize(deltaY < 0 ? width : width + 150, height)
+    await assert.rejects(expectInView(page, 20, 1), /is hidden/)
+  }
+}
+
+await withPage(async page => {
+  await testExamples(page)
+  for (const [width, height] of [[1440, 900], [1024, 700], [390, 800]]) await testDrawnPresses(page, width, height)
 })
