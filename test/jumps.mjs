@@ -11,7 +11,11 @@ async function startFilm(page, scenes, lines) {
   const speeches = listOf(lines, line => `${line % 2 ? 'ANN' : 'BOB'}\nLine ${line}.\n\n`).join('')
   await page.load()
   for (const name of ['Film', 'New film from a script…']) await page.press(name)
-  await page.send('Input.insertText', { text: listOf(scenes, n => `INT. ROOM ${n} - DAY\n\n${speeches}`).join('') })
+  await page.run(source => {
+    const box = document.querySelector('textarea')
+    box.value = source
+    box.dispatchEvent(new Event('input', { bubbles: true }))
+  }, listOf(scenes, n => `INT. ROOM ${n} - DAY\n\n${speeches}`).join(''))
   await page.press('Start lining')
   await page.load()
 }
