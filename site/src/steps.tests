@@ -1,5 +1,6 @@
-// What the page tests share: ways to draw on the page, and to read back what it shows.
+// What the page tests share: ways to work the page, and to read back what it shows.
 import test_tabs { BrowserTab, css, open_tab, role }
+import ./sample/sample { sample_film }
 
 // The lines with no picture, in one place, safe, and not shot if there are any.
 pub fn totals(tab: BrowserTab) -> Text { tab.texts(css(".totals dd")).join(" ") }
@@ -68,12 +69,16 @@ pub fn back_up(tab: BrowserTab, card: Str, drive: Str) {
   tab.click(css("dialog .primary"))
 }
 
+pub fn back_up_and_check(tab: BrowserTab, card: Str, drive: Str) {
+  back_up(tab, card, drive)
+  tab.click("Mark checked: {card} on {drive}")
+}
+
 // The sample, with the drives RAID and SHUTTLE, and with A002 checked on RAID.
 pub fn open_with_a002_on_raid() -> BrowserTab {
   tab = open_tab("/")
   for label in ["RAID", "SHUTTLE"] { add_drive(tab, label) }
-  back_up(tab, "A002", "RAID")
-  tab.click("Mark checked: A002 on RAID")
+  back_up_and_check(tab, "A002", "RAID")
   tab
 }
 
@@ -82,21 +87,52 @@ pub const harbor_office = "INT. HARBOR OFFICE - DAY #11#\n\nMARA\nOne short.\n\n
 // The sample, revised to have scenes 11 and 16, which have no takes, and 15, which has no dialogue.
 pub fn open_with_unshot_scenes() -> BrowserTab {
   tab = open_tab("/")
-  for step in ["Film", "Revise the script…"] { tab.click(step) }
-  opening = tab.value("Screenplay").replace("INT. FERRY", "{harbor_office}\n\nINT. FERRY")
+  opening = sample_film().source.replace("INT. FERRY", "{harbor_office}\n\nINT. FERRY")
   ending = "EXT. QUAY - DAY #15#\n\nGulls.\n\nEXT. SLIPWAY - DUSK #16#\n\nTEO\nSame time tomorrow?"
-  tab.type("Screenplay", "")
-  tab.paste("Screenplay", "{opening}\n{ending}")
-  tab.click("Apply revision")
+  _ = revise_to(tab, "{opening}\n{ending}")
   tab
 }
 
-pub fn start_film(source: Str) -> BrowserTab {
-  tab = open_tab("/")
-  for step in ["Film", "New film from a script…"] { tab.click(step) }
+// `item` is one of the Film menu's.
+pub fn open_form(tab: BrowserTab, item: Str) {
+  tab.click("Film")
+  tab.click(item)
+}
+
+// Returns the form's account of what it read.
+pub fn start_film(tab: BrowserTab, source: Str) -> List<Text> {
+  open_form(tab, "New film from a script…")
   tab.paste("Screenplay", source)
+  reading = tab.texts(css(".reading"))
   tab.click("Start lining")
+  reading
+}
+
+pub fn open_with_script(source: Str) -> BrowserTab {
+  tab = open_tab("/")
+  _ = start_film(tab, source)
   tab
+}
+
+// Returns the warnings that the form gave.
+pub fn revise_to(tab: BrowserTab, draft: Str) -> List<Text> {
+  open_form(tab, "Revise the script…")
+  tab.type("Screenplay", "")
+  tab.paste("Screenplay", draft)
+  warnings = tab.texts(css(".alert"))
+  tab.click("Apply revision")
+  warnings
+}
+
+// The page then asks whether to open the file, or says that it's damaged.
+pub fn choose_project(tab: BrowserTab, saved: Str) {
+  tab.add_file("film.json", "application/json", saved.bytes)
+  tab.type(css("input[type=file]"), "film.json")
+}
+
+pub fn open_project(tab: BrowserTab, saved: Str) {
+  choose_project(tab, saved)
+  tab.click("Open")
 }
 
 pub fn copies_listed(tab: BrowserTab) -> List<Text> { tab.texts(css(".copy-count")) }

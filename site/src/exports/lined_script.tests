@@ -1,5 +1,5 @@
 import ../rules/cards { CardId }
-import ../rules/fixtures { drawn }
+import ../rules/fixtures { add_checked_copy, drawn }
 
 const source = "INT. HALL\n\nANN\n<b>One</b>\n\nBOB\nTwo.\n\nANN\nThree."
 
@@ -70,11 +70,7 @@ test "the front page gives each card's copies and whether it's wiped, and all go
   for label in ["<RAID>", "SHUTTLE"] { film.add_card(label, kind: :drive) }
   film.add_take(0, drawn("||."))
   film.add_take(0, drawn("..|", card: 1))
-  for drive in [raid, shuttle] {
-    film.back_up(a001, drive)
-    film.mark_checked(a001, drive)
-  }
-
+  for drive in [raid, shuttle] { add_checked_copy(edit film, a001, drive) }
   film.set_wiped(a001, true)
   film.back_up(b001, raid)
   for id in [b001, shuttle] { film.set_lost(id, true) }

@@ -1,5 +1,5 @@
 import json
-import ./fixtures { drawn }
+import ./fixtures { add_checked_copy, drawn }
 import ./production { Lane, Production, Refusal }
 import ./stretches { Stretch }
 import ./wording { describe_copy }
@@ -24,11 +24,7 @@ fn unbacked_film() -> Production {
 
 fn checked_on(drives: [CardId]) -> Production {
   var film = unbacked_film()
-  for drive in drives {
-    film.back_up(a001, drive)
-    film.mark_checked(a001, drive)
-  }
-
+  for drive in drives { add_checked_copy(edit film, a001, drive) }
   film
 }
 

@@ -1,5 +1,6 @@
-// Short ways to write takes and cards in tests.
+// Short ways to write takes, cards and generated scripts in tests.
 import ./cards { Card, CardId, Cards }
+import ./production { Production }
 import ./scenes { Line, Scene }
 import ./takes { Backup, Mark, Slate, Take }
 
@@ -53,3 +54,11 @@ pub fn scene_with(clips: List<Take>) -> Scene {
 
   Scene { number: "1", heading: "INT. HALL", lines, clips }
 }
+
+pub fn add_checked_copy(edit film: Production, card: CardId, drive: CardId) {
+  film.back_up(card, drive)
+  film.mark_checked(card, drive)
+}
+
+// Any generated byte picks one of the choices.
+pub fn picked(choices: [Text], pick: u8) -> Text { choices[Int(pick) % choices.size] }

@@ -1,5 +1,5 @@
 import json
-import ./fixtures { drawn }
+import ./fixtures { drawn, picked }
 import ./production { Production }
 import ./takes { Mark }
 
@@ -249,7 +249,7 @@ test "a line loses its marks if any spoken word changes, but not if only its dir
   picks: List<u8>,
   has_star: Bool,
 ) {
-  pieces = picks.map(pick => row_pieces[Int(pick) % row_pieces.size])
+  pieces = picks.map(pick => picked(row_pieces, pick))
   stray = each("(%", "%)")
   row = "(low){pieces.filter(piece => piece != stray).join("")}(beat)"
   is_spoken = row.has('%')

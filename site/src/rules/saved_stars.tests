@@ -1,5 +1,5 @@
 import json
-import ./fixtures { drawn }
+import ./fixtures { drawn, picked }
 import ./production { Production }
 
 // The film as the page saved it before it knew of stars, which is how it still reads a dagger. Each
@@ -40,7 +40,7 @@ const spoken_rows: List<Text> = ["MARIE", "(low)", "2", "3", "2 3", "2 * 3", "2^
 data Row { kind: u8, is_starred: Bool }
 
 fn written(row: Row, kinds: [Text]) -> Text {
-  "{kinds[Int(row.kind) % kinds.size]}{if row.is_starred { " *" } else { "" }}\n"
+  "{picked(kinds, row.kind)}{if row.is_starred { " *" } else { "" }}\n"
 }
 
 test "whichever rows were saved with stars, each mark stays on its line" (

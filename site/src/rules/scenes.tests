@@ -1,3 +1,4 @@
+import ./fixtures { picked }
 import ./screenplay
 
 const off_screen_words: List<Text> = [
@@ -11,8 +12,6 @@ const other_words: List<Text> = [
 ]
 
 const separators: List<Text> = [" ", ", ", "/", "-", ";", ") (", ")(", "\u{a0}", "—", "..."]
-
-fn picked(choices: [Text], pick: u8) -> Text { choices[Int(pick) % choices.size] }
 
 test "a new take is straight on a ticked speaker's line unless a word says that it's off screen" (
   others: List<(u8, u8)>,

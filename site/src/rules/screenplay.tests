@@ -1,3 +1,4 @@
+import ./fixtures { picked }
 import ./scenes { speakers_of }
 
 fn headings(source: Str) -> List<Text> {
@@ -164,7 +165,7 @@ const fragments: List<Text> = [
 ]
 
 test "any jumble of a screenplay's parts can be read" (picks: List<u8>) {
-  read = parse(picks.map(pick => fragments[Int(pick) % fragments.size]).join(""))
+  read = parse(picks.map(pick => picked(fragments, pick)).join(""))
   expect read.scenes.all(scene => scene.lines.all(line => not line.words.is_empty()))
 }
 
@@ -192,8 +193,6 @@ const passages: List<Text> = [
 ]
 
 data PassageRow { indent: u8, kind: u8, trail: u8, is_starred: Bool }
-
-fn picked(choices: [Text], pick: u8) -> Text { choices[Int(pick) % choices.size] }
 
 test "rows of notes and cut passages, wherever they're put, change nothing that's read" (
   drawn: List<(u8, List<PassageRow>)>,
@@ -256,7 +255,7 @@ test "a speech is still one, whatever is in its name's brackets" {
 test "stars on any rows change nothing that's read" (drawn: List<DrawnRow>, is_windows: Bool) {
   var plain = List<Text>(), revised = List<Text>()
   for pick in drawn {
-    for row in row_kinds[Int(pick.kind) % row_kinds.size].split('\n') {
+    for row in picked(row_kinds, pick.kind).split('\n') {
       plain.push(row)
       revised.push(if pick.star is some((gap, trail)) { starred(row, gap, trail) } else { row })
     }

@@ -1,5 +1,5 @@
-import test_tabs { css, open_tab }
-import ../steps { exported, totals }
+import test_tabs { open_tab }
+import ../steps { choose_project, exported, open_project, totals }
 
 with test_tabs
 
@@ -24,13 +24,7 @@ test "a project file carries the work to another browser" {
   tab = open_tab("/")
   tab.click("A002 is lost")
   other = open_tab("/", browser: "editor")
-  other.add_file(
-    "film.json",
-    "application/json",
-    exported(tab, "Project file, to reopen (JSON)").bytes,
-  )
-  other.type(css("input[type=file]"), "film.json")
-  other.click("Open")
+  open_project(other, exported(tab, "Project file, to reopen (JSON)"))
   expect totals(other) == "8 9 6"
   for step in ["Film", "Open the sample", "Cancel"] { other.click(step) }
   expect totals(other) == "8 9 6"
@@ -40,8 +34,7 @@ test "a project file carries the work to another browser" {
 
 test "any other file is refused" {
   tab = open_tab("/")
-  tab.add_file("other.json", "application/json", `{"title":"x"}`.bytes)
-  tab.type(css("input[type=file]"), "other.json")
+  choose_project(tab, `{"title":"x"}`)
   expect tab.is_visible("That isn't a project file from this page, or it's damaged.")
   expect tab.is_disabled("Undo")
 }
@@ -50,8 +43,7 @@ test "a project file with one label on two cards, or a take twice on a card, is 
   tab = open_tab("/")
   (written, repeated) = each(("A002", "A001"), (`"12A","number":2`, `"12A","number":1`))
   damaged = exported(tab, "Project file, to reopen (JSON)").replace(written, repeated)
-  tab.add_file("film.json", "application/json", damaged.bytes)
-  tab.type(css("input[type=file]"), "film.json")
+  choose_project(tab, damaged)
   expect tab.is_visible("That isn't a project file from this page, or it's damaged.")
   expect tab.is_disabled("Undo")
 }

@@ -1,5 +1,5 @@
 import test_tabs { BrowserTab, css, open_tab }
-import ../steps { add_drive, back_up, reshoot_titles, totals }
+import ../steps { add_drive, back_up_and_check, reshoot_titles, totals }
 
 with test_tabs
 
@@ -21,17 +21,12 @@ test "the panel starts by naming the cards or drives to back up first" {
   opening = css(".cards > :first-child")
   expect tab.texts(opening) == ["Back up first: A002"]
   add_drive(tab, "RAID")
-  back_up(tab, "A002", "RAID")
-  tab.click("Mark checked: A002 on RAID")
+  back_up_and_check(tab, "A002", "RAID")
   expect tab.texts(opening) == ["Back up first: A001, B002"]
   tab.click("What if A002 is unreadable?")
   expect tab.texts(opening) == ["Back up first: RAID"]
   tab.click("End preview")
-  for card in ["A001", "B002"] {
-    back_up(tab, card, "RAID")
-    tab.click("Mark checked: {card} on RAID")
-  }
-
+  for card in ["A001", "B002"] { back_up_and_check(tab, card, "RAID") }
   expect tab.texts(opening) == ["No line depends on one card or drive."]
 }
 
@@ -120,7 +115,6 @@ test "a film from before there were drives opens as it was, and can be backed up
   expect tab.texts(css(".causes li")) == ["Card B001 lost"]
   expect tab.count(css(".drive, .wiped, .copies")) == 0
   add_drive(tab, "RAID")
-  back_up(tab, "A001", "RAID")
-  tab.click("Mark checked: A001 on RAID")
+  back_up_and_check(tab, "A001", "RAID")
   expect tab.texts(css(".verdict")) == ["Safe", "No picture"]
 }

@@ -1,7 +1,8 @@
 import test_tabs { BrowserTab, css, open_tab, role }
+import ../sample/sample { sample_film }
 import ../steps {
-  add_drive, back_up, copies_listed, exported, open_with_a002_on_raid, reshoot_titles,
-  to_back_up_first, totals, verdicts,
+  add_drive, back_up, back_up_and_check, copies_listed, exported, open_with_a002_on_raid,
+  reshoot_titles, revise_to, to_back_up_first, totals, verdicts,
 }
 
 with test_tabs
@@ -34,8 +35,8 @@ test "a lost card's takes live on in its copy, and then depend on the drive" {
   expect tab.is_visible("If RAID were unreadable, the editor would lose 4 lines.")
   expect totals(tab) == "8 9 6" and tab.count(css(".lane-head.lost")) == 5
   tab.click("End preview")
-  back_up(tab, "B001", "RAID")
-  for step in ["Mark checked: B001 on RAID", "B001 is lost"] { tab.click(step) }
+  back_up_and_check(tab, "B001", "RAID")
+  tab.click("B001 is lost")
   expect verdicts(tab, 0, [6]) == ["RAID only"] and totals(tab) == "4 7 12"
 }
 
@@ -91,9 +92,7 @@ test "a take that's moved drops out of the copy, and the others share their mark
   expect verdicts(tab, 1, [6]) == ["A002 only"]
   for step in ["Spoil", "13C-1, line 2: on camera"] { tab.click(step) }
   expect verdicts(tab, 1, [2]) == ["A002 only"] and totals(tab) == "4 4 15"
-  for step in ["Film", "Revise the script…"] { tab.click(step) }
-  tab.type("Screenplay", tab.value("Screenplay").replace("#13#", "#20#"))
-  tab.click("Apply revision")
+  _ = revise_to(tab, sample_film().source.replace("#13#", "#20#"))
   expect tab.texts(css(".scene-number")) == ["12", "20", "14"]
   expect totals(tab) == "4 4 15" and copies_listed(tab) == ["RAID: 4 of 5 takes checked"]
 }

@@ -1,8 +1,8 @@
 import csv
 import test_tabs { BrowserTab, css, open_tab, role }
 import ../steps {
-  add_drive, back_up, exported, harbor_office, not_shot_titles, open_with_unshot_scenes,
-  reshoot_titles, start_film, totals, verdicts,
+  add_drive, back_up_and_check, exported, harbor_office, not_shot_titles, open_with_script,
+  open_with_unshot_scenes, reshoot_titles, start_film, totals, verdicts,
 }
 
 with test_tabs
@@ -49,9 +49,8 @@ test "a new film has nothing to redo so far, until it's shot, on a phone" {
   set_time_limit(120s)
   tab = open_tab("/")
   tab.resize(390, 800)
-  for step in ["Film", "New film from a script…"] { tab.click(step) }
-  tab.paste("Screenplay", harbor_office)
-  for step in ["Start lining", "Reshoots"] { tab.click(step) }
+  _ = start_film(tab, harbor_office)
+  tab.click("Reshoots")
   expect totals(tab) == "0 0 0 2"
   expect tab.texts(css(".reshoots .empty, .reshoots summary"))
     == ["Nothing to redo so far.", "Not shot yet: 1 scene"]
@@ -133,8 +132,7 @@ test "a scene stays shot when its card is wiped, and when its drives are then lo
   tab = open_with_line_1_of_scene_11()
   for drive in ["RAID", "SHUTTLE"] {
     add_drive(tab, drive)
-    back_up(tab, "A001", drive)
-    tab.click("Mark checked: A001 on {drive}")
+    back_up_and_check(tab, "A001", drive)
   }
 
   tab.click("A001 is wiped")
@@ -149,12 +147,11 @@ test "a scene stays shot when its card is wiped, and when its drives are then lo
 
 test "a scene stays a reshoot when its card is wiped, and its copies and drives are removed" {
   set_time_limit(120s)
-  tab = start_film("INT. HALL - DAY\n\nANN\nOne.")
+  tab = open_with_script("INT. HALL - DAY\n\nANN\nOne.")
   for step in ["New take in scene 1", "Log take"] { tab.click(step) }
   for drive in ["RAID", "SHUTTLE"] {
     add_drive(tab, drive)
-    back_up(tab, "A001", drive)
-    tab.click("Mark checked: A001 on {drive}")
+    back_up_and_check(tab, "A001", drive)
   }
 
   for step in ["A001 is wiped", "RAID is lost", "SHUTTLE is lost"] { tab.click(step) }

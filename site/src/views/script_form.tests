@@ -2,19 +2,16 @@ import csv
 import json
 import test_tabs { BrowserTab, css, open_tab, role }
 import ../sample/sample { sample_film }
-import ../steps { exported, lane_drawing, not_shot_titles, reshoot_titles, start_film, totals }
+import ../steps {
+  exported, lane_drawing, not_shot_titles, open_form, open_project, open_with_script,
+  reshoot_titles, revise_to, start_film, totals,
+}
 
 with test_tabs
 
-fn open_form(item: Str) -> BrowserTab {
-  tab = open_tab("/")
-  tab.click("Film")
-  tab.click(item)
-  tab
-}
-
 test "a pasted script starts out as one scene to shoot, until it's lined" {
-  tab = open_form("New film from a script…")
+  tab = open_tab("/")
+  open_form(tab, "New film from a script…")
   expect tab.is_disabled("Start lining")
   tab.type("Screenplay", "{example}\n\nBOB\nThe cat.\n\nEXT. YARD\n\nA cat.")
   expect tab.texts(css(".reading")) == ["2 scenes and 2 lines, spoken by ANN, BOB."]
@@ -27,14 +24,11 @@ test "a pasted script starts out as one scene to shoot, until it's lined" {
 }
 
 test "a revision says what it will cost, and keeps the rest" {
-  tab = open_form("Revise the script…")
-  source = tab.value("Screenplay")
-  tab.type("Screenplay", "")
-  tab.paste("Screenplay", source.cut_text("EXT. CAR DECK").0.replace("Rain.", "Weather."))
-  expect tab.texts(css(".alert")) == [
+  tab = open_tab("/")
+  draft = sample_film().source.cut_text("EXT. CAR DECK").0.replace("Rain.", "Weather.")
+  expect revise_to(tab, draft) == [
     "This removes the marks from 7 lines that are cut, moved or reworded. It deletes 3 takes whose scene is gone.",
   ]
-  tab.click("Apply revision")
   expect lane_drawing(tab, 0, 0) == "|||XX.||"
   expect reshoot_titles(tab) == ["Scene 12, lines 4–6"]
   tab.click("Undo")
@@ -42,9 +36,8 @@ test "a revision says what it will cost, and keeps the rest" {
 }
 
 test "a revision warns of a take that it deletes, even one with no marks" {
-  tab = open_form("New film from a script…")
-  tab.paste("Screenplay", "{example}\n\nEXT. YARD\n\nBOB\nThe cat.")
-  for step in ["Start lining", "New take in scene 2", "Log take", "Erase"] { tab.click(step) }
+  tab = open_with_script("{example}\n\nEXT. YARD\n\nBOB\nThe cat.")
+  for step in ["New take in scene 2", "Log take", "Erase"] { tab.click(step) }
   tab.click("2A-1, line 1: on camera")
   warnings = revise_to(tab, example)
   expect warnings.size == 1 and warnings[0].ends_with("It deletes 1 take whose scene is gone.")
@@ -54,7 +47,9 @@ const overtaken =
   "Another tab has changed the script since this form was opened. This revision would undo that."
 
 test "a revision warns that it would undo another tab's" {
-  tab = open_form("Revise the script…")
+  tab = open_tab("/")
+  open_form(tab, "Revise the script…")
+  expect tab.value("Screenplay") == sample_film().source
   expect revise_to(open_tab("/"), "{tab.value("Screenplay")}\n\nBOY\nLand!") == []
   expect tab.texts(css(".alert")) == [overtaken]
 }
@@ -63,7 +58,8 @@ test "whatever another tab does, an open revision warns exactly if it wouldn't k
   set_time_limit(120s)
   other = open_tab("/")
   _ = revise_to(other, "Title: Fog\n\n{example}")
-  tab = open_form("Revise the script…")
+  tab = open_tab("/")
+  open_form(tab, "Revise the script…")
   match each("lose a card", "log a take", "add a line", "reword", "open a film", "undo") {
     "lose a card" => other.click("A001 is lost")
     "log a take" => for step in ["New take in scene 1", "Log take"] { other.click(step) }
@@ -80,7 +76,8 @@ test "whatever another tab does, an open revision warns exactly if it wouldn't k
 }
 
 test "Escape asks before it discards a script" {
-  tab = open_form("New film from a script…")
+  tab = open_tab("/")
+  open_form(tab, "New film from a script…")
   tab.type("Screenplay", example)
   tab.press("escape")
   tab.click("Keep editing")
@@ -91,7 +88,8 @@ test "Escape asks before it discards a script" {
 }
 
 test "a script is read from a text file, and from no other kind" {
-  tab = open_form("New film from a script…")
+  tab = open_tab("/")
+  open_form(tab, "New film from a script…")
   tab.add_file("film.fountain", "text/plain", example.bytes)
   tab.add_file("film.pdf", "application/pdf", [0xff, 0xfe, 0x80])
   tab.type(css("dialog input[type=file]"), "film.fountain")
@@ -101,9 +99,8 @@ test "a script is read from a text file, and from no other kind" {
 }
 
 test "a take whose scene has lost all its dialogue can be deleted, but not repeated" {
-  tab = open_form("Revise the script…")
-  tab.type("Screenplay", "EXT. CAR DECK - DAWN\n\nINT. A\n\nANN\nHi.")
-  tab.click("Apply revision")
+  tab = open_tab("/")
+  _ = revise_to(tab, "EXT. CAR DECK - DAWN\n\nINT. A\n\nANN\nHi.")
   tab.click("Edit take 14A-1")
   expect tab.texts(css("dialog footer button")) == ["Delete", "Cancel", "Save"]
 }
@@ -120,25 +117,14 @@ const starred_script = """
   """
 
 test "revision stars aren't shown, and a take outlasts their clearing and their return" {
-  tab = open_form("New film from a script…")
-  tab.paste("Screenplay", starred_script)
-  expect tab.texts(css(".reading")) == ["1 scene and 2 lines, spoken by ANN."]
-  for step in ["Start lining", "New take in scene 14", "Log take"] { tab.click(step) }
+  tab = open_tab("/")
+  expect start_film(tab, starred_script) == ["1 scene and 2 lines, spoken by ANN."]
+  for step in ["New take in scene 14", "Log take"] { tab.click(step) }
   expect_car_covered(tab)
   for draft in [starred_script.replace("*", ""), starred_script] {
     expect revise_to(tab, draft) == []
     expect_car_covered(tab)
   }
-}
-
-// Returns the warnings that the form gave.
-fn revise_to(tab: BrowserTab, draft: Str) -> List<Text> {
-  for step in ["Film", "Revise the script…"] { tab.click(step) }
-  tab.type("Screenplay", "")
-  tab.paste("Screenplay", draft)
-  warnings = tab.texts(css(".alert"))
-  tab.click("Apply revision")
-  warnings
 }
 
 fn expect_car_covered(tab: BrowserTab) {
@@ -170,10 +156,8 @@ const shooting_script = """
   """
 
 test "scene A13 and McKAY's line are listed as not shot, on the page and in both exports" {
-  tab = open_form("New film from a script…")
-  tab.paste("Screenplay", shooting_script)
-  expect tab.texts(css(".reading")) == ["3 scenes and 4 lines, spoken by ANN, McKAY."]
-  tab.click("Start lining")
+  tab = open_tab("/")
+  expect start_film(tab, shooting_script) == ["3 scenes and 4 lines, spoken by ANN, McKAY."]
   expect tab.texts(css("#scene-1 h2")) == ["A13 EXT. PORCH - DAY"]
   expect tab.texts(css(".cue")) == ["ANN", "McKAY", "ANN", "ANN"]
 
@@ -190,9 +174,8 @@ test "scene A13 and McKAY's line are listed as not shot, on the page and in both
 }
 
 test "takes of ANN in scenes 12 and 13 cover neither McKAY nor scene A13" {
-  tab = open_form("New film from a script…")
-  tab.paste("Screenplay", shooting_script)
-  for step in ["Start lining", "New take in scene 12"] { tab.click(step) }
+  tab = open_with_script(shooting_script)
+  tab.click("New take in scene 12")
   tab.click(role(:checkbox, "McKAY"))
   for step in ["Log take", "New take in scene 13", "Log take"] { tab.click(step) }
   expect totals(tab) == "1 2 0 1"
@@ -204,16 +187,9 @@ test "takes of ANN in scenes 12 and 13 cover neither McKAY nor scene A13" {
 // The page wrote this before it could read revision stars, scene A15 or McKAY.
 const misread_project: Str = embed "golden/misread_project.json"
 
-fn open_project(saved: Str) -> BrowserTab {
-  tab = open_tab("/")
-  tab.add_file("film.json", "application/json", saved.bytes)
-  tab.type(css("input[type=file]"), "film.json")
-  tab.click("Open")
-  tab
-}
-
 test "a project file and a saved film open as they were, and aren't read afresh" {
-  tab = open_project(misread_project)
+  tab = open_tab("/")
+  open_project(tab, misread_project)
   if each(false, true) { tab.reload() }
   expect tab.texts(css(".script-sheet h2")) == ["14 INT. CAR - DAY 14 *"]
   expect tab.texts(css(".speech p"))
@@ -222,7 +198,8 @@ test "a project file and a saved film open as they were, and aren't read afresh"
 }
 
 test "a film that was saved with stars in its lines keeps its take when they're cleared" {
-  tab = open_project(misread_project)
+  tab = open_tab("/")
+  open_project(tab, misread_project)
   source = json.decode<Production>(misread_project).source
 
   // The line that moves is scene A15's, which a take of scene 14 mustn't cover.
@@ -238,7 +215,8 @@ test "a film that was saved with stars in its lines keeps its take when they're 
 const overstated_project: Str = embed "golden/overstated_project.json"
 
 test "a saved take stays straight on off-screen lines, and its scene stays as it was read" {
-  tab = open_project(overstated_project)
+  tab = open_tab("/")
+  open_project(tab, overstated_project)
   if each(false, true) { tab.reload() }
   expect tab.texts(css(".script-sheet h2")) == ["1 INT. HALL - DAY"]
   expect tab.texts(css(".speech p")) == ["ANN (O.S.) Tell them we're", "BOB (V.O.) Wait."]
@@ -246,7 +224,7 @@ test "a saved take stays straight on off-screen lines, and its scene stays as it
 }
 
 test "a revision warns that a scene's take will move to another heading, if it has one" {
-  tab = start_film("INT. HALL - DAY\n\nANN\nHello?")
+  tab = open_with_script("INT. HALL - DAY\n\nANN\nHello?")
   draft = "INT. HALL - DAY\n\nANN\nAnyone there?\n\nEXT. BEACH - DAY\n\nANN\nHello?"
   expect revise_to(tab, draft) == []
   for step in ["Undo", "New take in scene 1", "Log take"] { tab.click(step) }
@@ -281,7 +259,7 @@ const whisper = "\n\nANN\n(whispering)\nNo."
 const scream = "\n\nANN\n(screaming)\nNo."
 
 test "a revision warns once of a marked speech that's said a different number of times" {
-  tab = start_film("INT. HALL - DAY{whisper}{scream}")
+  tab = open_with_script("INT. HALL - DAY{whisper}{scream}")
   tab.click("New take in scene 1")
   tab.type("To", "1. ANN: No.")
   tab.click("Log take")
@@ -299,7 +277,7 @@ test "a revision warns once of a marked speech that's said a different number of
 
 test "a repeat is named in each scene where it still has a mark, by that scene's new number" {
   yes = "\n\nANN\nYes."
-  tab = start_film("INT. A{yes}{yes}\n\nINT. B{whisper}{scream}\n\nINT. C{whisper}")
+  tab = open_with_script("INT. A{yes}{yes}\n\nINT. B{whisper}{scream}\n\nINT. C{whisper}")
   tab.click("New take in scene 1")
   tab.type("From", "2. ANN: Yes.")
   for step in ["Log take", "New take in scene 2", "Log take", "New take in scene 3", "Log take"] {
@@ -330,10 +308,8 @@ test "a heading right under a transition or a speech opens a scene" {
     ANN
     Drive.
     """
-  tab = open_form("New film from a script…")
-  tab.paste("Screenplay", source)
-  expect tab.texts(css(".reading")) == ["3 scenes and 3 lines, spoken by ANN, BOB."]
-  tab.click("Start lining")
+  tab = open_tab("/")
+  expect start_film(tab, source) == ["3 scenes and 3 lines, spoken by ANN, BOB."]
   expect tab.texts(css(".speech p")) == ["ANN Out.", "BOB Wait.", "ANN Drive."]
   expect not_shot_titles(tab) == ["Scene 1, line 1", "Scene 2, line 1", "Scene 7, line 1"]
 }
@@ -362,10 +338,9 @@ test "a take of one scene doesn't cover the montage or the I./E. scene after it"
     BOB
     Four.
     """
-  tab = open_form("New film from a script…")
-  tab.paste("Screenplay", source)
-  expect tab.texts(css(".reading")) == ["4 scenes and 4 lines, spoken by ANN, BOB."]
-  for step in ["Start lining", "New take in scene 12", "Log take"] { tab.click(step) }
+  tab = open_tab("/")
+  expect start_film(tab, source) == ["4 scenes and 4 lines, spoken by ANN, BOB."]
+  for step in ["New take in scene 12", "Log take"] { tab.click(step) }
   expect tab.texts(css("#scene-1 h2")) == ["13 MONTAGE"]
   expect totals(tab) == "0 2 0 2"
   expect not_shot_titles(tab) == ["Scene 13, line 1", "Scene 15, line 1"]
@@ -376,7 +351,8 @@ test "a take of one scene doesn't cover the montage or the I./E. scene after it"
 const montage_project: Str = embed "golden/montage_project.json"
 
 test "a saved take stays in its scene when a revision finds that most of its lines are a montage" {
-  tab = open_project(montage_project)
+  tab = open_tab("/")
+  open_project(tab, montage_project)
   if each(false, true) { tab.reload() }
   expect tab.texts(css(".script-sheet h2")) == ["12 INT. HALL - DAY"]
   expect lane_drawing(tab, 0, 0) == "|||||" and totals(tab) == "0 5 0"
@@ -395,7 +371,7 @@ test "MARTIN: and OTTO: speak, but a transition doesn't" {
     "CUT TO:\nThe door.", "FADE-IN:\nA lamp.", "DISSOLVE INTO:\nRain.",
     "!SUPER:\nThree years later", "TEO:\nCome in.",
   ]
-  tab = start_film(paragraphs.join("\n\n"))
+  tab = open_with_script(paragraphs.join("\n\n"))
   expect tab.texts(css(".cue")) == ["MARA:", "MARTIN:", "OTTO:", "TEO:"]
   tab.click("New take in scene 1")
   tab.click(role(:checkbox, "MARTIN:"))
@@ -405,7 +381,7 @@ test "MARTIN: and OTTO: speak, but a transition doesn't" {
 
 test "words between two brackets are quoted, and lose their picture if they're reworded" {
   source = "INT. HALL - DAY\n\nMARA\n(low) I never loved you. (beat)\nGo."
-  tab = start_film(source)
+  tab = open_with_script(source)
   for step in ["New take in scene 1", "Log take", "A001 is lost"] { tab.click(step) }
   words = "(low) I never loved you. (beat) Go."
   expect tab.texts(css(".reshoot blockquote p")) == ["MARA {words}"]
@@ -425,7 +401,7 @@ test "a line starts wavy if its words open with O.S., and a row of brackets is a
     "(low) Five. (O.S.) Six.",
   ]
   source = "INT. HALL - DAY\n\nANN\n{said.join("\n\nANN\n")}"
-  tab = start_film(source)
+  tab = open_with_script(source)
   for step in ["New take in scene 1", "Log take"] { tab.click(step) }
   expect lane_drawing(tab, 0, 0) == "|~~|"
   expect totals(tab) == "2 2 0" and reshoot_titles(tab) == ["Scene 1, lines 2–3"]

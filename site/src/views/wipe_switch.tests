@@ -1,11 +1,11 @@
 import json
 import test_tabs { BrowserTab, css, open_tab, role }
 import ../rules/cards { ids_of }
-import ../rules/fixtures { drawn }
+import ../rules/fixtures { add_checked_copy, drawn }
 import ../rules/production { Production }
 import ../steps {
-  add_drive, back_up, copies_listed, exported, open_with_a002_on_raid, reshoot_titles, totals,
-  verdicts,
+  add_drive, back_up, back_up_and_check, copies_listed, exported, open_project,
+  open_with_a002_on_raid, reshoot_titles, totals, verdicts,
 }
 
 with test_tabs
@@ -20,8 +20,8 @@ fn ready_to_wipe(tab: BrowserTab) -> List<Text> { tab.texts(css(".memory-card:ha
 
 fn open_with_a002_wiped() -> BrowserTab {
   tab = open_with_a002_on_raid()
-  back_up(tab, "A002", "SHUTTLE")
-  for step in ["Mark checked: A002 on SHUTTLE", "A002 is wiped"] { tab.click(step) }
+  back_up_and_check(tab, "A002", "SHUTTLE")
+  tab.click("A002 is wiped")
   tab
 }
 
@@ -62,9 +62,7 @@ test "a wiped card keeps its takes and gets no more, after a reload and in a pro
     "from a file" => {
       saved = exported(tab, "Project file, to reopen (JSON)")
       tab = open_tab("/", browser: "editor")
-      tab.add_file("film.json", "application/json", saved.bytes)
-      tab.type(css("input[type=file]"), "film.json")
-      tab.click("Open")
+      open_project(tab, saved)
     }
     else => {}
   }
@@ -98,8 +96,7 @@ test "a wiped card rests on its drives, and can be copied again from one that's 
   back_up(tab, "A002", "SPARE")
   expect tab.has_text(css("dialog .alert"), "There's nothing to add.")
   for step in ["Cancel", "SHUTTLE is lost"] { tab.click(step) }
-  back_up(tab, "A002", "SPARE")
-  tab.click("Mark checked: A002 on SPARE")
+  back_up_and_check(tab, "A002", "SPARE")
   expect totals(tab) == "4 2 17"
 }
 
@@ -145,11 +142,7 @@ test "if every card is wiped, a new take starts on none and isn't logged" {
   var film = Production("INT. HALL\n\nANN\nHi.")
   film.add_take(0, drawn("|"))
   for label in ["RAID", "SHUTTLE"] { film.add_card(label, kind: :drive) }
-  for drive in ids_of(film.cards, :drive) {
-    film.back_up(CardId(0), drive)
-    film.mark_checked(CardId(0), drive)
-  }
-
+  for drive in ids_of(film.cards, :drive) { add_checked_copy(edit film, CardId(0), drive) }
   film.set_wiped(CardId(0), true)
   tab = open_tab("/")
   tab.store(:unsent, "film", json.encode(film))

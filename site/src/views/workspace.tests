@@ -1,9 +1,11 @@
 import json
 import test_tabs { BrowserTab, css, open_tab, wait }
 import ../rules/cards { CardId, ids_of }
-import ../rules/fixtures { drawn }
+import ../rules/fixtures { add_checked_copy, drawn }
 import ../rules/production { Production }
-import ../steps { back_up, exported, not_shot_titles, reshoot_titles, totals }
+import ../steps {
+  back_up_and_check, exported, not_shot_titles, open_project, reshoot_titles, totals,
+}
 
 with test_tabs
 
@@ -27,9 +29,7 @@ fn feature_film() -> Production {
 fn open_film(film: Production) -> BrowserTab {
   tab = open_tab("/")
   tab.resize(1440, 900)
-  tab.add_file("film.json", "application/json", json.encode(film).bytes)
-  tab.type(css("input[type=file]"), "film.json")
-  tab.click("Open")
+  open_project(tab, json.encode(film))
   tab
 }
 
@@ -51,21 +51,13 @@ test "a feature film can be backed up and wiped" {
   var film = feature_film()
   for label in ["RAID", "SHUTTLE"] { film.add_card(label, kind: :drive) }
   for card in 0..39 {
-    for drive in ids_of(film.cards, :drive) {
-      film.back_up(CardId(card), drive)
-      film.mark_checked(CardId(card), drive)
-    }
-
+    for drive in ids_of(film.cards, :drive) { add_checked_copy(edit film, CardId(card), drive) }
     film.set_wiped(CardId(card), true)
   }
 
   tab = open_film(film)
   expect totals(tab) == "360 18 822"
-  for drive in ["RAID", "SHUTTLE"] {
-    back_up(tab, "B039", drive)
-    tab.click("Mark checked: B039 on {drive}")
-  }
-
+  for drive in ["RAID", "SHUTTLE"] { back_up_and_check(tab, "B039", drive) }
   tab.click("B039 is wiped")
   expect totals(tab) == "360 0 840"
   tab.click("What if RAID is unreadable?")
@@ -96,8 +88,7 @@ test "a label of 12 characters stays on one row, even with a count of over 1,000
 
   film.rename_card(CardId(0), "A001_0108_R2")
   film.add_card("SHUTTLE WEST", kind: :drive)
-  film.back_up(CardId(0), CardId(-1))
-  film.mark_checked(CardId(0), CardId(-1))
+  add_checked_copy(edit film, CardId(0), CardId(-1))
   tab = open_film(film)
   for width in [1440, 1024, 390] {
     tab.resize(width, 900)
