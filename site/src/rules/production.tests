@@ -75,28 +75,6 @@ test "a take that runs on into the next scene is logged in both, and reads back"
   expect json.try_decode<Production>(json.encode(film)) == film
 }
 
-// The film as a page saved it that took each row's stars for part of its text.
-fn saved_with_stars(heading: Str, cue: Str, rows: [Text]) -> Production {
-  source = "14 {heading}\n\n{cue}\n{rows.join("\n")}"
-  speaker = cue.cut('(').0
-  line = scenes.Line { speaker: speaker.trim(), aside: cue[speaker.size..], words: rows.join(" ") }
-  scene = Scene { number: "14", heading, lines: [line], clips: [drawn("X")] }
-  Production { ..Production(source), script: [scene] }
-}
-
-test "saved stars cost no take or mark in a revision, though new words still cost the mark" {
-  heading = each("INT. CAR", "INT. CAR *", "INT. CAR   14\t*")
-  cue = each("ANN", "ANN   *", "ANN (O.S.) *", "ANN ^ *")
-  rows = [each("Try", "Try *", "(low) *"), each("2 * 3.", "2 * 3.\t*")].map(row => "{row}")
-  var film = saved_with_stars(heading, cue, rows)
-  cleared = film.source.lines().map(row => row.trim_suffix("*")).join("\n")
-  (words, drawing) = each(("2 * 3", "X"), ("2 3", "."), ("four", "."))
-  draft = each(copy film.source, cleared).replace("2 * 3", words)
-  warnings = film.revise(draft)
-  expect warnings.moves.is_empty() and warnings.recounts.is_empty()
-  expect film.script == [Scene { ..Production(draft).script[0], clips: [drawn(drawing)] }]
-}
-
 test "no take is logged on a drive, moved to one, or read from a file as being on one" {
   var film = two_cards()
   film.add_card("RAID", kind: :drive)

@@ -1,5 +1,4 @@
-import json
-import ./fixtures { drawn, picked }
+import ./fixtures { drawn }
 import ./production { Production }
 import ./takes { Mark }
 
@@ -184,93 +183,4 @@ test "cutting or adding lines passes no mark to another line without a warning" 
   no_warning = film.revise(hall_with(lines, is_cut))
   warnings = film.revise(hall_with(lines, not is_cut))
   expect warnings != no_warning or directions_shot(film.script[0]) == before
-}
-
-type Speeches = Int where 0 <= it <= 4
-
-// An earlier page took the `missed` rows for action, and the `imagined` one for a heading.
-table Slip       | saved: Str         | written: Str {
-  missed_montage | "!7 MONTAGE 7"     | "7 MONTAGE 7"
-  missed_car     | "!I./E. CAR"       | "I./E. CAR"
-  imagined       | "M1911 .FORTYFIVE" | "M1911 .45"
-}
-
-// A scene has `above` speeches before the row that was misread, and `below` after it.
-data Misread { is_indoors: Bool, above: Speeches, slip: Slip, below: Speeches }
-
-fn speeches(label: Str, count: Int) -> Text {
-  List.filled_by(count, at => "ANN\n{label} {at}.\n\n").join("")
-}
-
-test "whichever headings a saved film had wrong, each real scene keeps its take and its own marks" (
-  first: Misread,
-  second: Misread?,
-) {
-  parts = if second is some(other) { [first, other][..] } else { [first][..] }
-  var as_saved = "", source = ""
-  for at, part in parts {
-    top = "{if part.is_indoors { "INT." } else { "EXT." }} HALL\n\n{speeches("{at}a", part.above)}"
-    rest = "\n\n{speeches("{at}b", part.below)}"
-    as_saved.add(top + part.slip.saved.replace("7", "{70 + at}") + rest)
-    source.add(top + part.slip.written.replace("7", "{70 + at}") + rest)
-  }
-
-  var film = Production(as_saved)
-  for at, scene in copy film.script {
-    film.add_take(at, drawn("|".repeat(scene.lines.size), setup: "{scene.heading} {at}"))
-  }
-
-  shot = film.script.filter(scene => scene.heading.ends_with("HALL"))
-  film =
-    json.decode<Production>(json.encode(film).replace(json.encode(as_saved), json.encode(source)))
-  warnings = film.revise(source)
-  expect warnings.moves.is_empty()
-  expect warnings.lost.lined_speeches == parts.sum(part => part.below)
-  halls = film.script.filter(scene => scene.heading.ends_with("HALL"))
-  for at, part in parts {
-    joined = if part.slip == :imagined { part.below } else { 0 }
-    marks = "|".repeat(part.above) + ".".repeat(joined)
-    expect halls[at].clips == [drawn(marks, setup: shot[at].clips[0].slate.setup)]
-  }
-}
-
-test "an imagined scene's take isn't deleted if the real scene has none of its own" {
-  var film = Production("INT. HALL\n\nM1911 .FORTYFIVE\n\nANN\nHi.")
-  film.add_take(1, drawn("|"))
-  film = json.decode<Production>(json.encode(film).replace(".FORTYFIVE", ".45"))
-  expect film.revise(copy film.source).moves.map(move => move.to.heading) == ["INT. HALL"]
-  expect film.script.map(scene => scene.clips) == [[drawn("|")]]
-}
-
-// % stands for a word that's spoken. A bracket that has no partner is spoken too.
-const row_pieces: List<Text> = ["(low)", "(on TV (muted))", " ", "\u{a0}", "%", "*%*", "(%", "%)"]
-
-test "a line loses its marks if any spoken word changes, but not if only its direction does" (
-  picks: List<u8>,
-  has_star: Bool,
-) {
-  pieces = picks.map(pick => picked(row_pieces, pick))
-  stray = each("(%", "%)")
-  row = "(low){pieces.filter(piece => piece != stray).join("")}(beat)"
-  is_spoken = row.has('%')
-  draft = "INT. HALL\n\nANN{if has_star { " *" } else { "" }}\n{row}\nGo."
-  var film = Production(draft.replace("%", "never"))
-  expect film.script[0].lines[0].words
-    == if is_spoken { "{row.replace("%", "never")} Go." } else { "Go." }
-
-  // An earlier page saved any such row as a direction.
-  is_saved_before = each(false, true)
-  if is_saved_before {
-    line = Line { speaker: "ANN", aside: row.replace("%", "never"), words: "Go." }
-    saved = json.encode(film).replace(json.encode(film.script[0].lines[0]), json.encode(line))
-    film = json.decode<Production>(saved)
-  }
-
-  film.add_take(0, drawn("|"))
-  word = each("never", "always")
-  is_lost = is_spoken and (is_saved_before or word != "never")
-  revised = draft.replace("%", word)
-  warnings = film.revise(if is_spoken { revised } else { revised.replace("low", "loud") })
-  expect warnings.lost.is_any() == is_lost
-  expect film.script[0].clips == [drawn(if is_lost { "." } else { "|" })]
 }

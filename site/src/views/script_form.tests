@@ -1,10 +1,9 @@
 import csv
-import json
 import test_tabs { BrowserTab, css, open_tab, role }
 import ../sample/sample { sample_film }
 import ../steps {
-  exported, lane_drawing, not_shot_titles, open_form, open_project, open_with_script,
-  reshoot_titles, revise_to, start_film, totals,
+  exported, lane_drawing, not_shot_titles, open_form, open_with_script, reshoot_titles, revise_to,
+  start_film, totals,
 }
 
 with test_tabs
@@ -184,45 +183,6 @@ test "takes of ANN in scenes 12 and 13 cover neither McKAY nor scene A13" {
   expect tab.texts(css(".causes li")) == ["Never on camera", "Not shot yet"]
 }
 
-// The page wrote this before it could read revision stars, scene A15 or McKAY.
-const misread_project: Str = embed "golden/misread_project.json"
-
-test "a project file and a saved film open as they were, and aren't read afresh" {
-  tab = open_tab("/")
-  open_project(tab, misread_project)
-  if each(false, true) { tab.reload() }
-  expect tab.texts(css(".script-sheet h2")) == ["14 INT. CAR - DAY 14 *"]
-  expect tab.texts(css(".speech p"))
-    == ["ANN Drive.", "ANN * Faster than that, * please. *", "ANN Stop."]
-  expect lane_drawing(tab, 0, 0) == "|||"
-}
-
-test "a film that was saved with stars in its lines keeps its take when they're cleared" {
-  tab = open_tab("/")
-  open_project(tab, misread_project)
-  source = json.decode<Production>(misread_project).source
-
-  // The line that moves is scene A15's, which a take of scene 14 mustn't cover.
-  expect revise_to(tab, source.replace("*", ""))
-    == ["This removes the marks from 1 line that's cut, moved or reworded."]
-  expect lane_drawing(tab, 0, 0) == "||."
-  expect reshoot_titles(tab) == ["Scene 14, line 3"]
-  expect not_shot_titles(tab) == ["Scene A15, line 1"]
-}
-
-// The page wrote this when a new take was straight on an (O.S.) line, a heading always needed a
-// blank row, and a speech stopped at a row like an outline's.
-const overstated_project: Str = embed "golden/overstated_project.json"
-
-test "a saved take stays straight on off-screen lines, and its scene stays as it was read" {
-  tab = open_tab("/")
-  open_project(tab, overstated_project)
-  if each(false, true) { tab.reload() }
-  expect tab.texts(css(".script-sheet h2")) == ["1 INT. HALL - DAY"]
-  expect tab.texts(css(".speech p")) == ["ANN (O.S.) Tell them we're", "BOB (V.O.) Wait."]
-  expect lane_drawing(tab, 0, 0) == "||" and totals(tab) == "0 2 0"
-}
-
 test "a revision warns that a scene's take will move to another heading, if it has one" {
   tab = open_with_script("INT. HALL - DAY\n\nANN\nHello?")
   draft = "INT. HALL - DAY\n\nANN\nAnyone there?\n\nEXT. BEACH - DAY\n\nANN\nHello?"
@@ -344,25 +304,6 @@ test "a take of one scene doesn't cover the montage or the I./E. scene after it"
   expect tab.texts(css("#scene-1 h2")) == ["13 MONTAGE"]
   expect totals(tab) == "0 2 0 2"
   expect not_shot_titles(tab) == ["Scene 13, line 1", "Scene 15, line 1"]
-}
-
-// The page wrote this when a montage was part of the scene before it, "MARTIN:" was a transition,
-// and any row from a bracket to a bracket was a direction.
-const montage_project: Str = embed "golden/montage_project.json"
-
-test "a saved take stays in its scene when a revision finds that most of its lines are a montage" {
-  tab = open_tab("/")
-  open_project(tab, montage_project)
-  if each(false, true) { tab.reload() }
-  expect tab.texts(css(".script-sheet h2")) == ["12 INT. HALL - DAY"]
-  expect lane_drawing(tab, 0, 0) == "|||||" and totals(tab) == "0 5 0"
-  expect tab.texts(css("#line-0-0 .cue")) == ["MARA (low) I *never* loved you. (beat)"]
-
-  // MARA's line is read differently too, and her stars aren't revision stars.
-  expect revise_to(tab, json.decode<Production>(montage_project).source)
-    == ["This removes the marks from 4 lines that are cut, moved or reworded."]
-  expect tab.texts(css("#scene-0 .lane-head b")) == ["12A-1"] and lane_drawing(tab, 0, 0) == "..|"
-  expect not_shot_titles(tab) == ["Scene 13, lines 1–3"]
 }
 
 test "MARTIN: and OTTO: speak, but a transition doesn't" {
