@@ -184,3 +184,25 @@ test "a line starts wavy if its words open with O.S., and a row of brackets is a
   expect revise_to(tab, source.replace("(low) (beat)", "(loud)")) == []
   expect totals(tab) == "2 2 0"
 }
+
+test "text after a name's brackets is direction, and O.S. counts behind other brackets" {
+  source = "INT. HALL - DAY\n\nANN (V.O.) on radio\nGo.\n\nBOB\n(low) (O.S.) Hi."
+  tab = open_with_script(source)
+  for step in ["New take in scene 1", "Log take"] { tab.click(step) }
+  expect lane_drawing(tab, 0, 0) == "~~" and totals(tab) == "2 0 0"
+  tab.click("1A-1, line 1: only heard")
+  expect totals(tab) == "1 1 0"
+  expect revise_to(tab, source.replace("on radio", "on phone")) == []
+  expect totals(tab) == "1 1 0"
+}
+
+test "a montage can't have the number that an earlier scene has from its position" {
+  scenes = [
+    "INT. HALL - DAY\n\nANN\nOne.",
+    "EXT. YARD - DAY\n\nANN\nTwo.",
+    "2 MONTAGE 2\n\nANN\nThree.",
+    "3 MONTAGE 3\n\nANN\nFour.",
+  ]
+  expect not_shot_titles(open_with_script(scenes.join("\n\n")))
+    == ["Scene 1, line 1", "Scene 2, lines 1–2", "Scene 3, line 1"]
+}

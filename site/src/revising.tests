@@ -101,3 +101,19 @@ test "a repeat is named in each scene where it still has a mark, by that scene's
     "Check the marks of ANN's “No.” in scene 4, since it's said a different number of times.",
   ]
 }
+
+test "a starred montage keeps its take when the stars go, and loses it when it's omitted" {
+  hall = "12 INT. HALL - DAY 12\n\nANN\nOne.\n\n"
+  montage = "13 MONTAGE 13 *\n\nMARTIN: *\n(low) Two. (beat) *\nThree."
+  tab = open_with_script(hall + montage)
+  for step in ["New take in scene 13", "Log take"] { tab.click(step) }
+  expect tab.texts(css("#scene-1 .cue")) == ["MARTIN:"]
+  expect tab.texts(css("#scene-1 .speech p")) == ["MARTIN: (low) Two. (beat) Three."]
+  expect totals(tab) == "0 1 0 1"
+  expect revise_to(tab, hall + montage.replace(" *", "")) == []
+  expect totals(tab) == "0 1 0 1"
+  expect revise_to(tab, "{hall}13 OMITTED 13") == [
+    "This removes the marks from 1 line that's cut, moved or reworded. It deletes 1 take whose scene is gone.",
+  ]
+  expect totals(tab) == "0 0 0 1"
+}

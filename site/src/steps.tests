@@ -7,6 +7,11 @@ pub fn totals(tab: BrowserTab) -> Text { tab.texts(css(".totals dd")).join(" ") 
 
 pub fn reshoot_titles(tab: BrowserTab) -> List<Text> { tab.texts(css(".reshoots > .reshoot h3")) }
 
+// Entries count from 1.
+pub fn causes(tab: BrowserTab, entry: Int) -> List<Text> {
+  tab.texts(css(".reshoots > .reshoot:nth-of-type({entry}) .causes li"))
+}
+
 // Opens the group of scenes that aren't shot yet, which has to be folded.
 pub fn not_shot_titles(tab: BrowserTab) -> List<Text> {
   tab.click(css(".reshoots summary"))
@@ -60,6 +65,12 @@ pub fn begin_stroke(tab: BrowserTab, lane: Int, from: Int, to: Int) {
 pub fn add_drive(tab: BrowserTab, label: Str) {
   tab.click("Add a drive")
   tab.type("Label", label)
+  tab.click("Save")
+}
+
+pub fn move_take(tab: BrowserTab, name: Str, card: Str) {
+  tab.click("Edit take {name}")
+  tab.click(role(:radio, card))
   tab.click("Save")
 }
 

@@ -1,5 +1,6 @@
 import test_tabs { BrowserTab, css, open_tab }
-import ../steps { add_drive, back_up_and_check, reshoot_titles, totals }
+import ../sample/sample { sample_film }
+import ../steps { add_drive, back_up_and_check, reshoot_titles, revise_to, start_film, totals }
 
 with test_tabs
 
@@ -75,6 +76,23 @@ test "a what-if adds to the cards that are really lost, and can be made real" {
   expect totals(tab) == "8 9 6"
   tab.click("Redo")
   expect totals(tab) == "15 4 4"
+}
+
+test "a what-if outlasts a revision, but ends when another film is opened or started" {
+  set_time_limit(120s)
+  tab = open_tab("/")
+  preview = css(".what-if")
+  tab.click("What if A001 is unreadable?")
+  expect totals(tab) == "5 8 10"
+  _ = revise_to(tab, sample_film().source)
+  expect tab.count(preview) == 1 and totals(tab) == "5 8 10"
+  for step in ["Film", "Open the sample", "Open"] { tab.click(step) }
+  expect tab.count(preview) == 0 and totals(tab) == "4 6 13"
+  tab.click("What if A001 is unreadable?")
+  _ = start_film(tab, "INT. HALL - DAY\n\nANN\nOne.")
+  expect tab.count(preview) == 0
+  tab.click("Undo")
+  expect tab.count(preview) == 0 and totals(tab) == "4 6 13"
 }
 
 test "each card's stake is what its switch then does to the totals, even during a what-if" {

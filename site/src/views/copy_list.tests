@@ -1,8 +1,8 @@
 import test_tabs { BrowserTab, css, open_tab, role }
 import ../sample/sample { sample_film }
 import ../steps {
-  add_drive, back_up, back_up_and_check, copies_listed, exported, open_with_a002_on_raid,
-  reshoot_titles, revise_to, to_back_up_first, totals, verdicts,
+  add_drive, back_up, back_up_and_check, causes, copies_listed, exported, move_take,
+  open_with_a002_on_raid, reshoot_titles, revise_to, to_back_up_first, totals, verdicts,
 }
 
 with test_tabs
@@ -75,12 +75,6 @@ test "going again from a take that's copied gives one that isn't" {
   expect copies_listed(tab) == ["RAID: 5 of 6 takes checked"]
 }
 
-fn move_take(tab: BrowserTab, name: Str, card: Str) {
-  tab.click("Edit take {name}")
-  tab.click(role(:radio, card))
-  tab.click("Save")
-}
-
 test "a take that's moved drops out of the copy, and the others share their marks with it" {
   set_time_limit(120s)
   tab = open_with_a002_on_raid()
@@ -136,4 +130,18 @@ test "the form closes when another tab removes the drive that it offers" {
   tab.click(role(:radio, "SHUTTLE"))
   for step in ["Edit drive SHUTTLE", "Remove"] { other.click(step) }
   expect tab.count(css("dialog form")) == 0 and tab.texts(css(".drive h3")) == ["RAID"]
+}
+
+test "a drive that's renamed keeps its copy, and has its new label everywhere" {
+  set_time_limit(120s)
+  tab = open_with_a002_on_raid()
+  for step in ["A002 is lost", "Edit drive RAID"] { tab.click(step) }
+  tab.type("Label", "VAULT")
+  tab.click("Save")
+  expect copies_listed(tab) == ["VAULT: 5 of 5 takes checked"]
+  expect verdicts(tab, 1, [2]) == ["VAULT only"] and totals(tab) == "4 6 13"
+  expect tab.texts(css(".first-backups")) == ["Back up first: VAULT"]
+  tab.click("VAULT is lost")
+  expect totals(tab) == "8 9 6" and reshoot_titles(tab)[1] == "Scene 13, line 2"
+  expect causes(tab, 2) == ["Card A002 lost", "Drive VAULT lost"]
 }

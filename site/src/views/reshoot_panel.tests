@@ -1,7 +1,7 @@
 import csv
 import test_tabs { BrowserTab, css, open_tab, role }
 import ../steps {
-  add_drive, back_up_and_check, exported, harbor_office, not_shot_titles, open_with_script,
+  add_drive, back_up_and_check, causes, exported, harbor_office, not_shot_titles, open_with_script,
   open_with_unshot_scenes, reshoot_titles, start_film, totals, verdicts,
 }
 
@@ -72,10 +72,6 @@ fn open_with_line_1_of_scene_11() -> BrowserTab {
   tab.click(role(:radio, "A001"))
   tab.click("Log take")
   tab
-}
-
-fn causes(tab: BrowserTab, entry: Int) -> List<Text> {
-  tab.texts(css(".reshoots > .reshoot:nth-of-type({entry}) .causes li"))
 }
 
 test "a scene is shot from its first take, until that's deleted" {

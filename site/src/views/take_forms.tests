@@ -1,7 +1,9 @@
 import json
 import test_tabs { BrowserTab, css, open_tab, role }
 import ../rules/production { Production }
-import ../steps { begin_stroke, lane_drawing, reshoot_titles, totals }
+import ../steps {
+  begin_stroke, causes, lane_drawing, open_with_script, reshoot_titles, totals, verdicts,
+}
 
 with test_tabs
 
@@ -178,4 +180,40 @@ test "a tick that's changed and changed back is as it was offered" {
   for _ in 0..2 { tab.click(role(:checkbox, "ANN")) }
   tab.click("Log take")
   expect lane_drawing(tab, 0, 1) == "|||~"
+}
+
+test "a second camera's take has the same slate, but its own card and flaws" {
+  set_time_limit(120s)
+  tab = open_with_script("INT. HALL - DAY\n\nANN\nOne.\n\nBOB\nTwo.")
+  for step in ["New take in scene 1", "Log take", "Add a card", "Save", "New take in scene 1"] {
+    tab.click(step)
+  }
+
+  tab.type("Setup", "1A")
+  tab.click(role(:radio, "A002"))
+  tab.click("Log take")
+  expect totals(tab) == "0 0 2"
+  tab.click("Spoil")
+  tab.type("What spoiled it", "Soft focus")
+  tab.click(css("#segment-0-0-1"))
+  expect verdicts(tab, 0, [1, 2]) == ["Safe", "A002 only"]
+  tab.click("A002 is lost")
+  expect totals(tab) == "1 1 0" and reshoot_titles(tab) == ["Scene 1, line 2"]
+  expect causes(tab, 1) == ["Soft focus in 1A-1", "Card A002 lost"]
+  expect tab.texts(css(".setups")) == ["Setups to repeat: 1A"]
+}
+
+test "Save and go again only goes on once the slate is saved" {
+  tab = open_tab("/")
+  tab.click("Edit take 12A-2")
+  tab.type("Take", "1")
+  tab.click("Save and go again")
+  expect tab.texts(css("dialog h2")) == ["Take 12A-2"]
+  expect tab.is_visible("That take is already logged on this card.")
+  tab.type("Take", "3")
+  tab.click("Save and go again")
+  expect tab.texts(css("dialog h2")) == ["New take in scene 12"]
+  expect tab.value("Setup") == "12A" and tab.value("Take") == "4"
+  tab.click("Cancel")
+  expect tab.texts(css("#scene-0 .lane-head b")).join(" ") == "12A-1 12A-3 12B-1 12B-2 12C-1"
 }

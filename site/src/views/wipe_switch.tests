@@ -4,8 +4,8 @@ import ../rules/cards { ids_of }
 import ../rules/fixtures { add_checked_copy, drawn }
 import ../rules/production { Production }
 import ../steps {
-  add_drive, back_up, back_up_and_check, copies_listed, exported, open_project,
-  open_with_a002_on_raid, reshoot_titles, totals, verdicts,
+  add_drive, back_up, back_up_and_check, causes, copies_listed, exported, move_take, open_project,
+  open_with_a002_on_raid, open_with_script, reshoot_titles, totals, verdicts,
 }
 
 with test_tabs
@@ -90,7 +90,7 @@ test "a wiped card rests on its drives, and can be copied again from one that's 
   tab.click("SHUTTLE is lost")
   expect totals(tab) == "8 9 6" and reshoot_titles(tab).size == 5
   expect reshoot_titles(tab)[2] == "Scene 13, lines 6–7"
-  expect tab.texts(css(".reshoot:nth-of-type(3) .causes li"))
+  expect causes(tab, 3)
     == ["Card A002 wiped", "Drive RAID lost", "Drive SHUTTLE lost", "Fluffed line in 13D-1"]
   add_drive(tab, "SPARE")
   back_up(tab, "A002", "SPARE")
@@ -151,4 +151,23 @@ test "if every card is wiped, a new take starts on none and isn't logged" {
   tab.click("Log take")
   expect tab.is_visible("That card is wiped. Choose another, or add one first.")
   expect tab.count(css(".lane-head b")) == 1
+}
+
+test "a take that's moved off a wiped card drops its copies, and Undo brings them back" {
+  set_time_limit(120s)
+  tab = open_with_script("INT. HALL - DAY\n\nANN\nOne.")
+  for step in ["New take in scene 1", "Log take", "Add a card", "Save"] { tab.click(step) }
+  for drive in ["RAID", "SHUTTLE"] {
+    add_drive(tab, drive)
+    back_up_and_check(tab, "A001", drive)
+  }
+
+  tab.click("A001 is wiped")
+  expect totals(tab) == "0 0 1"
+  move_take(tab, "1A-1", "A002")
+  expect verdicts(tab, 0, [1]) == ["A002 only"] and copies_listed(tab).is_empty()
+  expect tab.is_checked("A001 is wiped")
+  tab.click("Undo")
+  expect copies_listed(tab) == ["RAID: 1 of 1 take checked", "SHUTTLE: 1 of 1 take checked"]
+  expect totals(tab) == "0 0 1"
 }
