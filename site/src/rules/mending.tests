@@ -4,8 +4,6 @@ import test_tabs { css, open_tab }
 import ../steps { lane_drawing, not_shot_titles, open_project, reshoot_titles, revise_to, totals }
 import ./fixtures { drawn, picked }
 import ./production { Production }
-import ./saved_stars { with_stars_cleared }
-import ./scenes { Scene }
 
 // The film as an older page saved it, which read `source` just as today's reads `read_as`. There a
 // dagger stands for a star that the older page took for text.
@@ -62,7 +60,7 @@ test "whichever rows were saved with stars, each mark stays on its line" (
 
 test "a saved heading isn't taken for another that its closing number happens to spell" {
   saved = saved_with_stars("INT. HALL\n\n14 INT. ROOM 14 *\n\n15 INT. ROOM 1 15")
-  expect with_stars_cleared(saved.script, saved.source).map(scene => scene.heading)
+  expect mend(saved.script, saved.source).script.map(scene => scene.heading)
     == ["INT. HALL", "INT. ROOM", "INT. ROOM 1"]
 }
 

@@ -4,11 +4,10 @@ import unicode
 import ./cards { Card, CardId, Cards, Kind, has_distinct_labels, is_listed_as, marked }
 import ./copies { each_take, is_to_copy, with_backups }
 import ./coverage { a_spare_card_changes_no_verdict, coverage_of }
+import ./mending { mend }
 import ./pens { Pen, with_stroke }
 import ./places { is_place }
-import ./rereading { as_read_today }
 import ./revision { are_within, speeches_lost, stay_in_place, takes_lost, with_takes_carried }
-import ./saved_stars { with_stars_cleared }
 import ./scene_pairs { pair_scenes }
 import ./scenes { Scene }
 import ./screenplay
@@ -403,8 +402,8 @@ fn Production.check_drive(self, id: CardId) {
 // A scene that's cut from the script goes with its takes. The form tries this on a copy of the
 // film, to show the warnings first.
 pub fn Production.revise(edit self, source: Str) -> Warnings {
-  spec before = with_stars_cleared(old @script, old @source)
-  spec pairs = pair_scenes(as_read_today(before, old @source), screenplay.parse(source).scenes)
+  spec before = mend(old @script, old @source).script
+  spec pairs = pair_scenes(mend(old @script, old @source).to_pair, screenplay.parse(source).scenes)
   claim identical(@cards, old @cards)
   claim @source == source and @title == screenplay.parse(source).title
   claim @script == with_takes_carried(before, screenplay.parse(source).scenes, pairs)
@@ -418,10 +417,10 @@ pub fn Production.revise(edit self, source: Str) -> Warnings {
   claim if is_silent(result) { stay_in_place(before, @script) }
 
   draft = screenplay.parse(source)
-  cleared = with_stars_cleared(@script, @source)
-  origins = pair_scenes(as_read_today(cleared, @source), draft.scenes)
-  @script = with_takes_carried(cleared, draft.scenes, origins)
+  mended = mend(@script, @source)
+  origins = pair_scenes(mended.to_pair, draft.scenes)
+  @script = with_takes_carried(mended.script, draft.scenes, origins)
   @title = draft.title
   @source = source
-  warnings_about(cleared, origins, @script)
+  warnings_about(mended.script, origins, @script)
 }
