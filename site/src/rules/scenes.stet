@@ -1,6 +1,7 @@
 // A scene of the script, with the takes that were shot of it.
 import json { Json }
 import unicode
+import ./brackets { opening_brackets }
 import ./stretches { Stretch }
 import ./takes { Mark, Take }
 
@@ -15,23 +16,6 @@ pub fn Line.is_off_screen(self) -> Bool {
   unicode
     .split_where(direction, c => not unicode.is_word_char(c))
     .any(word => word is "OS" | "OC" | "VO")
-}
-
-// The pairs of brackets that come before anything else, such as "(low) (beat)".
-pub fn opening_brackets(text: Str) -> Str {
-  var depth = 0, end = 0
-  for (at, letter) in unicode.char_indices(text) {
-    if letter == '(' {
-      depth += 1
-    } else if letter == ')' and depth > 0 {
-      depth -= 1
-      if depth == 0 { end = at + 1 }
-    } else if depth == 0 and not letter.is_space() {
-      break
-    }
-  }
-
-  text[..end]
 }
 
 // What has to stay the same for a line to count as the one that was shot.

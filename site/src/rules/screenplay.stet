@@ -1,6 +1,7 @@
 // Reads a screenplay that's written in Fountain, or laid out in the usual way as plain text.
 import unicode
-import ./scenes { Line, Scene, opening_brackets }
+import ./brackets { opening_brackets, outside_brackets }
+import ./scenes { Line, Scene }
 
 pub data Screenplay { title: Text, scenes: List<Scene> }
 
@@ -226,17 +227,7 @@ fn introduces_somebody(rows: [Text]) -> Bool {
   if rows[0].starts_with("@") { return false }
   bracketed = rows[0].cut('(').1 else return false
   if is_in_capitals(bracketed.cut(')').0) { return false }
-  var depth = 0, outside = ""
-  for letter in rows.join("\n").chars {
-    match letter {
-      '(' => depth += 1
-      ')' => depth -= 1
-      '\n' if depth <= 0 => break
-      else => if depth == 0 { outside.push_char(letter) }
-    }
-  }
-
-  has_small_word(outside)
+  has_small_word(outside_brackets(rows.join("\n")))
 }
 
 fn speaker_named(name: Str) -> Text? {
