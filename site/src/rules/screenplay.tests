@@ -27,6 +27,13 @@ test "scenes keep the numbers that the script gives them" {
     == ["1|INT. A", "2|THE VOID"]
 }
 
+test "a closing number has to be written as the opening one is, unless the heading is bare" {
+  expect headings("2. INT. ROOM 2\n\n3 INT. ROOM 3.\n\n4. INT. ROOM 4.")
+    == ["2|INT. ROOM 2", "3|INT. ROOM 3.", "4|INT. ROOM"]
+  expect headings("2. MONTAGE 2\n\n3 MONTAGE 3.\n\n4. MONTAGE #4#")
+    == ["2|MONTAGE", "3|MONTAGE", "4|MONTAGE"]
+}
+
 test "an inserted scene is a scene of its own" {
   source = "12 INT. HALL 12\n\nA13  EXT. PORCH - DAY  A13\n\nB52 bombers pass.\n\nAA13 INT. CAR"
   expect headings(source) == ["12|INT. HALL", "A13|EXT. PORCH - DAY", "AA13|INT. CAR"]
