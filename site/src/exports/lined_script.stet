@@ -91,23 +91,23 @@ fn reshoot_item(entry: Reshoot) -> Html {
     """
 }
 
-fn scene_sheets(scene: Scene, held: Cards) -> List<Html> {
-  if scene.clips.is_empty() { return [sheet(scene, [], held)] }
+fn scene_sheets(scene: Scene, cards: Cards) -> List<Html> {
+  if scene.clips.is_empty() { return [sheet(scene, [], cards)] }
   var sheets = List<Html>()
-  for shown in scene.clips.chunks(lanes_per_sheet) { sheets.push(sheet(scene, shown, held)) }
+  for shown in scene.clips.chunks(lanes_per_sheet) { sheets.push(sheet(scene, shown, cards)) }
   sheets
 }
 
 // The verdicts go by all the scene's takes, whichever are `shown` on this sheet.
-fn sheet(scene: Scene, shown: [Take], held: Cards) -> Html {
+fn sheet(scene: Scene, shown: [Take], cards: Cards) -> Html {
   var rows = List<Html>()
   for at, line in scene.lines {
-    rows.append(line.lead_in.map(paragraph => action_row(paragraph, at, shown, held)))
-    rows.push(speech_row(scene, at, shown, held))
+    rows.append(line.lead_in.map(paragraph => action_row(paragraph, at, shown, cards)))
+    rows.push(speech_row(scene, at, shown, cards))
   }
 
-  rows.append(scene.ending.map(paragraph => action_row(paragraph, scene.lines.size, shown, held)))
-  heads = shown.map(clip => lane_head(clip, held))
+  rows.append(scene.ending.map(paragraph => action_row(paragraph, scene.lines.size, shown, cards)))
+  heads = shown.map(clip => lane_head(clip, cards))
   notes = shown.filter(clip => not clip.slate.note.is_empty()).map(footnote)
   part = if shown.size < scene.clips.size {
     " ({shown.size} of {scene.clips.size} takes)"
@@ -122,26 +122,27 @@ fn sheet(scene: Scene, shown: [Take], held: Cards) -> Html {
     """
 }
 
-fn lane_head(clip: Take, held: Cards) -> Html {
+fn lane_head(clip: Take, cards: Cards) -> Html {
   """
-    <th class="lane {ink_class(clip, held)}"><small>{clip.slate.shot}</small>
-    <b>{clip.slate.name()}</b><small>{held[clip.slate.card].label}</small></th>
+    <th class="lane {ink_class(clip, cards)}"><small>{clip.slate.shot}</small>
+    <b>{clip.slate.name()}</b><small>{cards[clip.slate.card].label}</small></th>
     """
 }
 
-fn speech_row(scene: Scene, at: Int, shown: [Take], held: Cards) -> Html {
+fn speech_row(scene: Scene, at: Int, shown: [Take], cards: Cards) -> Html {
   line = scene.lines[at]
-  covered = coverage_of(scene.clips, held, at)
-  segments = shown.map(clip => segment(clip, at, held))
+  covered = coverage_of(scene.clips, cards, at)
+  segments = shown.map(clip => segment(clip, at, cards))
   """
-    <tr class="{tone(covered)}"><td class="margin">{at + 1}. {describe_coverage(covered, held)}</td>
+    <tr class="{tone(covered)}"><td class="margin">{at + 1}. {describe_coverage(covered, cards)}</td>
     <td class="speech"><b>{line.speaker} {line.aside}</b>{line.words}</td>{segments}</tr>
     """
 }
 
-fn segment(clip: Take, at: Int, held: Cards) -> Html {
+fn segment(clip: Take, at: Int, cards: Cards) -> Html {
   mark = clip.mark_at(at) else return "<td></td>"
-  var classes = "lane {ink_class(clip, held)} {if mark.is_on_camera { "straight" } else { "wavy" }}"
+  var classes =
+    "lane {ink_class(clip, cards)} {if mark.is_on_camera { "straight" } else { "wavy" }}"
   if mark.flaw is not none { classes.add(" spoiled") }
   if not clip.runs_into(at) { classes.add(" starts") }
   if not clip.runs_into(at + 1) { classes.add(" stops") }
@@ -149,18 +150,18 @@ fn segment(clip: Take, at: Int, held: Cards) -> Html {
   "<td class='{classes}' title='{describe_mark(mark)}'><i></i>{stamp}</td>"
 }
 
-fn action_row(paragraph: Str, before: Int, shown: [Take], held: Cards) -> Html {
-  bridges = shown.map(clip => bridge(clip, before, held))
+fn action_row(paragraph: Str, before: Int, shown: [Take], cards: Cards) -> Html {
+  bridges = shown.map(clip => bridge(clip, before, cards))
   "<tr><td colspan='2' class='action'>{paragraph}</td>{bridges}</tr>"
 }
 
-fn bridge(clip: Take, before: Int, held: Cards) -> Html {
+fn bridge(clip: Take, before: Int, cards: Cards) -> Html {
   if not clip.runs_into(before) { return "<td></td>" }
-  "<td class='lane bridge {ink_class(clip, held)}'><i></i></td>"
+  "<td class='lane bridge {ink_class(clip, cards)}'><i></i></td>"
 }
 
 fn footnote(clip: Take) -> Html { "<p class='note'>{clip.slate.name()}: {clip.slate.note}</p>" }
 
-fn ink_class(clip: Take, held: Cards) -> Text {
-  if has_place(clip, held) { "ink-{ink(clip.slate.card)}" } else { "lost" }
+fn ink_class(clip: Take, cards: Cards) -> Text {
+  if has_place(clip, cards) { "ink-{ink(clip.slate.card)}" } else { "lost" }
 }

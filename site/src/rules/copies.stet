@@ -6,13 +6,13 @@ import ./scenes { Scene }
 import ./takes { Backup, Take }
 
 // Whether backing the card up to the drive would add this take.
-pub fn is_to_copy(clip: Take, held: Cards, card: CardId, drive: CardId) -> Bool {
+pub fn is_to_copy(clip: Take, cards: Cards, card: CardId, drive: CardId) -> Bool {
   claim result
     == (clip.slate.card == card
-      and (any id: CardId { is_place(clip, held, id) })
+      and (any id: CardId { is_place(clip, cards, id) })
       and every backup in clip.backups { backup.drive != drive })
 
-  clip.slate.card == card and has_place(clip, held) and not clip.is_copied_to(drive)
+  clip.slate.card == card and has_place(clip, cards) and not clip.is_copied_to(drive)
 }
 
 // The same script, except that each take has the backups that `backups_of` gives it.
@@ -40,8 +40,8 @@ pub spec fn each_take(before: [Scene], after: [Scene], rule: fn(Take, Take) -> B
 pub data CopyCount { drive: CardId, checked: Int, unchecked: Int, on_card: Int }
 
 // The card's copies, in the drives' order.
-pub fn copies_of(script: [Scene], held: Cards, card: CardId) -> List<CopyCount> {
-  ids_of(held, :drive)
+pub fn copies_of(script: [Scene], cards: Cards, card: CardId) -> List<CopyCount> {
+  ids_of(cards, :drive)
     .map(drive => count_copy(script, card, drive))
     .filter(counted => counted.checked + counted.unchecked > 0)
 }

@@ -8,100 +8,101 @@ import ./takes { Slate, Take }
 pub type Coverage = not_shot | unseen | one_place(CardId) | safe
 
 // The brief's rule, with a take's places for its card.
-pub spec fn is_seen(clips: [Take], held: Cards, line: Int) -> Bool {
+pub spec fn is_seen(clips: [Take], cards: Cards, line: Int) -> Bool {
   any clip in clips {
-    clip.shows(line) and any id: CardId { is_place(clip, held, id) }
+    clip.shows(line) and any id: CardId { is_place(clip, cards, id) }
   }
 }
 
 // This card or drive is a place of some take that has a good picture of the line.
-spec fn has_picture(clips: [Take], held: Cards, line: Int, id: CardId) -> Bool {
-  any clip in clips { clip.shows(line) and is_place(clip, held, id) }
+spec fn has_picture(clips: [Take], cards: Cards, line: Int, id: CardId) -> Bool {
+  any clip in clips { clip.shows(line) and is_place(clip, cards, id) }
 }
 
 // The line has a picture, and would have none if this card or drive were lost.
-pub spec fn depends_on(clips: [Take], held: Cards, line: Int, id: CardId) -> Bool {
-  is_seen(clips, held, line) and not is_seen(clips, marked(held, id, true), line)
+pub spec fn depends_on(clips: [Take], cards: Cards, line: Int, id: CardId) -> Bool {
+  is_seen(clips, cards, line) and not is_seen(clips, marked(cards, id, true), line)
 }
 
-pub fn coverage_of(clips: [Take], held: Cards, line: Int) -> Coverage {
+pub fn coverage_of(clips: [Take], cards: Cards, line: Int) -> Coverage {
   claim (result is :not_shot) == clips.is_empty()
-  claim (result is :unseen) == (not clips.is_empty() and not is_seen(clips, held, line))
+  claim (result is :unseen) == (not clips.is_empty() and not is_seen(clips, cards, line))
   claim every id: CardId {
-    (result == :one_place(id)) == depends_on(clips, held, line, id)
+    (result == :one_place(id)) == depends_on(clips, cards, line, id)
   }
 
   claim if result is :one_place(only) {
     every clip in clips {
       every id: CardId {
-        if clip.shows(line) and is_place(clip, held, id) { id == only }
+        if clip.shows(line) and is_place(clip, cards, id) { id == only }
       }
     }
   }
 
   // The harm would be a false sense of safety: a line that one bad card or drive could take away.
   claim if result is :safe {
-    every id: CardId { is_seen(clips, marked(held, id, true), line) }
+    every id: CardId { is_seen(clips, marked(cards, id, true), line) }
   }
 
   prove every id: CardId {
-    is_seen(clips, marked(held, id, true), line)
-      == any other: CardId { other != id and has_picture(clips, held, line, other) }
+    is_seen(clips, marked(cards, id, true), line)
+      == any other: CardId { other != id and has_picture(clips, cards, line, other) }
   }
 
-  only = source_besides(clips, held, line, none) else {
+  only = source_besides(clips, cards, line, none) else {
     return if clips.is_empty() { :not_shot } else { :unseen }
   }
 
-  if source_besides(clips, held, line, only) is none { :one_place(only) } else { :safe }
+  if source_besides(clips, cards, line, only) is none { :one_place(only) } else { :safe }
 }
 
 // A place other than `known` that has a good picture of the line.
-fn source_besides(clips: [Take], held: Cards, line: Int, known: CardId?) -> CardId? {
-  claim if result is some(id) { id != known and has_picture(clips, held, line, id) }
+fn source_besides(clips: [Take], cards: Cards, line: Int, known: CardId?) -> CardId? {
+  claim if result is some(id) { id != known and has_picture(clips, cards, line, id) }
   claim if result is none {
-    every id: CardId { id == known or not has_picture(clips, held, line, id) }
+    every id: CardId { id == known or not has_picture(clips, cards, line, id) }
   }
 
   for clip in clips {
-    if clip.shows(line) and place_besides(clip, held, known) is some(id) { return id }
+    if clip.shows(line) and place_besides(clip, cards, known) is some(id) { return id }
   }
 
   none
 }
 
 // Whether the editor could cut to this take for the line.
-pub fn is_source(clip: Take, held: Cards, line: Int) -> Bool {
-  clip.shows(line) and has_place(clip, held)
+pub fn is_source(clip: Take, cards: Cards, line: Int) -> Bool {
+  clip.shows(line) and has_place(clip, cards)
 }
 
 // Losing a card or a drive costs exactly the lines that were said to depend on it, and never gains
 // one.
-pub proof fn cost_of_losing_a_card(clips: [Take], held: Cards, line: Int, id: CardId) {
-  claim (coverage_of(clips, marked(held, id, true), line) == :unseen)
-    == (coverage_of(clips, held, line) == :unseen
-      or coverage_of(clips, held, line) == :one_place(id))
+pub proof fn cost_of_losing_a_card(clips: [Take], cards: Cards, line: Int, id: CardId) {
+  claim (coverage_of(clips, marked(cards, id, true), line) == :unseen)
+    == (coverage_of(clips, cards, line) == :unseen
+      or coverage_of(clips, cards, line) == :one_place(id))
 }
 
 // Marking a card or a drive lost is the same as striking out its takes, and no others.
 pub proof fn a_lost_card_removes_its_own_takes(
   clips: [Take],
-  held: Cards,
+  cards: Cards,
   line: Int,
   id: CardId,
   left: [Take],
 ) {
   require left == clips.flat_map(on_each_holder).filter(clip => clip.slate.card != id)
   claim is_same_picture(
-    coverage_of(clips, marked(held, id, true), line),
-    coverage_of(left, held, line),
+    coverage_of(clips, marked(cards, id, true), line),
+    coverage_of(left, cards, line),
   )
 
   prove every other: CardId {
-    has_picture(left, held, line, other) == (other != id and has_picture(clips, held, line, other))
+    has_picture(left, cards, line, other)
+      == (other != id and has_picture(clips, cards, line, other))
   }
 
-  same_pictures_same_verdict(clips, marked(held, id, true), left, held, line)
+  same_pictures_same_verdict(clips, marked(cards, id, true), left, cards, line)
 }
 
 // The same verdict, apart from whether the scene of a line with no picture is shot.
@@ -134,16 +135,16 @@ spec fn on_each_holder(clip: Take) -> List<Take> {
 
 proof fn same_pictures_same_verdict(
   clips: [Take],
-  held: Cards,
+  cards: Cards,
   others: [Take],
-  other_held: Cards,
+  other_cards: Cards,
   line: Int,
 ) {
   require every id: CardId {
-    has_picture(clips, held, line, id) == has_picture(others, other_held, line, id)
+    has_picture(clips, cards, line, id) == has_picture(others, other_cards, line, id)
   }
 
-  claim is_same_picture(coverage_of(clips, held, line), coverage_of(others, other_held, line))
+  claim is_same_picture(coverage_of(clips, cards, line), coverage_of(others, other_cards, line))
 }
 
 // Once each of a card's takes is on two drives, no verdict depends on whether it can be read.

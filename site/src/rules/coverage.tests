@@ -44,9 +44,9 @@ test "a scene stays shot when its only card is lost" {
 }
 
 test "a wiped card's scene is shot, whatever has become of its copies" {
-  var held = with_two_drives(lost: [3])
-  held[CardId(0)].is_wiped = true
-  expect coverage_of([backed_up(drawn("~"), checked: [each(3, 4)])], held, 0) == :unseen
-  expect coverage_of([backed_up(drawn("|"), unchecked: [4])], held, 0) == :unseen
-  expect coverage_of([drawn("|")], held, 0) == :unseen
+  var cards = with_two_drives(lost: [3])
+  cards[CardId(0)].is_wiped = true
+  expect coverage_of([backed_up(drawn("~"), checked: [each(3, 4)])], cards, 0) == :unseen
+  expect coverage_of([backed_up(drawn("|"), unchecked: [4])], cards, 0) == :unseen
+  expect coverage_of([drawn("|")], cards, 0) == :unseen
 }

@@ -25,12 +25,12 @@ pub fn three_cards(lost: [Int] = []) -> Cards {
 
 // Those cards, and then the drives D3 and D4.
 pub fn with_two_drives(lost: [Int] = []) -> Cards {
-  var held = three_cards(lost: lost)
+  var cards = three_cards(lost: lost)
   for id in [3, 4] {
-    held[CardId(id)] = Card { label: "D{id}", is_lost: lost.has(id), kind: :drive }
+    cards[CardId(id)] = Card { label: "D{id}", is_lost: lost.has(id), kind: :drive }
   }
 
-  held
+  cards
 }
 
 pub fn backed_up(take clip: Take, checked: [Int] = [], unchecked: [Int] = []) -> Take {

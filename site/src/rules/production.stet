@@ -143,10 +143,10 @@ pub fn Production.set_wiped(edit self, id: CardId, is_wiped: Bool) {
   }
 }
 
-spec fn is_in_two_places(clip: Take, held: Cards) -> Bool {
+spec fn is_in_two_places(clip: Take, cards: Cards) -> Bool {
   any one: CardId {
     any other: CardId {
-      one != other and is_place(clip, held, one) and is_place(clip, held, other)
+      one != other and is_place(clip, cards, one) and is_place(clip, cards, other)
     }
   }
 }
@@ -203,10 +203,10 @@ pub fn Production.remove_card(edit self, id: CardId) {
   @cards.retain((other, _) => other != id)
 }
 
-spec fn is_free_label(held: Cards, label: Str, own_id: CardId?) -> Bool {
+spec fn is_free_label(cards: Cards, label: Str, own_id: CardId?) -> Bool {
   key = unicode.name_key(label)
   not key.is_blank()
-    and every id, card in held { id == own_id or unicode.name_key(card.label) != key }
+    and every id, card in cards { id == own_id or unicode.name_key(card.label) != key }
 }
 
 // One card under two entries would pass for two cards, and make its lines look safe.
@@ -390,8 +390,8 @@ pub fn Production.remove_copy(edit self, card: CardId, drive: CardId) {
   })
 }
 
-spec fn is_usable_drive(held: Cards, id: CardId) -> Bool {
-  held.get(id) is some(drive) and drive.kind == :drive and not drive.is_lost
+spec fn is_usable_drive(cards: Cards, id: CardId) -> Bool {
+  cards.get(id) is some(drive) and drive.kind == :drive and not drive.is_lost
 }
 
 fn Production.check_drive(self, id: CardId) {

@@ -18,36 +18,37 @@ pub data Reshoot {
 }
 
 // The stretches of a scene that the editor has no picture of, if it's shot.
-pub fn gaps(scene: Scene, held: Cards) -> List<Stretch> {
+pub fn gaps(scene: Scene, cards: Cards) -> List<Stretch> {
   claim every gap in result { 0 <= gap.first <= gap.last < scene.lines.size }
   claim every line in 0..scene.lines.size {
     (any gap in result { gap.has(line) })
-      == (not scene.clips.is_empty() and not is_seen(scene.clips, held, line))
+      == (not scene.clips.is_empty() and not is_seen(scene.clips, cards, line))
   }
 
   claim are_apart(result)
 
-  runs(List.filled_by(scene.lines.size, line => coverage_of(scene.clips, held, line) is :unseen))
+  runs(List.filled_by(scene.lines.size, line => coverage_of(scene.clips, cards, line) is :unseen))
 }
 
-pub fn reshoot_list(script: [Scene], held: Cards) -> List<Reshoot> {
+pub fn reshoot_list(script: [Scene], cards: Cards) -> List<Reshoot> {
   claim every entry in result { 0 <= entry.scene < script.size }
   claim every position, scene in script {
-    result.filter(entry => entry.scene == position).map(entry => entry.stretch) == gaps(scene, held)
+    result.filter(entry => entry.scene == position).map(entry => entry.stretch)
+      == gaps(scene, cards)
   }
 
   claim every entry in result { is_quoted_from(entry, script) }
 
   var entries = List<Reshoot>()
   for position, scene in script {
-    entries.append(gaps(scene, held).map(gap => entry_for(position, scene, held, gap)))
+    entries.append(gaps(scene, cards).map(gap => entry_for(position, scene, cards, gap)))
   }
 
   entries
 }
 
 // One entry for each scene that has dialogue and isn't shot yet, in script order.
-pub fn not_shot_list(script: [Scene], held: Cards) -> List<Reshoot> {
+pub fn not_shot_list(script: [Scene], cards: Cards) -> List<Reshoot> {
   claim every position, scene in script {
     result.count(entry => entry.scene == position)
       == if scene.lines.is_empty() or not scene.clips.is_empty() { 0 } else { 1 }
@@ -67,7 +68,7 @@ pub fn not_shot_list(script: [Scene], held: Cards) -> List<Reshoot> {
   for position, scene in script {
     if scene.lines.is_empty() or not scene.clips.is_empty() { continue }
     whole = Stretch { first: 0, last: scene.lines.size - 1 }
-    entries.push(Reshoot { ..entry_for(position, scene, held, whole), causes: ["Not shot yet"] })
+    entries.push(Reshoot { ..entry_for(position, scene, cards, whole), causes: ["Not shot yet"] })
   }
 
   entries
@@ -81,7 +82,7 @@ spec fn is_quoted_from(entry: Reshoot, script: [Scene]) -> Bool {
     and entry.lines == scene.lines[entry.stretch.first..=entry.stretch.last]
 }
 
-fn entry_for(position: Int, scene: Scene, held: Cards, gap: Stretch) -> Reshoot {
+fn entry_for(position: Int, scene: Scene, cards: Cards, gap: Stretch) -> Reshoot {
   claim result.scene == position and result.stretch == gap
   claim result.scene_number == scene.number and result.heading == scene.heading
   claim if 0 <= gap.first <= gap.last < scene.lines.size {
@@ -95,7 +96,7 @@ fn entry_for(position: Int, scene: Scene, held: Cards, gap: Stretch) -> Reshoot 
     scene_number: scene.number,
     heading: scene.heading,
     lines: missing.map(line => scene.lines[line]),
-    causes: without_repeats(missing.flat_map(line => causes(scene.clips, held, line))),
+    causes: without_repeats(missing.flat_map(line => causes(scene.clips, cards, line))),
     setups: without_repeats(
       missing.flat_map(line => framing(scene.clips, line)).map(clip => clip.slate.setup)
     ).sorted(),
@@ -108,22 +109,22 @@ fn framing(clips: [Take], line: Int) -> List<Take> {
 }
 
 // Why a line that's unseen has no picture.
-fn causes(clips: [Take], held: Cards, line: Int) -> List<Text> {
+fn causes(clips: [Take], cards: Cards, line: Int) -> List<Text> {
   attempts = framing(clips, line)
   if attempts.is_empty() {
     is_heard = clips.any(clip => clip.mark_at(line) is not none)
     return [if is_heard { "Never on camera" } else { "Never shot" }]
   }
 
-  attempts.flat_map(clip => why_unusable(clip, held, line))
+  attempts.flat_map(clip => why_unusable(clip, cards, line))
 }
 
 // Either the take is spoiled on this line, or it has no place.
-fn why_unusable(clip: Take, held: Cards, line: Int) -> List<Text> {
+fn why_unusable(clip: Take, cards: Cards, line: Int) -> List<Text> {
   if clip.mark_at(line)?.flaw is some(flaw) { return ["{flaw.label} in {clip.slate.name()}"] }
-  card = held[clip.slate.card]
+  card = cards[clip.slate.card]
   var reasons: List<Text> = ["Card {card.label} {if card.is_wiped { "wiped" } else { "lost" }}"]
-  for id, drive in held {
+  for id, drive in cards {
     if not clip.is_copied_to(id) { continue }
     reasons.push(
       if drive.is_lost { "Drive {drive.label} lost" } else { "Unchecked copy on {drive.label}" }

@@ -10,12 +10,12 @@ fn two_scenes() -> List<Scene> {
 
 // The three totals, then each card's lines at stake, then the cards to back up first.
 fn figures(lost: [Int]) -> (List<Int>, List<Int>, List<Int>) {
-  held = three_cards(lost: lost)
-  totals = Tally(two_scenes(), held)
+  cards = three_cards(lost: lost)
+  totals = Tally(two_scenes(), cards)
   (
     [totals.unseen(), totals.in_one_place(), totals.safe()],
-    [0, 1, 2].map(id => totals.lines_at_stake(CardId(id), two_scenes(), held)),
-    [0, 1, 2].filter(id => totals.is_riskiest(CardId(id), held)),
+    [0, 1, 2].map(id => totals.lines_at_stake(CardId(id), two_scenes(), cards)),
+    [0, 1, 2].filter(id => totals.is_riskiest(CardId(id), cards)),
   )
 }
 

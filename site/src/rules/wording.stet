@@ -11,11 +11,11 @@ pub fn describe_mark(mark: Mark?) -> Text {
   if drawn.flaw is some(flaw) { "{framing}, {flaw.label.lower_ascii()}" } else { framing }
 }
 
-pub fn describe_coverage(covered: Coverage, held: Cards) -> Text {
+pub fn describe_coverage(covered: Coverage, cards: Cards) -> Text {
   match covered {
     :not_shot => "Not shot"
     :unseen => "No picture"
-    :one_place(id) => "{held[id].label} only"
+    :one_place(id) => "{cards[id].label} only"
     :safe => "Safe"
   }
 }
@@ -24,10 +24,10 @@ pub fn not_shot_heading(scenes: Int) -> Text {
   "Not shot yet: {scenes.with_noun("scene", "scenes")}"
 }
 
-pub fn describe_copy(counted: CopyCount, held: Cards) -> Text {
+pub fn describe_copy(counted: CopyCount, cards: Cards) -> Text {
   checked = "{counted.checked} of {counted.on_card.with_noun("take", "takes")} checked"
   unchecked = if counted.unchecked > 0 { ", {counted.unchecked} unchecked" } else { "" }
-  "{held[counted.drive].label}: {checked}{unchecked}"
+  "{cards[counted.drive].label}: {checked}{unchecked}"
 }
 
 pub fn describe_not_ready(reason: NotReady, card: Card) -> Text {

@@ -14,19 +14,20 @@ pub live suspect: CardId? = if @asked_about is some(id) and is_readable(session.
   none
 }
 
-pub live held = if @suspect is some(id) {
+// The film's cards and drives, with that one marked lost.
+pub live cards = if @suspect is some(id) {
   marked(session.film.cards, id, true)
 } else {
   session.film.cards
 }
 
-pub live totals = Tally(session.film.script, @held)
+pub live totals = Tally(session.film.script, @cards)
 
 pub live to_back_up_first =
-  (ids_of(@held, :card) + ids_of(@held, :drive)).filter(id => @totals.is_riskiest(id, @held))
+  (ids_of(@cards, :card) + ids_of(@cards, :drive)).filter(id => @totals.is_riskiest(id, @cards))
 
-pub live to_redo = reshoot_list(session.film.script, @held)
-pub live not_shot = not_shot_list(session.film.script, @held)
+pub live to_redo = reshoot_list(session.film.script, @cards)
+pub live not_shot = not_shot_list(session.film.script, @cards)
 
 task forget_stale_question {
   run while @asked_about != @suspect
@@ -36,4 +37,4 @@ task forget_stale_question {
 
 pub fn imagine_losing(id: CardId?) { @asked_about = id }
 
-pub fn lines_at_stake(id: CardId) -> Int { @totals.lines_at_stake(id, session.film.script, @held) }
+pub fn lines_at_stake(id: CardId) -> Int { @totals.lines_at_stake(id, session.film.script, @cards) }

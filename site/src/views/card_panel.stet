@@ -18,7 +18,7 @@ pub view CardPanel() {
 }
 
 view FirstBackups() {
-  labels = outlook.to_back_up_first.map(id => outlook.held[id].label)
+  labels = outlook.to_back_up_first.map(id => outlook.cards[id].label)
 
   if labels.is_empty() {
     <p class="first-backups muted">"No line depends on one card or drive."</p>

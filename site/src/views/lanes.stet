@@ -14,7 +14,7 @@ pub view LaneHead(clip: Take, ...button) {
 
   <button
     class="plain lane lane-head ink-{ink(slate.card)}"
-    class.lost={not has_place(clip, outlook.held)}
+    class.lost={not has_place(clip, outlook.cards)}
     aria-label="Edit take {slate.name()}"
     data-tip={[slate.name(), slate.shot, slate.note]
       .filter(part => not part.is_empty())
@@ -23,7 +23,7 @@ pub view LaneHead(clip: Take, ...button) {
   >
     <span class="shot">{slate.shot}</span>
     <b>{slate.name()}</b>
-    <span class="card-tag">{outlook.held[slate.card].label}</span>
+    <span class="card-tag">{outlook.cards[slate.card].label}</span>
   </button>
 }
 
@@ -33,7 +33,7 @@ pub view Segment(clip: Take, lane: Lane, line: Int) {
 
   <button
     class="plain lane segment ink-{ink(clip.slate.card)}"
-    class.lost={not has_place(clip, outlook.held)}
+    class.lost={not has_place(clip, outlook.cards)}
     class.spoiled={mark?.flaw is not none}
     class.starts={mark is not none and not clip.runs_into(line)}
     class.stops={mark is not none and not clip.runs_into(line + 1)}
@@ -90,7 +90,7 @@ fn move_focus(event: KeyEvent, lane: Lane, line: Int) {
 
 // Carries a take's line past the action between two speeches.
 pub view Bridge(clip: Take, before: Int) {
-  <div class="lane ink-{ink(clip.slate.card)}" class.lost={not has_place(clip, outlook.held)}>
+  <div class="lane ink-{ink(clip.slate.card)}" class.lost={not has_place(clip, outlook.cards)}>
     if clip.runs_into(before) { <span class="stroke bridge"></span> }
   </div>
 }

@@ -17,7 +17,7 @@ pub view LogTable() {
     column("sole", "In no other take", numeric: true),
     column("note", "Note"),
   ]
-  live rows = log_rows(session.film.script, outlook.held)
+  live rows = log_rows(session.film.script, outlook.cards)
   live log = data_table.table(@rows, row => "{row.position}-{row.index}", @columns)
 
   <div class="take-log">
@@ -40,7 +40,7 @@ fn lane_of(row: LogRow) -> Lane { Lane { scene: row.position, index: row.index }
 view CardTag(row: LogRow) {
   clip = session.film.take_in(lane_of(row))
 
-  <span class="ink-{ink(clip.slate.card)}" class.lost={not has_place(clip, outlook.held)}>
+  <span class="ink-{ink(clip.slate.card)}" class.lost={not has_place(clip, outlook.cards)}>
     <span class="card-tag">{row.card}</span>
   </span>
 }

@@ -35,8 +35,8 @@ view SceneFrames(position: Int, scene: Scene) {
       <b>{scene.number}</b>" {scene.heading}"
     </button>
     <div class="frames">
-      for at, covered in verdicts_in(scene, outlook.held) key at {
-        verdict = describe_coverage(covered, outlook.held)
+      for at, covered in verdicts_in(scene, outlook.cards) key at {
+        verdict = describe_coverage(covered, outlook.cards)
         <button
           class="plain frame {tone(covered)}"
           tabindex="-1"

@@ -56,7 +56,7 @@ pub view Sheet(position: Int, scene: Scene) {
 }
 
 view Speech(scene: Int, at: Int, line: Line, clips: [Take], is_in_new_take: Bool) {
-  live covered = coverage_of(clips, outlook.held, at)
+  live covered = coverage_of(clips, outlook.cards, at)
   live is_only_imagined =
     @covered is :unseen and coverage_of(clips, session.film.cards, at) is not :unseen
 
@@ -69,7 +69,11 @@ view Speech(scene: Int, at: Int, line: Line, clips: [Take], is_in_new_take: Bool
       <div class="margin">
         <span class="line-number">"{at + 1}"</span>
         <span class="verdict">
-          if @is_only_imagined { "Would lose" } else { {describe_coverage(@covered, outlook.held)} }
+          if @is_only_imagined {
+            "Would lose"
+          } else {
+            {describe_coverage(@covered, outlook.cards)}
+          }
         </span>
       </div>
       <p>
