@@ -16,7 +16,7 @@
 
 /* Red, amber and green always mean coverage, so no card's ink is one of them. */
 .unseen { --tone: light-dark(#b3261e, #ff7a6e); --wash: #fbe2da }
-.one-card { --tone: light-dark(#855400, #f2b94b); --wash: #fbf0cf }
+.one-place { --tone: light-dark(#855400, #f2b94b); --wash: #fbf0cf }
 .safe { --tone: light-dark(#3d7045, #6fbf86); --wash: var(--paper) }
 .not-shot { --tone: light-dark(#6b675f, #a3a09a); --wash: var(--paper) }
 

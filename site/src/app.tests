@@ -16,7 +16,7 @@ test "the sample opens with a verdict beside each line" {
 test "the totals, the strip and the reshoot list agree with the script" {
   tab = open_tab("/")
   expect totals(tab) == "4 6 13"
-  expect tab.count(css(".frame.unseen")) == 4 and tab.count(css(".frame.one-card")) == 6
+  expect tab.count(css(".frame.unseen")) == 4 and tab.count(css(".frame.one-place")) == 6
   expect tab.is_visible("Scene 13, line 8: B002 only")
   expect reshoot_titles(tab) == ["Scene 12, lines 4–5", "Scene 14, lines 5–6"]
   expect tab.texts(css(".causes li")) == [

@@ -29,6 +29,6 @@
 .frame { flex: 1; min-width: 6px; height: 1.3rem; min-height: 0; border: 2px solid var(--tone); border-radius: 2px }
 .frame.not-shot { border: 1px dashed #77746e }
 .frame.unseen { background: #ff7a6e22 }
-.frame.one-card { background: linear-gradient(transparent 50%, var(--tone) 0) }
+.frame.one-place { background: linear-gradient(transparent 50%, var(--tone) 0) }
 .frame.safe { --tone: #47855a; background: var(--tone) }
 .frame:hover { filter: brightness(1.3) }

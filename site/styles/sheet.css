@@ -51,7 +51,7 @@ h2.script-text { left: min(0px, (var(--least-text) + var(--lanes) * var(--lane) 
 .margin { display: flex; align-items: center; gap: 0.3rem; font: 0.7rem/1.2 var(--font-sans) }
 .line-number { flex: none; min-width: 1.1rem; color: #736c5c }
 .verdict { padding: 0.15rem 0.4rem; border-radius: 3px; color: var(--tone) }
-.one-card .verdict { box-shadow: inset 0 0 0 1px; font-weight: 600 }
+.one-place .verdict { box-shadow: inset 0 0 0 1px; font-weight: 600 }
 .unseen .verdict { background: var(--tone); color: white; font-weight: 600 }
 
 .lane { position: relative; flex: none; width: var(--lane); min-height: 0; padding: 0; border-radius: 0 }

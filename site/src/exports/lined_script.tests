@@ -45,7 +45,7 @@ test "a scene with many takes is printed twice, with the same verdicts" {
   for setup in 0..8 { film.add_take(0, drawn("|..", setup: "{setup}")) }
   film.add_take(0, drawn(".||"))
   expect pieces(film, "<th>INT. HALL ", "<") == ["(8 of 9 takes)", "(1 of 9 takes)"]
-  expect pieces(film, `<tr class="`, `"`) == List.filled(6, "one-card")
+  expect pieces(film, `<tr class="`, `"`) == List.filled(6, "one-place")
 }
 
 test "the front page lists the drives after the cards, if there are any" {

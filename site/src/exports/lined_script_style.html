@@ -19,7 +19,7 @@
   .unseen { background: #fbe2da }
   .unseen .margin { color: #b3261e; font-weight: bold }
   .not-shot .margin { color: #666 }
-  .one-card { background: #fbf0cf }
+  .one-place { background: #fbf0cf }
 
   .ink-0 { color: #1f56c4 }
   .ink-1 { color: #8a35b8 }

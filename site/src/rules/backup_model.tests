@@ -1,5 +1,5 @@
-// Compares a film with a slow model of backing up and wiping, which is written from the ticket's
-// words. The model keeps each copy apart from the takes, and shares no code with the rules.
+// Compares a film with a slow model of backing up and wiping, which is written from README.md's
+// rules. The model keeps each copy apart from the takes, and shares no code with the rules.
 import json
 import ./cards { CardId }
 import ./copies { copies_of }

@@ -1,13 +1,13 @@
 // Decides whether the editor has a picture of a line, and how many places that rests on.
 import ./cards { CardId, Cards, marked }
 import ./places { has_place, is_on_two_drives, is_place, place_besides }
+import ./scenes { is_shot }
 import ./takes { Slate, Take }
 
-// A line with no picture is `unseen` if its scene has a take, whatever has become of that take, and
-// otherwise `not_shot`.
+// A line with no picture is `unseen` if its scene is shot, and otherwise `not_shot`.
 pub type Coverage = not_shot | unseen | one_place(CardId) | safe
 
-// The brief's rule, with a take's places for its card.
+// SPEC.md's rule, with a take's places for its card.
 pub spec fn is_seen(clips: [Take], cards: Cards, line: Int) -> Bool {
   any clip in clips {
     clip.shows(line) and any id: CardId { is_place(clip, cards, id) }
@@ -25,8 +25,8 @@ pub spec fn depends_on(clips: [Take], cards: Cards, line: Int, id: CardId) -> Bo
 }
 
 pub fn coverage_of(clips: [Take], cards: Cards, line: Int) -> Coverage {
-  claim (result is :not_shot) == clips.is_empty()
-  claim (result is :unseen) == (not clips.is_empty() and not is_seen(clips, cards, line))
+  claim (result is :not_shot) == not is_shot(clips)
+  claim (result is :unseen) == (is_shot(clips) and not is_seen(clips, cards, line))
   claim every id: CardId {
     (result == :one_place(id)) == depends_on(clips, cards, line, id)
   }
@@ -50,7 +50,7 @@ pub fn coverage_of(clips: [Take], cards: Cards, line: Int) -> Coverage {
   }
 
   only = source_besides(clips, cards, line, none) else {
-    return if clips.is_empty() { :not_shot } else { :unseen }
+    return if is_shot(clips) { :unseen } else { :not_shot }
   }
 
   if source_besides(clips, cards, line, only) is none { :one_place(only) } else { :safe }
@@ -110,7 +110,7 @@ spec fn is_same_picture(one: Coverage, other: Coverage) -> Bool {
   one == other or (one is :unseen | :not_shot and other is :unseen | :not_shot)
 }
 
-// For the brief's rules a drive is one more card, as if its checked takes were logged on it too.
+// For SPEC.md's rules a drive is one more card, as if its checked takes were logged on it too.
 spec fn on_each_holder(clip: Take) -> List<Take> {
   opaque
 

@@ -7,7 +7,7 @@
 // So the source is read again, and each saved part is matched with its part in today's reading: a
 // scene by its heading, and a line by its letters, whichever scene it's in now.
 import ./line_pairs { pair_lines }
-import ./scenes { Line, Scene }
+import ./scenes { Line, Scene, is_shot }
 import ./screenplay
 
 // Both lists have an item for each saved scene. `script` has the takes to carry over, beside the
@@ -133,7 +133,7 @@ fn matching_scenes(script: [Scene], today: [Scene]) -> List<Scene> {
   (before, after) = (script.map(scene => scene.heading), today.map(scene => scene.heading))
   List.filled_by(script.size, at => {
     saved = script[at]
-    if saved.clips.is_empty() { return saved }
+    if not is_shot(saved.clips) { return saved }
     today[position_after(before, after, at) else return saved]
   })
 }

@@ -2,7 +2,8 @@
 import ./cards { CardId, Cards, is_readable }
 import ./takes { Backup, Take }
 
-// The ticket's rule, as it's worded there.
+// A take's places are its card, unless that's lost or wiped, and each drive that isn't lost and has
+// it checked.
 pub spec fn is_place(clip: Take, cards: Cards, id: CardId) -> Bool {
   is_readable(cards, id)
     and (id == clip.slate.card or clip.backups.has(Backup { drive: id, is_checked: true }))

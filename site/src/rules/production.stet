@@ -7,7 +7,7 @@ import ./coverage { a_spare_card_changes_no_verdict, coverage_of }
 import ./mending { mend }
 import ./pens { Pen, with_stroke }
 import ./places { is_place }
-import ./revision { are_within, speeches_lost, stay_in_place, takes_lost, with_takes_carried }
+import ./revision { are_within, speeches_lost, stay_under_heading, takes_lost, with_takes_carried }
 import ./scene_pairs { pair_scenes }
 import ./scenes { Scene }
 import ./screenplay
@@ -414,7 +414,7 @@ pub fn Production.revise(edit self, source: Str) -> Warnings {
 
   // No take or mark is made up, and none goes, or moves to another heading, without a warning.
   claim are_within(@script, before)
-  claim if is_silent(result) { stay_in_place(before, @script) }
+  claim if is_silent(result) { stay_under_heading(before, @script) }
 
   draft = screenplay.parse(source)
   mended = mend(@script, @source)

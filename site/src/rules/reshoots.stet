@@ -1,7 +1,7 @@
 // The list of shots to redo, and that of the scenes that aren't shot yet.
 import ./cards { Cards }
 import ./coverage { coverage_of, is_seen }
-import ./scenes { Line, Scene, without_repeats }
+import ./scenes { Line, Scene, is_shot, without_repeats }
 import ./stretches { Stretch, are_apart, runs }
 import ./takes { Take }
 
@@ -22,7 +22,7 @@ pub fn gaps(scene: Scene, cards: Cards) -> List<Stretch> {
   claim every gap in result { 0 <= gap.first <= gap.last < scene.lines.size }
   claim every line in 0..scene.lines.size {
     (any gap in result { gap.has(line) })
-      == (not scene.clips.is_empty() and not is_seen(scene.clips, cards, line))
+      == (is_shot(scene.clips) and not is_seen(scene.clips, cards, line))
   }
 
   claim are_apart(result)
@@ -51,10 +51,11 @@ pub fn reshoot_list(script: [Scene], cards: Cards) -> List<Reshoot> {
 pub fn not_shot_list(script: [Scene], cards: Cards) -> List<Reshoot> {
   claim every position, scene in script {
     result.count(entry => entry.scene == position)
-      == if scene.lines.is_empty() or not scene.clips.is_empty() { 0 } else { 1 }
+      == if scene.lines.is_empty() or is_shot(scene.clips) { 0 } else { 1 }
   }
 
-  // The harm would be footage that's gone, folded away as if nobody had shot it.
+  // The harm would be footage that's gone, folded away as if nobody had shot it. So this looks at
+  // the takes themselves, and doesn't ask `is_shot`.
   claim every entry in result { script.get(entry.scene)?.clips.is_empty() == true }
 
   claim every at in 1..result.size { result[at - 1].scene < result[at].scene }
@@ -66,7 +67,7 @@ pub fn not_shot_list(script: [Scene], cards: Cards) -> List<Reshoot> {
 
   var entries = List<Reshoot>()
   for position, scene in script {
-    if scene.lines.is_empty() or not scene.clips.is_empty() { continue }
+    if scene.lines.is_empty() or is_shot(scene.clips) { continue }
     whole = Stretch { first: 0, last: scene.lines.size - 1 }
     entries.push(Reshoot { ..entry_for(position, scene, cards, whole), causes: ["Not shot yet"] })
   }

@@ -126,7 +126,7 @@ pub spec fn are_within(scenes: [Scene], others: [Scene]) -> Bool {
 }
 
 // As `are_within`, and under the same heading too.
-pub spec fn stay_in_place(scenes: [Scene], others: [Scene]) -> Bool {
+pub spec fn stay_under_heading(scenes: [Scene], others: [Scene]) -> Bool {
   every scene in scenes {
     scene.clips.is_empty() or any other in others {
       other.heading == scene.heading

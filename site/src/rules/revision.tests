@@ -3,13 +3,13 @@ import ./production { Production }
 import ./takes { Mark }
 
 // Each letter of `said` is a speech.
-fn written(place: Str, said: Str) -> Text {
-  var text = "INT. {place}\n\n"
+fn written(location: Str, said: Str) -> Text {
+  var text = "INT. {location}\n\n"
   for letter in said.chars { text.add("ANN\n{letter}\n\n") }
   text
 }
 
-// Two scenes in one place are shot, and then the script becomes `source`.
+// Two scenes in one location are shot, and then the script becomes `source`.
 fn takes_after(source: Str) -> List<List<Take>> {
   var film = Production(written("HALL", "abc") + written("HALL", "de"))
   film.add_take(0, drawn("|~X"))
@@ -63,13 +63,13 @@ test "a cut scene's takes don't go to one that only repeats a line of it" {
 }
 
 type Word = a | b
-data Sketch { is_numbered: Bool, place: Word, said: List<Word> }
+data Sketch { is_numbered: Bool, location: Word, said: List<Word> }
 
 test "a draft that only adds or clears stars changes no scene or take" (sketches: List<Sketch>) {
   var source = ""
   for sketch in sketches {
     if sketch.is_numbered { source.add("2 ") }
-    source.add(written(sketch.place.name, sketch.said.map(word => word.name).join("")))
+    source.add(written(sketch.location.name, sketch.said.map(word => word.name).join("")))
   }
 
   var film = Production(source)
@@ -111,15 +111,15 @@ fn marks_in(film: Production) -> List<(Text, Text, Mark)> {
   found
 }
 
-type Place = hall | yard | porch
+type Location = hall | yard | porch
 type Letter = a | b | c | d | e | f | z
 
-test "the warning counts just what any draft takes away" (draft: List<(Place, List<Letter>)>) {
+test "the warning counts just what any draft takes away" (draft: List<(Location, List<Letter>)>) {
   before = one_of_each()
   var after = copy before
   warnings = after.revise(
     draft
-      .map(((place, said)) => written(place.name, said.map(letter => letter.name).join("")))
+      .map(((location, said)) => written(location.name, said.map(letter => letter.name).join("")))
       .join("")
   )
 

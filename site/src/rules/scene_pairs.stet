@@ -199,9 +199,9 @@ fn count_shared(before: Scene, said_before: Said, after: Scene, said_after: Said
 // Headings repeat and numbers shift, so shared dialogue counts for the most. Scenes that share
 // neither a heading nor most of their dialogue are unrelated.
 fn likeness(before: Scene, after: Scene, shared: Int) -> Int {
-  is_same_place = before.heading == after.heading
-  if not is_same_place and shared * 2 <= before.lines.size { return 0 }
-  shared * 3 + [is_same_place, before.number == after.number].count(is_same => is_same)
+  is_same_heading = before.heading == after.heading
+  if not is_same_heading and shared * 2 <= before.lines.size { return 0 }
+  shared * 3 + [is_same_heading, before.number == after.number].count(is_same => is_same)
 }
 
 // This outranks any likeness, so that a scene that's at most renumbered is paired with itself.

@@ -35,6 +35,14 @@ pub data Scene is Json {
   clips: List<Take> = [],
 }
 
+// Whether a scene with these takes is shot. It is from its first take on, whatever that take's
+// marks are, and whatever becomes of its card and its copies.
+pub fn is_shot(clips: [Take]) -> Bool {
+  claim result == (clips.size > 0)
+
+  not clips.is_empty()
+}
+
 pub fn Scene.line_positions(self) -> List<Int> { List.filled_by(@lines.size, at => at) }
 
 // The marks of a take that runs over `stretch`, with these speakers on camera for each of their

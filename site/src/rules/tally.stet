@@ -1,7 +1,7 @@
 // Counts a script's lines by their coverage.
 import ./cards { CardId, Cards, marked }
 import ./coverage { Coverage, cost_of_losing_a_card, coverage_of, depends_on, is_seen }
-import ./scenes { Scene }
+import ./scenes { Scene, is_shot }
 import ./takes { Take }
 
 // `script` and `cards` are what was counted. They're only there for the claims, and are never
@@ -39,14 +39,14 @@ pub fn verdicts_in(scene: Scene, cards: Cards) -> List<Coverage> {
 }
 
 pub fn Tally.not_shot(self) -> Int {
-  claim result == lines_of(@script).count(spot => spot.clips.is_empty())
+  claim result == lines_of(@script).count(spot => not is_shot(spot.clips))
 
   @verdicts.count(verdict => verdict is :not_shot)
 }
 
 pub fn Tally.unseen(self) -> Int {
   claim result == lines_of(@script).count(spot => {
-    not spot.clips.is_empty() and not is_seen(spot.clips, @cards, spot.line)
+    is_shot(spot.clips) and not is_seen(spot.clips, @cards, spot.line)
   })
 
   @verdicts.count(verdict => verdict is :unseen)

@@ -1,7 +1,7 @@
 // What the form says of a revision before it's made. In each function here, `origins` has the
 // position in `script` of the scene that each scene of `revised` took its takes from.
 import ./revision {
-  Losses, are_carried_whole, are_distinct, losses, speeches_lost, stay_in_place, takes_lost,
+  Losses, are_carried_whole, are_distinct, losses, speeches_lost, stay_under_heading, takes_lost,
 }
 import ./scenes { Line, Scene, is_same_speech, speech }
 
@@ -18,9 +18,9 @@ pub fn warnings_about(script: [Scene], origins: [Int?], revised: [Scene]) -> War
   claim are_the_moves(result.moves, script, origins, revised)
   claim are_the_recounts(result.recounts, script, origins, revised)
 
-  // The harm would be a take that covers a line in another place, with nobody told.
+  // The harm would be a take that covers a line under another heading, with nobody told.
   claim if is_silent(result) and are_carried_whole(script, origins, revised) {
-    stay_in_place(script, revised)
+    stay_under_heading(script, revised)
   }
 
   Warnings {
@@ -31,8 +31,8 @@ pub fn warnings_about(script: [Scene], origins: [Int?], revised: [Scene]) -> War
 }
 
 // The takes of the scene at position `was` go to a scene with another heading.
-pub data Move { was: Int, clips: Int, from: Place, to: Place }
-pub data Place { number: Text, heading: Text }
+pub data Move { was: Int, clips: Int, from: NumberedHeading, to: NumberedHeading }
+pub data NumberedHeading { number: Text, heading: Text }
 
 fn moves(script: [Scene], origins: [Int?], revised: [Scene]) -> List<Move> {
   proved require origins.size == revised.size and are_distinct(origins, script.size)
@@ -42,13 +42,20 @@ fn moves(script: [Scene], origins: [Int?], revised: [Scene]) -> List<Move> {
   for was, before in script {
     after = revised[origins.find(was) else continue]
     if before.clips.is_empty() or after.heading == before.heading { continue }
-    found.push(Move { was, clips: before.clips.size, from: place_of(before), to: place_of(after) })
+    found.push(Move {
+      was,
+      clips: before.clips.size,
+      from: numbered_heading(before),
+      to: numbered_heading(after),
+    })
   }
 
   found
 }
 
-fn place_of(scene: Scene) -> Place { Place { number: scene.number, heading: scene.heading } }
+fn numbered_heading(scene: Scene) -> NumberedHeading {
+  NumberedHeading { number: scene.number, heading: scene.heading }
+}
 
 // Each scene whose takes go to another heading is listed, in the old script's order, and no other.
 pub spec fn are_the_moves(
@@ -76,8 +83,8 @@ pub spec fn are_the_moves(
 
 spec fn describes(move: Move, before: Scene, after: Scene) -> Bool {
   move.clips == before.clips.size > 0
-    and move.from == Place { number: before.number, heading: before.heading }
-    and move.to == Place { number: after.number, heading: after.heading }
+    and move.from == NumberedHeading { number: before.number, heading: before.heading }
+    and move.to == NumberedHeading { number: after.number, heading: after.heading }
     and before.heading != after.heading
 }
 

@@ -44,6 +44,6 @@ pub fn describe_not_ready(reason: NotReady, card: Card) -> Text {
 pub table tone(covered: Coverage) -> Literal {
   :not_shot     => "not-shot"
   :unseen       => "unseen"
-  :one_place(_) => "one-card"
+  :one_place(_) => "one-place"
   :safe         => "safe"
 }

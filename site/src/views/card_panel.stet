@@ -23,7 +23,7 @@ view FirstBackups() {
   if labels.is_empty() {
     <p class="first-backups muted">"No line depends on one card or drive."</p>
   } else {
-    <p class="first-backups one-card">"Back up first: " <b>{labels.join(", ")}</b></p>
+    <p class="first-backups one-place">"Back up first: " <b>{labels.join(", ")}</b></p>
   }
 }
 
@@ -62,9 +62,9 @@ view CardTile(id: CardId, card: Card) {
         </button>
       </div>
     </header>
-    <p class="stake" class.one-card={@at_stake > 0}>{describe_stake(card.is_lost, @at_stake)}</p>
+    <p class="stake" class.one-place={@at_stake > 0}>{describe_stake(card.is_lost, @at_stake)}</p>
     if outlook.to_back_up_first.has(id) {
-      <p class="first-backup one-card"><Icon name={icons.shield_alert}/>"Back up first"</p>
+      <p class="first-backup one-place"><Icon name={icons.shield_alert}/>"Back up first"</p>
     }
     <footer>
       <button

@@ -11,7 +11,7 @@ pub view Overview() {
   <section class="overview" aria-label="Coverage">
     <dl class="totals">
       <div class="unseen"><dt>"No picture"</dt><dd>"{outlook.totals.unseen()}"</dd></div>
-      <div class="one-card"><dt>"In one place"</dt><dd>"{outlook.totals.in_one_place()}"</dd></div>
+      <div class="one-place"><dt>"In one place"</dt><dd>"{outlook.totals.in_one_place()}"</dd></div>
       <div class="safe"><dt>"Safe on two or more"</dt><dd>"{outlook.totals.safe()}"</dd></div>
       if outlook.totals.not_shot() > 0 {
         <div class="not-shot"><dt>"Not shot"</dt><dd>"{outlook.totals.not_shot()}"</dd></div>

@@ -45,7 +45,7 @@ test "action that begins with a spaced ellipsis isn't a heading" {
   expect headings("INT. HALL\n\n. . . and then it's dark.") == ["1|INT. HALL"]
 }
 
-// % stands for the place.
+// % stands for the location.
 const heading_layouts: List<Text> = [
   "%", "   %", "7 %", "7. %", "A13\t%\tA13", "% #7#", "7 % #7#", "14   %   14   *",
 ]
@@ -58,15 +58,15 @@ test "INT. or EXT. opens a scene with or without a blank row, whatever is around
   // A passage that's left open could hide the heading.
   kinds = row_kinds.filter(kind => kind is not "/*" | "Yes. [[Or")
   (before, after) = (above.map(pick => picked(kinds, pick)), below.map(pick => picked(kinds, pick)))
-  place = each("INT. ATTIC", "EXT.roof", "INT./EXT. VAN")
-  heading = picked(heading_layouts, layout).replace("%", place)
+  location = each("INT. ATTIC", "EXT.roof", "INT./EXT. VAN")
+  heading = picked(heading_layouts, layout).replace("%", location)
   read = parse("{before.join("\n")}\n{heading}\n{after.join("\n")}")
-  expect read.scenes.count(scene => scene.heading == place.upper_ascii()) == 1
+  expect read.scenes.count(scene => scene.heading == location.upper_ascii()) == 1
   expect read == parse("{before.join("\n")}\n\n{heading}\n{after.join("\n")}")
 }
 
 test "any other heading needs a blank row above it" {
-  place = each(
+  location = each(
     "int. attic",
     "Ext. ROOF",
     "INT ATTIC",
@@ -76,7 +76,7 @@ test "any other heading needs a blank row above it" {
     "I./E. VAN",
     ".VOID",
   )
-  row = each("", "7 ") + place
+  row = each("", "7 ") + location
   expect speeches("ANN\nSay\n{row}") == ["ANN||Say {row}"]
   expect headings("ANN\nSay\n\n{row}").size == 2
 }
