@@ -19,21 +19,21 @@ import ./wiping { is_ready_to_wipe, why_not_wipe }
 // Where a take is drawn: its scene's position in the script, and its own among that scene's takes.
 pub data Lane { scene: Int, index: Int }
 
-pub table Refusal | message: Str {
-  blank_label     | "Give the card a label."
-  unlabeled_drive | "Give the drive a label."
-  label_in_use    | "Another card has that label."
-  label_on_card   | "A card already has that label."
-  label_on_drive  | "A drive already has that label."
-  card_in_use     | "Move this card's takes to another card first."
-  drive_in_use    | "Remove the copies that this drive holds first."
-  unknown_card    | "Choose the card that holds this take."
-  card_wiped      | "That card is wiped. Choose another, or add one first."
-  blank_setup     | "Enter the setup, such as 12A."
-  unknown_drive   | "Choose the drive that the card was copied to."
-  drive_lost      | "That drive is lost."
-  nothing_to_copy | "There's nothing to add. This card has no readable take that isn't already there."
-  slate_in_use    | "That take is already logged on this card."
+pub table Refusal          | message: Str {
+  blank_card_label         | "Give the card a label."
+  blank_drive_label        | "Give the drive a label."
+  card_label_used_by_card  | "Another card has that label."
+  drive_label_used_by_card | "A card already has that label."
+  any_label_used_by_drive  | "A drive already has that label."
+  card_in_use              | "Move this card's takes to another card first."
+  drive_in_use             | "Remove the copies that this drive holds first."
+  unknown_card             | "Choose the card that holds this take."
+  card_wiped               | "That card is wiped. Choose another, or add one first."
+  blank_setup              | "Enter the setup, such as 12A."
+  unknown_drive            | "Choose the drive that the card was copied to."
+  drive_lost               | "That drive is lost."
+  nothing_to_copy          | "There's nothing to add. This card has no readable take that isn't already there."
+  slate_in_use             | "That take is already logged on this card."
 }
 
 // `source` is the screenplay as it was typed, and `cards` has the drives too.
@@ -90,9 +90,31 @@ pub fn Production.takes_on(self, id: CardId) -> Int {
   @script.sum(scene => scene.clips.count(clip => clip.slate.card == id or clip.is_checked_on(id)))
 }
 
+// Each change claims one of these three, to say what it leaves alone.
+spec fn differs_only_in_cards(before: Production, after: Production) -> Bool {
+  identical(after.script, before.script)
+    and after.title == before.title
+    and after.source == before.source
+}
+
+spec fn differs_only_in_script(before: Production, after: Production) -> Bool {
+  identical(after.cards, before.cards)
+    and after.title == before.title
+    and after.source == before.source
+}
+
+spec fn differs_only_in_takes_of(scene: Int, before: Production, after: Production) -> Bool {
+  differs_only_in_script(before, after)
+    and after.script.size == before.script.size
+    and every at, was in before.script {
+      after.script[at]
+        == if at == scene { Scene { ..was, clips: after.script[at].clips } } else { was }
+    }
+}
+
 pub fn Production.set_lost(edit self, id: CardId, is_lost: Bool) {
   claim fails == (is_lost and (old @cards).get(id)?.is_wiped == true)
-  claim identical(@script, old @script) and @title == old @title and @source == old @source
+  claim differs_only_in_cards(old self, self)
   claim @cards.keys() == (old @cards).keys()
   claim every other, card in old @cards {
     @cards.get(other) == if succeeds and other == id { Card { ..card, is_lost } } else { card }
@@ -104,7 +126,7 @@ pub fn Production.set_lost(edit self, id: CardId, is_lost: Bool) {
 
 pub fn Production.set_wiped(edit self, id: CardId, is_wiped: Bool) {
   claim succeeds == (not is_wiped or is_ready_to_wipe(old @script, old @cards, id))
-  claim identical(@script, old @script) and @title == old @title and @source == old @source
+  claim differs_only_in_cards(old self, self)
   claim @cards.keys() == (old @cards).keys()
   claim every other, card in old @cards {
     @cards.get(other) == if succeeds and other == id { Card { ..card, is_wiped } } else { card }
@@ -154,7 +176,7 @@ spec fn is_in_two_places(clip: Take, cards: Cards) -> Bool {
 pub fn Production.add_card(edit self, label: Str, kind: Kind = :card) {
   claim succeeds == is_free_label(old @cards, label, none)
   claim if fails { identical(self, old self) }
-  claim identical(@script, old @script) and @title == old @title and @source == old @source
+  claim differs_only_in_cards(old self, self)
   claim every id, card in old @cards { @cards.get(id) == card }
   claim if succeeds {
     @cards.values() == (old @cards).values() + [Card { label: unicode.trim(label), kind }]
@@ -172,7 +194,7 @@ pub fn Production.add_card(edit self, label: Str, kind: Kind = :card) {
 pub fn Production.rename_card(edit self, id: CardId, label: Str) {
   claim succeeds == is_free_label(old @cards, label, id)
   claim if fails { identical(self, old self) }
-  claim identical(@script, old @script) and @title == old @title and @source == old @source
+  claim differs_only_in_cards(old self, self)
   claim @cards.keys() == (old @cards).keys()
   claim every other, card in old @cards {
     @cards.get(other)
@@ -189,7 +211,7 @@ pub fn Production.remove_card(edit self, id: CardId) {
   }
 
   claim if fails { identical(self, old self) } else { not @cards.has(id) }
-  claim identical(@script, old @script) and @title == old @title and @source == old @source
+  claim differs_only_in_cards(old self, self)
   claim every other: CardId { other == id or @cards.get(other) == (old @cards).get(other) }
 
   if @script.any(scene => scene.clips.any(clip => clip.slate.card == id)) {
@@ -213,7 +235,7 @@ spec fn is_free_label(cards: Cards, label: Str, own_id: CardId?) -> Bool {
 fn Production.check_label(self, label: Str, kind: Kind, own_id: CardId?) {
   key = unicode.name_key(label)
   if key.is_blank() {
-    fail if kind == :card { Refusal.blank_label } else { Refusal.unlabeled_drive }
+    fail if kind == :card { Refusal.blank_card_label } else { Refusal.blank_drive_label }
   }
 
   for id, card in @cards {
@@ -222,9 +244,9 @@ fn Production.check_label(self, label: Str, kind: Kind, own_id: CardId?) {
 }
 
 table label_clash(labeling: Kind, holder: Kind) -> Refusal {
-  :card  | :card  => :label_in_use
-  :drive | :card  => :label_on_card
-  _      | :drive => :label_on_drive
+  :card  | :card  => :card_label_used_by_card
+  :drive | :card  => :drive_label_used_by_card
+  _      | :drive => :any_label_used_by_drive
 }
 
 // The take goes beside the others of its setup, or else at the end. No drive has it yet.
@@ -313,18 +335,6 @@ pub fn Production.draw(edit self, lane: Lane, pen: Pen, stretch: Stretch) {
   @script[lane.scene].clips[lane.index] = with_stroke(@take_in(lane), pen, stretch)
 }
 
-// The cards, the script's text and the takes of every other scene are the same.
-spec fn differs_only_in_takes_of(scene: Int, before: Production, after: Production) -> Bool {
-  identical(after.cards, before.cards)
-    and after.title == before.title
-    and after.source == before.source
-    and after.script.size == before.script.size
-    and every at, was in before.script {
-      after.script[at]
-        == if at == scene { Scene { ..was, clips: after.script[at].clips } } else { was }
-    }
-}
-
 pub fn Production.back_up(edit self, card: CardId, drive: CardId) {
   spec has_any = any scene in old @script {
     any clip in scene.clips { is_to_copy(clip, old @cards, card, drive) }
@@ -332,7 +342,7 @@ pub fn Production.back_up(edit self, card: CardId, drive: CardId) {
 
   claim succeeds == (is_usable_drive(old @cards, drive) and has_any)
   claim if fails { identical(self, old self) }
-  claim identical(@cards, old @cards) and @title == old @title and @source == old @source
+  claim differs_only_in_script(old self, self)
   claim if succeeds {
     each_take(old @script, @script, (was, now) => {
       is_added = is_to_copy(was, @cards, card, drive)
@@ -360,7 +370,7 @@ pub fn Production.back_up(edit self, card: CardId, drive: CardId) {
 pub fn Production.mark_checked(edit self, card: CardId, drive: CardId) {
   claim succeeds == is_usable_drive(old @cards, drive)
   claim if fails { identical(self, old self) }
-  claim identical(@cards, old @cards) and @title == old @title and @source == old @source
+  claim differs_only_in_script(old self, self)
 
   // It checks all that the copy holds. The harm would be to check a take that it doesn't hold.
   claim if succeeds {
@@ -379,7 +389,7 @@ pub fn Production.mark_checked(edit self, card: CardId, drive: CardId) {
 }
 
 pub fn Production.remove_copy(edit self, card: CardId, drive: CardId) {
-  claim identical(@cards, old @cards) and @title == old @title and @source == old @source
+  claim differs_only_in_script(old self, self)
   claim each_take(old @script, @script, (was, now) => every backup: Backup {
     is_in_copy = was.slate.card == card and backup.drive == drive
     now.backups.has(backup) == (was.backups.has(backup) and not is_in_copy)

@@ -10,9 +10,9 @@ fn two_cards() -> Production {
 
 test "a card needs a label of its own" {
   var film = two_cards()
-  expect film.add_card("  ") fails Refusal.blank_label
-  expect film.add_card("b001 ") fails Refusal.label_in_use
-  expect film.rename_card(CardId(0), "B001") fails Refusal.label_in_use
+  expect film.add_card("  ") fails Refusal.blank_card_label
+  expect film.add_card("b001 ") fails Refusal.card_label_used_by_card
+  expect film.rename_card(CardId(0), "B001") fails Refusal.card_label_used_by_card
   film.rename_card(CardId(0), "a001")
   expect film.cards.map((_, card) => card.label) == ["a001", "B001"]
 }
