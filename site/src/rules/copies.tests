@@ -1,6 +1,7 @@
 import json
 import ./fixtures { add_checked_copy, drawn }
-import ./production { Lane, Production, Refusal }
+import ./production { Lane, Production }
+import ./refusals { Refusal }
 import ./stretches { Stretch }
 import ./wording { describe_copy }
 
