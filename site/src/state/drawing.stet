@@ -7,7 +7,7 @@ import ../rules/production { Lane }
 import ../rules/stretches { Stretch }
 import ../rules/takes { Flaw, Take }
 import ./forms
-import ./session
+import ./session { Lapsing }
 
 pub table Tool | label: Str   | hint: Str {
   straight     | "On camera"  | "Drag down a take where the speaker is seen."
@@ -17,14 +17,13 @@ pub table Tool | label: Str   | hint: Str {
   erase        | "Erase"      | "Drag over lines that a take doesn't have."
 }
 
-// `edition` is the session's when the stroke began, since `lane` means nothing in any other.
-pub data Stroke { lane: Lane, from: Int, to: Int, edition: Int }
+pub data Stroke { lane: Lane, from: Int, to: Int }
 
 pub fn Stroke.stretch(self) -> Stretch { Stretch.between(@from, @to) }
 
 pub var tool = Tool.straight
 pub var flaw = Flaw.focus
-var latest: Stroke? = none
+var latest: Lapsing<Stroke>? = none
 var was_dragged = false
 
 pub live pen: Pen = match @tool {
@@ -35,9 +34,10 @@ pub live pen: Pen = match @tool {
   :erase => :erase
 }
 
-pub live stroke: Stroke? = if @latest?.edition == session.edition { @latest } else { none }
+// Any change since the press drops the stroke, since its lane may now be another take's.
+pub live stroke = session.unless_lapsed(@latest)
 
-live drag = dragging.drag<Stroke>(
+live drag = dragging.drag<Lapsing<Stroke>>(
   on.lift: begin(value),
   on.follow: follow(),
   on.drop: let_go(),
@@ -63,7 +63,7 @@ pub fn preview(take clips: List<Take>, unfinished: Stroke?) -> List<Take> {
 
 pub fn press(lane: Lane, line: Int, handle: EventHandle) {
   @was_dragged = false
-  @drag.begin(Stroke { lane, from: line, to: line, edition: session.edition }, handle)
+  @drag.begin(session.until_next_change(Stroke { lane, from: line, to: line }), handle)
 }
 
 // The browser also sends a click when a drag ends where it began, even one that was called off.
@@ -74,7 +74,7 @@ pub fn click(lane: Lane, line: Int, click_count: Int) {
 
 pub fn call_off() { @latest = none }
 
-fn begin(take started: Stroke) {
+fn begin(take started: Lapsing<Stroke>) {
   @latest = started
   @was_dragged = true
 }
@@ -111,7 +111,9 @@ fn follow() {
     if is_reached_going_up or is_reached_going_down { to = line }
   }
 
-  if to != current.to { @latest = Stroke { ..current, to } }
+  if to != current.to {
+    @latest = session.until_next_change(Stroke { ..current, to })
+  }
 }
 
 fn let_go() {

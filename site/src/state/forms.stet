@@ -3,7 +3,7 @@ import ../rules/cards { CardId, Kind, ids_of, is_readable }
 import ../rules/drafts { TakeDraft, going_again, new_setup }
 import ../rules/production { Lane }
 import ../rules/stretches { Stretch }
-import ./session
+import ./session { Lapsing }
 
 pub type OpenForm =
   | new_take(scene: Int, draft: TakeDraft)
@@ -12,18 +12,14 @@ pub type OpenForm =
   | backup(CardId)
   | help
 
-var opened: (OpenForm, Int)? = none
+var opened: Lapsing<OpenForm>? = none
 var card_last_used: CardId? = none
 
 // Any change closes the form: its own when it's saved, or another tab's, which may have moved the
 // take that it's about.
-pub live current: OpenForm? = if @opened is some((shown, edition)) and edition == session.edition {
-  shown
-} else {
-  none
-}
+pub live current = session.unless_lapsed(@opened)
 
-pub fn open(take wanted: OpenForm) { @opened = (wanted, session.edition) }
+pub fn open(take wanted: OpenForm) { @opened = session.until_next_change(wanted) }
 
 pub fn close() { @opened = none }
 

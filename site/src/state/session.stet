@@ -9,14 +9,22 @@ live saved =
 
 var history = undo.History<Production>.new(max_steps: 100)
 
-// This goes up with each change. Work in progress that points at a take by its position notes the
-// edition, and is dropped if that has moved on.
-pub var edition = 0
+// This goes up with each change to the film, in this tab or another.
+var edition = 0
 
 pub live film = @saved.value
 pub live is_unreadable = @saved.is_unreadable
 pub live can_undo = @history.can_undo()
 pub live can_redo = @history.can_redo()
+
+// A value that lapses at the film's next change, such as one that points at a take by its position.
+pub type Lapsing<T> { value: T, edition: Int }
+
+pub fn until_next_change<T>(take value: T) -> Lapsing<T> { Lapsing { value, edition: @edition } }
+
+pub fn unless_lapsed<T: Copy>(kept: Lapsing<T>?) -> T? {
+  if kept is some(lapsing) and lapsing.edition == @edition { lapsing.value } else { none }
+}
 
 // A change that fails, or that changes nothing, isn't a step to undo.
 pub fn change<E>(make: fn(edit Production) fails E) fails E {
