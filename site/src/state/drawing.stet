@@ -7,6 +7,7 @@ import ../rules/production { Lane }
 import ../rules/stretches { Stretch }
 import ../rules/takes { Flaw, Take }
 import ./forms
+import ./ids { line_id, sheets_id }
 import ./session { Lapsing }
 
 pub table Tool | label: Str   | hint: Str {
@@ -89,7 +90,7 @@ fn apply(lane: Lane, stretch: Stretch) {
 task scroll_along {
   run while @stroke is not none
 
-  sheets = document.get_element_by_id("sheets")?.as<HTMLElement>() else return
+  sheets = document.get_element_by_id(sheets_id)?.as<HTMLElement>() else return
   var last_frame = await Window.next_frame()
   loop {
     now = await Window.next_frame()
@@ -105,7 +106,7 @@ fn follow() {
   scene = current.lane.scene
   var to = current.from
   for line in 0..session.film.script[scene].lines.size {
-    row = page.rect("#line-{scene}-{line}") else return
+    row = page.rect("#{line_id(scene, line)}") else return
     is_reached_going_up = line < to and @drag.pointer.y < row.y + row.height
     is_reached_going_down = line > to and @drag.pointer.y >= row.y
     if is_reached_going_up or is_reached_going_down { to = line }

@@ -3,7 +3,7 @@ import ../rules/scenes { Scene }
 import ../rules/stretches { Stretch }
 import ../rules/tally { verdicts_in }
 import ../rules/wording { describe_coverage, tone }
-import ../state/navigation
+import ../state/jumps
 import ../state/outlook
 import ../state/session
 
@@ -30,7 +30,7 @@ view SceneFrames(position: Int, scene: Scene) {
     <button
       class="plain strip-heading"
       aria-label="Go to scene {scene.number}"
-      on.click={navigation.show_lines(position, Stretch.between(0, 0))}
+      on.click={jumps.show_lines(position, Stretch.between(0, 0))}
     >
       <b>{scene.number}</b>" {scene.heading}"
     </button>
@@ -42,7 +42,7 @@ view SceneFrames(position: Int, scene: Scene) {
           tabindex="-1"
           aria-label="Scene {scene.number}, line {at + 1}: {verdict}"
           data-tip="Line {at + 1}, {scene.lines[at].speaker}: {verdict}"
-          on.click={navigation.show_lines(position, Stretch.between(at, at))}
+          on.click={jumps.show_lines(position, Stretch.between(at, at))}
         ></button>
       }
     </div>

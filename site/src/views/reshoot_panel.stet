@@ -1,6 +1,6 @@
 import ../rules/reshoots { Reshoot }
 import ../rules/wording { not_shot_heading }
-import ../state/navigation
+import ../state/jumps
 import ../state/outlook
 
 const lines_quoted = 3
@@ -28,7 +28,7 @@ pub view ReshootPanel() {
 view Entry(entry: Reshoot, ...article) {
   <article class="reshoot" ...>
     <h3>
-      <button class="plain" on.click={navigation.show_lines(entry.scene, entry.stretch)}>
+      <button class="plain" on.click={jumps.show_lines(entry.scene, entry.stretch)}>
         "Scene {entry.scene_number}, {entry.stretch.label()}"
       </button>
     </h3>

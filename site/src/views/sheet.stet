@@ -8,7 +8,8 @@ import ../rules/takes { Take }
 import ../rules/wording { describe_coverage, tone }
 import ../state/drawing
 import ../state/forms
-import ../state/navigation
+import ../state/ids { line_id, scene_id }
+import ../state/jumps
 import ../state/outlook
 import ../state/session
 import ./lanes { Bridge, LaneHead, Segment, SpareSegment }
@@ -21,7 +22,7 @@ pub view Sheet(position: Int, scene: Scene) {
   <section
     class="script-sheet light"
     style.--lanes="{scene.clips.size + 1}"
-    id="scene-{position}"
+    id={scene_id(position)}
     aria-label="Scene {scene.number}"
   >
     <header class="script-row">
@@ -62,8 +63,8 @@ view Speech(scene: Int, at: Int, line: Line, clips: [Take], is_in_new_take: Bool
 
   <div
     class="script-row speech {tone(@covered)}"
-    class.spotlit={navigation.is_spotlit(scene, at)}
-    id="line-{scene}-{at}"
+    class.spotlit={jumps.is_spotlit(scene, at)}
+    id={line_id(scene, at)}
   >
     <div class="script-text">
       <div class="margin">

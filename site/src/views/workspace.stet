@@ -1,6 +1,7 @@
 // The script or the take log, with the cards and the reshoots on either side if there's room.
 import widgets/tabs
 import ../state/drawing
+import ../state/ids { sheets_id }
 import ../state/navigation
 import ../state/outlook
 import ../state/session
@@ -42,7 +43,7 @@ view Script(...div) {
     <PenBar/>
     <div
       class="sheets"
-      id="sheets"
+      id={sheets_id}
       on.touchmove={if drawing.stroke is not none { event.prevent_default() }}
     >
       <Welcome/>
