@@ -6,6 +6,7 @@ with test_tabs
 test "the sample opens with a verdict beside each line" {
   tab = open_tab("/")
   expect tab.texts(css("h1")) == ["Slack Water"]
+  expect tab.texts(css("#line-0-0 p")) == ["TEO You've held the same course for an hour."]
   expect tab.texts(css("#scene-0 .verdict")).join(", ")
     == "Safe, Safe, Safe, No picture, No picture, Safe, A001 only, Safe"
   expect tab.texts(css("#scene-1 .verdict")).join(", ")

@@ -5,7 +5,7 @@ INT. FERRY WHEELHOUSE - NIGHT #12#
 Fog on every window. MARA steers. TEO, the new deckhand, watches the clock.
 
 TEO
-You've cards the same course for an hour.
+You've held the same course for an hour.
 
 MARA
 That's what a course is.
