@@ -1,7 +1,32 @@
-import test_tabs { css, open_tab }
-import ./steps { reshoot_titles, totals }
+import test_tabs { css, open_tab, role }
+import ./steps {
+  add_drive, back_up_and_check, causes, copies_listed, open_with_script, reshoot_titles, totals,
+  verdicts,
+}
 
 with test_tabs
+
+test "README.md's example runs as it's shown" {
+  set_time_limit(120s)
+  tab = open_with_script("INT. KITCHEN - DAY\n\nANN\nWho finished the milk?\n\nBOB\nThe cat.\n")
+  expect verdicts(tab, 0, [1, 2]) == ["Not shot", "Not shot"]
+  tab.click("New take in scene 1")
+  tab.click(role(:checkbox, "BOB"))
+  tab.click("Log take")
+  expect verdicts(tab, 0, [1, 2]) == ["A001 only", "No picture"]
+  expect reshoot_titles(tab) == ["Scene 1, line 2"] and causes(tab, 1) == ["Never on camera"]
+  tab.click("What if A001 is unreadable?")
+  expect tab.is_visible("If A001 were unreadable, the editor would lose 1 line.")
+  tab.click("End preview")
+  add_drive(tab, "RAID")
+  back_up_and_check(tab, "A001", "RAID")
+  expect copies_listed(tab) == ["RAID: 1 of 1 take checked"] and verdicts(tab, 0, [1]) == ["Safe"]
+  add_drive(tab, "SHUTTLE")
+  back_up_and_check(tab, "A001", "SHUTTLE")
+  expect tab.is_visible("Ready to wipe")
+  tab.click("A001 is wiped")
+  expect tab.is_checked("A001 is wiped")
+}
 
 test "the sample opens with a verdict beside each line" {
   tab = open_tab("/")
