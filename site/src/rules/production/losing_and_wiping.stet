@@ -60,7 +60,6 @@ proof fn wiping_changes_no_verdict(film: Production, after: Cards, id: CardId) {
     }
   }
 
-  prove is_listed_as(film.cards, id, :card)
   prove every scene in film.script {
     every clip in scene.clips { not clip.is_checked_on(id) }
   }
